@@ -1,0 +1,153 @@
+// A stack of bits, which holds what forward runs have destroyed.
+
+import leb128
+
+// How many bits of a word are used, when it isn't full.
+type Width = Int where 0 <= it < 64
+
+// The bits that it takes to write a Width.
+const width_bits = 6
+
+// The newest bits are in `top`, from its lowest bit up. The rest of `top` is zero, so tapes that
+// hold the same bits are equal.
+pub type Tape { full: List<u64>, top: u64, used: Width }
+  claim (@top >> @used) == 0
+
+Tape is Equal
+
+// The tape has fewer bits than were asked for.
+internal data RanOut {}
+
+pub fn Tape.new() -> Tape {
+  claim result.is_empty()
+
+  Tape { full: [], top: 0, used: 0 }
+}
+
+pub fn Tape.size_in_bits(self) -> Int { @full.size * 64 + @used }
+
+pub fn Tape.is_empty(self) -> Bool {
+  claim result == (@size_in_bits() == 0)
+
+  @full.is_empty() and @used == 0
+}
+
+internal fn Tape.push_bool(edit self, value: Bool) {
+  claim @size_in_bits() == (old self).size_in_bits() + 1
+
+  @push_bits(if value { 1 } else { 0 }, 1)
+}
+
+internal fn Tape.pop_bool(edit self) -> Bool { @pop_bits(1) == 1 }
+
+// Numbers near zero take less room. Zero is one bit. Any other number is its digits, then how many
+// there are, then a set bit. The leading digit is always 1, so it's left out.
+internal fn Tape.push_int(edit self, value: Int) {
+  claim if value == 0 { @size_in_bits() == (old self).size_in_bits() + 1 }
+  claim @size_in_bits() <= (old self).size_in_bits() + 70
+  claim @ends_with_code(leb128.zigzag(value), old self)
+
+  code = leb128.zigzag(value)
+  if code != 0 {
+    width = code.bit_width() - 1
+    prove with_leading_one(low_bits(code, width), width) == code
+    @push_bits(low_bits(code, width), width)
+    @push_bits(u64(width), width_bits)
+  }
+
+  @push_bool(code != 0)
+}
+
+internal fn Tape.pop_int(edit self) -> Int {
+  claim every code: u64 {
+    every before: Tape {
+      if (old self).ends_with_code(code, before) {
+        succeeds and result == leb128.from_zigzag(code) and self == before
+      }
+    }
+  }
+
+  if not @pop_bool() { return 0 }
+  width = Int(@pop_bits(width_bits))
+  leb128.from_zigzag(with_leading_one(@pop_bits(width), width))
+}
+
+fn Tape.push_bits(edit self, bits: u64, width: Width) {
+  require (bits >> width) == 0
+
+  claim @size_in_bits() == (old self).size_in_bits() + width
+  claim @newest(width) == bits and @without(width) == old self
+
+  room = 64 - @used
+  if width < room {
+    @top |= bits <<% @used
+    @used += width
+  } else {
+    @full.push(@top | (bits <<% @used))
+    @top = bits >> room
+    @used = width - room
+  }
+}
+
+fn Tape.pop_bits(edit self, width: Width) -> u64 {
+  claim fails == ((old self).size_in_bits() < width)
+  claim if succeeds {
+    result == (old self).newest(width) and self == (old self).without(width)
+  }
+
+  if width <= @used {
+    @used -= width
+    bits = @top >> @used
+    @top = low_bits(@top, @used)
+    return bits
+  }
+
+  word = @full.pop() else fail RanOut {}
+  from_word = width - @used
+  @used = 64 - from_word
+  bits = (word >> @used) | (@top <<% from_word)
+  @top = low_bits(word, @used)
+  bits
+}
+
+fn low_bits(word: u64, width: Width) -> u64 { word & ((u64(1) << width) - 1) }
+
+fn with_leading_one(digits: u64, width: Width) -> u64 { (u64(1) << width) | digits }
+
+// The rest is for the claims above.
+
+// The newest bits of a tape that has at least that many.
+spec fn Tape.newest(self, width: Width) -> u64 {
+  opaque
+
+  if width <= @used { return @top >> (@used - width) }
+  word = @full.last() else return 0
+  (word >> (64 + @used - width)) | (@top <<% (width - @used))
+}
+
+// What's left without those bits.
+spec fn Tape.without(self, width: Width) -> Tape {
+  opaque
+
+  if width <= @used {
+    return Tape { full: @full, top: low_bits(@top, @used - width), used: @used - width }
+  }
+
+  word = @full.last() else return self
+  used = 64 + @used - width
+  Tape { full: @full[..@full.size - 1], top: low_bits(word, used), used }
+}
+
+// Whether this tape is `before` with a number's code pushed on it.
+spec fn Tape.ends_with_code(self, code: u64, before: Tape) -> Bool {
+  if @size_in_bits() < 1 { return false }
+  rest = @without(1)
+  if @newest(1) != 1 { return code == 0 and rest == before }
+  width = Int(rest.newest(width_bits))
+  digits = rest.without(width_bits)
+  rest.size_in_bits() >= width_bits
+    and width < 64
+    and digits.size_in_bits() >= width
+    and with_leading_one(digits.newest(width), width) == code
+    and digits.without(width) == before
+}
