@@ -2,8 +2,13 @@
 
 pub module
 
+import ./cells
 import ./tape
 
 // What forward runs have destroyed. It's a stack, so one tape serves any number of runs, of any
 // procedures, which are undone newest first.
 pub type Tape = tape.Tape
+
+// What a state or an event has to be. Any `data` record is. A record with private fields lends them
+// with the line `pub Shop is Cells { may read, edit }`.
+pub trait Cells = cells.Cells

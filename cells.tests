@@ -1,0 +1,41 @@
+data Room { is_lit: Bool, degrees: F64 }
+data House { name: Text, visits: Int, rooms: List<Room>, locks: [Int; 2] }
+
+fn house() -> House {
+  rooms = [Room { is_lit: true, degrees: 20.5 }, Room { is_lit: false, degrees: -0.0 }]
+  House { name: "Rose Cottage", visits: 7, rooms, locks: [1, 2] }
+}
+
+fn shape_at<T: Cells>(path: [Int]) -> Shape { T.shape(path) }
+fn load(path: [Int]) -> Int? { Cells.load(house(), path) }
+
+test "a type's shape is known at every depth" {
+  expect shape_at<House>([]) == :record(["name", "visits", "rooms", "locks"])
+  expect shape_at<House>([0]) == :other
+  expect shape_at<House>([1]) == :cell(:int)
+  expect shape_at<House>([2]) == :list and shape_at<House>([3]) == :list
+  expect shape_at<House>([2, 0, 0]) == :cell(:bool)
+  expect shape_at<House>([2, 0, 1]) == :cell(:float)
+}
+
+test "a path finds a cell's word, or a list's size" {
+  expect load([1]) == 7 and load([3, 1]) == 2
+  expect load([2, 0, 0]) == 1 and load([2, 1, 0]) == 0
+  expect load([2, 0, 1]) == from_float(20.5)
+  expect load([2]) == 2
+}
+
+expect load([2, each(-1, 2), 0]) is none and load([3, each(-1, 2)]) is none
+
+test "a store changes just its own cell" {
+  var changed = house(), expected = house()
+  Cells.store(edit changed, [2, 1, 0], from_bool(true))
+  Cells.store(edit changed, [3, 0], -9)
+  expected.rooms[1].is_lit = true
+  expected.locks[0] = -9
+  expect changed == expected
+}
+
+test "a float's word keeps all of it" (value: F64) {
+  expect to_float(from_float(value)).bits() == value.bits()
+}
