@@ -2,8 +2,15 @@
 
 pub module
 
+part expressions
+
 import ./cells
+import ./problems
+import ./syntax { Node, Operator }
 import ./tape
+
+pub type Refusal = problems.Refusal
+pub type Fault = problems.Fault
 
 // What forward runs have destroyed. It's a stack, so one tape serves any number of runs, of any
 // procedures, which are undone newest first.

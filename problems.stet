@@ -1,0 +1,26 @@
+// The ways in which building or running a procedure can fail.
+
+// Why a procedure can't be built. Each case holds the expression that's at fault, as text.
+pub type Refusal = no_such_field(Text) | wrong_type(expression: Text, expected: Text)
+
+Refusal is Shown {
+  fn text(self) -> Text {
+    match self {
+      :no_such_field(place) => "{place} doesn't exist"
+      :wrong_type(expression, expected) => "{expression} has to be {expected}"
+    }
+  }
+}
+
+// Why a forward run stopped. The state and the tape are as they were before it.
+pub type Fault = out_of_range(Text) | overflow | division_by_zero
+
+Fault is Shown {
+  fn text(self) -> Text {
+    match self {
+      :out_of_range(place) => "an index is out of range in {place}"
+      :overflow => "a result doesn't fit in an Int"
+      :division_by_zero => "an Int is divided by zero"
+    }
+  }
+}

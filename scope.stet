@@ -1,0 +1,96 @@
+// Turns what the programmer wrote into terms, by checking it against the state's and the event's
+// types.
+
+import ./cells { Cells, Kind, Shape }
+import ./problems { Refusal }
+import ./syntax { Node, Operator, Root }
+import ./terms { Place, Term }
+
+// What an expression can name.
+pub data Scope<S: Cells, E: Cells> {}
+
+// Returns the term of an expression that has to be of one kind.
+pub fn Scope.term(self, node: Node, expected: Kind) -> Term fails Refusal {
+  (term, kind) = @any_term(node)
+  if kind != expected { fail wrong_type(node, described(expected)) }
+  term
+}
+
+fn Scope.any_term(self, node: Node) -> (Term, Kind) fails Refusal {
+  match node {
+    :constant(kind, word) => (:constant(word), kind)
+    :root(_) | :field(_, _) | :item(_, _) => {
+      (place, kind) = @cell(node)
+      (:load(place), kind)
+    }
+    :size(list) => (:load(@list(list)), :int)
+    :binary(operator, left, right) => {
+      (first, kind) = @any_term(left)
+      second = @term(right, kind)
+      result_kind = kind_of_result(operator, kind)
+        else fail wrong_type(left, "of a type that has `{operator.symbol}`")
+      (:binary(operator, kind, first, second), result_kind)
+    }
+    :negation(value) => (:negation(@term(value, :bool)), :bool)
+    :to_float(value) => (:to_float(@term(value, :int)), :float)
+    :call(function, arguments) => (:call(function, arguments.map(each => @term(each, :int))), :int)
+  }
+}
+
+table kind_of_result(operator: Operator, sides: Kind) -> Kind? {
+  :plus or :minus or :times or :divided_by or :remainder | :int          => :int
+  :plus or :minus or :times or :divided_by | :float                      => :float
+  :is_below or :is_at_most or :is_above or :is_at_least | :int or :float => :bool
+  :equals                                  | _                           => :bool
+  :and_also or :or_else                    | :bool                       => :bool
+  _                                        | _                           => none
+}
+
+fn Scope.cell(self, node: Node) -> (Place, Kind) fails Refusal {
+  place = @place(node)
+  :cell(kind) = @shape(place) else fail wrong_type(node, "an Int, a Bool or an F64")
+  (place, kind)
+}
+
+fn Scope.list(self, node: Node) -> Place fails Refusal {
+  place = @place(node)
+  if @shape(place) != :list { fail wrong_type(node, "a list") }
+  place
+}
+
+fn Scope.place(self, node: Node) -> Place fails Refusal {
+  match node {
+    :root(root) => Place { root, path: [], name: "{node}" }
+    :field(record, name) => {
+      parent = @place(record)
+      :record(names) = @shape(parent) else fail wrong_type(record, "a record that lends its fields")
+      position = names.find(name) else fail Refusal.no_such_field("{node}")
+      inside(parent, :constant(position), node)
+    }
+    :item(list, index) => inside(@list(list), @term(index, :int), node)
+    else => fail wrong_type(node, "a field or an item")
+  }
+}
+
+fn inside(parent: Place, take key: Term, node: Node) -> Place {
+  var path = copy parent.path
+  path.push(key)
+  Place { root: parent.root, path, name: "{node}" }
+}
+
+fn Scope.shape(self, place: Place) -> Shape {
+  // Every item of a list has the same shape, so item 0 stands for one that isn't known yet.
+  path = place.path.map(key => if key is :constant(known) { known } else { 0 })
+  match place.root {
+    :state => S.shape(path)
+    :event => E.shape(path)
+  }
+}
+
+table described(kind: Kind) -> Str {
+  :int   => "an Int"
+  :bool  => "a Bool"
+  :float => "an F64"
+}
+
+fn wrong_type(node: Node, expected: Str) -> Refusal { :wrong_type("{node}", expected) }

@@ -1,0 +1,103 @@
+// Expressions whose names and types have been checked, and how to work out their values.
+
+import ./cells { Cells, Kind, from_bool, from_float, to_bool, to_float }
+import ./problems { Fault }
+import ./syntax { Operator, Root }
+
+pub type Term =
+  | constant(Int)
+  | load(Place)
+  | binary(Operator, Kind, Term, Term)  // The kind is that of both sides.
+  | negation(Term)
+  | to_float(Term)
+  | call(fn([Int]) -> Int, List<Term>)
+
+// A field's position is a constant in the path. The name is only for messages.
+pub data Place { root: Root, path: List<Term>, name: Text }
+
+// Returns a term's value as a word. The stack is room for paths and arguments, and is as it was
+// afterward, unless the call fails.
+pub fn evaluate<S: Cells, E: Cells>(term: Term, state: S, event: E, edit stack: List<Int>) -> Int
+    fails Fault {
+  match term {
+    :constant(word) => word
+    :load(place) => {
+      start = stack.size
+      push_values(place.path, state, event, edit stack)
+      found = match place.root {
+        :state => state.load(stack[start..])
+        :event => event.load(stack[start..])
+      }
+
+      stack.truncate(start)
+      found else fail Fault.out_of_range(place.name)
+    }
+    :binary(operator, kind, left, right) => {
+      first = evaluate(left, state, event, edit stack)
+      if is_settled_by(operator, first) { return first }
+      second = evaluate(right, state, event, edit stack)
+      if kind == :float {
+        on_floats(operator, to_float(first), to_float(second))
+      } else {
+        on_ints(operator, first, second)
+      }
+    }
+    :negation(value) => from_bool(not to_bool(evaluate(value, state, event, edit stack)))
+    :to_float(value) => from_float(F64(evaluate(value, state, event, edit stack)))
+    :call(function, arguments) => {
+      start = stack.size
+      push_values(arguments, state, event, edit stack)
+      word = function(stack[start..])
+      stack.truncate(start)
+      word
+    }
+  }
+}
+
+pub fn push_values<S: Cells, E: Cells>(terms: [Term], state: S, event: E, edit stack: List<Int>)
+    fails Fault {
+  for term in terms {
+    // Most are fields' positions, which aren't worth a call.
+    word = if term is :constant(known) { known } else { evaluate(term, state, event, edit stack) }
+    stack.push(word)
+  }
+}
+
+// The right side is then skipped, so that the left can guard an index or a division in it.
+fn is_settled_by(operator: Operator, left: Int) -> Bool {
+  (operator == :and_also and not to_bool(left)) or (operator == :or_else and to_bool(left))
+}
+
+// This serves for Bools too, whose words are 0 and 1.
+pub fn on_ints(operator: Operator, left: Int, right: Int) -> Int fails Fault {
+  match operator {
+    :plus => left.checked_add(right) else fail Fault.overflow
+    :minus => left.checked_sub(right) else fail Fault.overflow
+    :times => left.checked_mul(right) else fail Fault.overflow
+    :divided_by | :remainder if right == 0 => fail Fault.division_by_zero
+    :divided_by => left.checked_div(right) else fail Fault.overflow
+    :remainder => if right == -1 { 0 } else { left % right }
+    :equals => from_bool(left == right)
+    :is_below => from_bool(left < right)
+    :is_at_most => from_bool(left <= right)
+    :is_above => from_bool(left > right)
+    :is_at_least => from_bool(left >= right)
+    :and_also => left & right
+    :or_else => left | right
+  }
+}
+
+fn on_floats(operator: Operator, left: F64, right: F64) -> Int {
+  match operator {
+    :plus => from_float(left + right)
+    :minus => from_float(left - right)
+    :times => from_float(left * right)
+    :divided_by => from_float(left / right)
+    :equals => from_bool(left == right)
+    :is_below => from_bool(left < right)
+    :is_at_most => from_bool(left <= right)
+    :is_above => from_bool(left > right)
+    :is_at_least => from_bool(left >= right)
+    :remainder | :and_also | :or_else => panic("the scope refuses these for floats")
+  }
+}
