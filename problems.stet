@@ -1,13 +1,17 @@
 // The ways in which building or running a procedure can fail.
 
 // Why a procedure can't be built. Each case holds the expression that's at fault, as text.
-pub type Refusal = no_such_field(Text) | wrong_type(expression: Text, expected: Text)
+pub type Refusal =
+  | no_such_field(Text)
+  | wrong_type(expression: Text, expected: Text)
+  | writes_event(Text)
 
 Refusal is Shown {
   fn text(self) -> Text {
     match self {
       :no_such_field(place) => "{place} doesn't exist"
       :wrong_type(expression, expected) => "{expression} has to be {expected}"
+      :writes_event(place) => "{place} is part of the event, which can only be read"
     }
   }
 }
@@ -22,5 +26,14 @@ Fault is Shown {
       :overflow => "a result doesn't fit in an Int"
       :division_by_zero => "an Int is divided by zero"
     }
+  }
+}
+
+// A backward run found that the state, the event or the tape isn't what the forward run left.
+pub data Mismatch {}
+
+Mismatch is Shown {
+  fn text(self) -> Text {
+    "the state, the event or the tape isn't what the forward run left"
   }
 }

@@ -2,15 +2,19 @@
 
 pub module
 
-part expressions
+part expressions, steps
 
 import ./cells
+import ./machine { Machine }
+import ./plan { Action }
 import ./problems
-import ./syntax { Node, Operator }
+import ./scope { Scope }
+import ./syntax { Node, Operator, Statement }
 import ./tape
 
 pub type Refusal = problems.Refusal
 pub type Fault = problems.Fault
+pub type Mismatch = problems.Mismatch
 
 // What forward runs have destroyed. It's a stack, so one tape serves any number of runs, of any
 // procedures, which are undone newest first.
@@ -19,3 +23,28 @@ pub type Tape = tape.Tape
 // What a state or an event has to be. Any `data` record is. A record with private fields lends them
 // with the line `pub Shop is Cells { may read, edit }`.
 pub trait Cells = cells.Cells
+
+// Steps that have been checked against a type of state and a type of event. It holds nothing from
+// any run, so it can be built once and shared.
+pub type Procedure<State: Cells + Owned, Event: Cells> { actions: List<Action> }
+
+// Checks the steps, and decides what a run of them has to save.
+pub fn Procedure.new(steps: [Step]) -> Procedure<State, Event> fails Refusal {
+  Procedure { actions: plan.compile(statement_of(steps), Scope<State, Event> {}) }
+}
+
+// Runs the steps, and adds what they destroy to the tape. If it fails, it has changed nothing.
+pub fn Procedure.forward(self, edit state: State, event: Event, edit tape: Tape) fails Fault {
+  var runner = Machine<State, Event>.new(event)
+  runner.run(@actions, edit state, edit tape)
+}
+
+// Undoes the latest forward run that's not yet undone, and takes what it saved off the tape. That
+// has to be a run of this procedure with this event, and the state has to be as it left it.
+//
+// The tape is too small to show every mistake in that. If one does show, this fails, and the state
+// and the tape may be partly undone.
+pub fn Procedure.backward(self, edit state: State, event: Event, edit tape: Tape) fails Mismatch {
+  var runner = Machine<State, Event>.new(event)
+  runner.undo(@actions, edit state, edit tape) catch _ { fail Mismatch {} }
+}

@@ -16,6 +16,13 @@ pub fn Scope.term(self, node: Node, expected: Kind) -> Term fails Refusal {
   term
 }
 
+// Returns a cell that a step is to write.
+pub fn Scope.target(self, node: Node) -> (Place, Kind) fails Refusal {
+  (place, kind) = @cell(node)
+  if place.root == :event { fail Refusal.writes_event(place.name) }
+  (place, kind)
+}
+
 fn Scope.any_term(self, node: Node) -> (Term, Kind) fails Refusal {
   match node {
     :constant(kind, word) => (:constant(word), kind)

@@ -48,3 +48,5 @@ Node is Shown {
     }
   }
 }
+
+pub type Statement = sequence(List<Statement>) | overwrite(target: Node, value: Node)

@@ -1,0 +1,97 @@
+// Runs actions forward and backward. An action that fails on its way forward has changed nothing.
+
+import ./cells { Cells, Kind, from_bool, to_bool }
+import ./plan { Action, Overwrite, Recalled }
+import ./problems { Fault }
+import ./tape { RanOut, Tape }
+import ./terms { Place, evaluate, push_values }
+
+// Enough for most procedures, so that a run allocates once.
+const usual_stack_size = 32
+
+// One run. The stack is room for the paths and the values of the action that's under way.
+pub type Machine<S: Cells, E: Cells> { event: read E, stack: List<Int> }
+
+pub fn Machine.new(event: read E) -> Machine<S, E> {
+  var stack = List<Int>()
+  stack.reserve(usual_stack_size)
+  Machine { event, stack }
+}
+
+pub fn Machine.run(edit self, actions: [Action], edit state: S, edit tape: Tape) fails Fault {
+  base = @stack.size
+  for done, action in actions {
+    match action {
+      :overwrite(overwrite) => @run_overwrite(overwrite, edit state, edit tape)
+    } catch fault {
+      @stack.truncate(base)
+      @take_back(actions[..done], edit state, edit tape)
+      fail fault
+    }
+  }
+}
+
+// Only fails if the state, the event or the tape isn't what a run of the actions left.
+pub fn Machine.undo(edit self, actions: [Action], edit state: S, edit tape: Tape)
+    fails Fault | RanOut {
+  for action in reverse actions {
+    match action {
+      :overwrite(overwrite) => @undo_overwrite(overwrite, edit state, edit tape)
+    }
+  }
+}
+
+fn Machine.take_back(edit self, actions: [Action], edit state: S, edit tape: Tape) {
+  @undo(actions, edit state, edit tape) catch _ {
+    panic("actions that have just run can be undone")
+  }
+}
+
+fn Machine.run_overwrite(edit self, overwrite: Overwrite, edit state: S, edit tape: Tape) {
+  start = @stack.size
+  new_word = evaluate(overwrite.value, state, @event, edit @stack)
+  push_values(overwrite.target.path, state, @event, edit @stack)
+  path = @stack[start..]
+  old_word = load(state, overwrite.target, path)
+  state.store(path, new_word)
+
+  // A difference is meant to wrap, since undoing it wraps back.
+  if overwrite.kind == :bool {
+    tape.push_bool(to_bool(old_word))
+  } else {
+    tape.push_int(old_word -% new_word)
+  }
+
+  for level, key in reverse overwrite.keys {
+    if key.is_saved { tape.push_int(path[level]) }
+  }
+
+  @stack.truncate(start)
+}
+
+fn Machine.undo_overwrite(edit self, overwrite: Overwrite, edit state: S, edit tape: Tape) {
+  start = @stack.size
+  for key in overwrite.keys {
+    word = @recall_int(key, state, edit tape)
+    @stack.push(word)
+  }
+
+  path = @stack[start..]
+  new_word = load(state, overwrite.target, path)
+  old_word = if overwrite.kind == :bool {
+    from_bool(tape.pop_bool())
+  } else {
+    new_word +% tape.pop_int()
+  }
+
+  state.store(path, old_word)
+  @stack.truncate(start)
+}
+
+fn Machine.recall_int(edit self, number: Recalled, state: S, edit tape: Tape) -> Int {
+  if number.is_saved { tape.pop_int() } else { evaluate(number.term, state, @event, edit @stack) }
+}
+
+fn load<S: Cells>(state: S, place: Place, path: [Int]) -> Int {
+  state.load(path) else fail Fault.out_of_range(place.name)
+}

@@ -1,0 +1,76 @@
+import reversible { Cells, Fault, Mismatch, Procedure, Refusal, Tape, event, sequence, set, state }
+import ./helpers { Outcome, Pick, World, build, fault_of, round_trip }
+
+const x = state("x")
+const y = state("y")
+const items = state("items")
+
+test "an overwrite is undone, whatever it destroyed" (before: Int, after: Int) {
+  outcome = round_trip([set(x, after)], World { x: before })
+  expect outcome.world == World { x: after } and outcome.bits <= 70
+}
+
+test "a small change to a large number saves little" {
+  start = World { x: 1_000_000_000_000 }
+  expect round_trip([set(x, 1_000_000_000_000)], start).bits == 1
+  expect round_trip([set(x, 1_000_000_000_003)], start).bits == 9
+}
+
+test "a Bool saves one bit" (before: Bool, after: Bool) {
+  outcome = round_trip([set(state("is_on"), after)], World { is_on: before })
+  expect outcome == Outcome { world: World { is_on: after }, bits: 1 }
+}
+
+test "a float comes back to the last bit" {
+  level = state("level")
+  start = World { level: each(0.1, -0.0, 1e300, F64.infinity()) }
+  expect round_trip([set(level, level.plus(1e17))], start).world.level == start.level + 1e17
+}
+
+test "steps run in order, and are undone in the opposite order" {
+  steps = [set(x, y), sequence([set(y, 5), sequence([]), set(x, x.times(y))])]
+  expect round_trip(steps, World { x: 1, y: 2 }).world == World { x: 10, y: 5 }
+}
+
+test "an index that the overwrite leaves alone isn't saved" {
+  outcome = round_trip([set(items.at(x), 7)], World { x: 1, items: [0, 7] })
+  expect outcome.bits == 1
+}
+
+test "an overwrite may move its own target" {
+  outcome = round_trip([set(items.at(items.at(0)), 2)], World { items: [0, 8, 9] })
+  expect outcome.world.items == [2, 8, 9]
+}
+
+test "a run that fails takes back its earlier steps" {
+  steps = [set(x, 1), set(y, 2), set(items.at(event("i")), 3)]
+  fault = fault_of(steps, World { items: [0] }, Pick { i: each(-1, 1) })
+  expect fault == Fault.out_of_range("state.items[event.i]")
+}
+
+test "only a cell of the state can be written, and only with its own type" {
+  expect build(set(event("i"), 1)) fails Refusal.writes_event("event.i")
+  expect build(set(x, true)) fails Refusal.wrong_type("true", "an Int")
+  expect build(
+    set(each(items, items.size(), x.plus(1), state("label")), 1)
+  ) fails Refusal.wrong_type(_, _)
+}
+
+test "going back past the first run is a mismatch" {
+  var world = World {}, tape = Tape.new()
+  procedure = Procedure<World, Pick>.new([set(x, 1)])
+  expect procedure.backward(edit world, Pick {}, edit tape) fails Mismatch {}
+}
+
+type Safe { code: Int }
+
+Safe is Cells { may read, edit }
+
+test "a record can lend its private fields" {
+  var safe = Safe { code: 1234 }, tape = Tape.new()
+  procedure = Procedure<Safe, Pick>.new([set(state("code"), event("i"))])
+  procedure.forward(edit safe, Pick { i: 7 }, edit tape)
+  expect safe.code == 7
+  procedure.backward(edit safe, Pick { i: 7 }, edit tape)
+  expect safe.code == 1234
+}
