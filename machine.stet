@@ -1,7 +1,8 @@
 // Runs actions forward and backward. An action that fails on its way forward has changed nothing.
 
 import ./cells { Cells, Kind, from_bool, to_bool }
-import ./plan { Action, Overwrite, Recalled }
+import ./changes { Direction }
+import ./plan { Action, Overwrite, Recalled, Update }
 import ./problems { Fault }
 import ./tape { RanOut, Tape }
 import ./terms { Place, evaluate, push_values }
@@ -23,6 +24,7 @@ pub fn Machine.run(edit self, actions: [Action], edit state: S, edit tape: Tape)
   for done, action in actions {
     match action {
       :overwrite(overwrite) => @run_overwrite(overwrite, edit state, edit tape)
+      :update(update) => @run_update(update, edit state)
     } catch fault {
       @stack.truncate(base)
       @take_back(actions[..done], edit state, edit tape)
@@ -37,6 +39,7 @@ pub fn Machine.undo(edit self, actions: [Action], edit state: S, edit tape: Tape
   for action in reverse actions {
     match action {
       :overwrite(overwrite) => @undo_overwrite(overwrite, edit state, edit tape)
+      :update(update) => @undo_update(update, edit state)
     }
   }
 }
@@ -88,6 +91,75 @@ fn Machine.undo_overwrite(edit self, overwrite: Overwrite, edit state: S, edit t
   @stack.truncate(start)
 }
 
+fn Machine.run_update(edit self, update: Update, edit state: S) {
+  start = @stack.size
+  @push_frame(update, state)
+  @apply(update, :forward, start, edit state)
+  if update.needs_check and not @is_frame_current(update, start, state) {
+    @apply(update, :backward, start, edit state)
+    fail Fault.changes_own_operand(names_of(update.targets))
+  }
+
+  @stack.truncate(start)
+}
+
+fn Machine.undo_update(edit self, update: Update, edit state: S) {
+  start = @stack.size
+  @push_frame(update, state)
+  @apply(update, :backward, start, edit state)
+  @stack.truncate(start)
+}
+
+// A frame is all that an update works from: its targets' paths, its operands, and its targets'
+// values.
+fn Machine.push_frame(edit self, update: Update, state: S) {
+  var at = @stack.size
+  for target in update.targets { push_values(target.path, state, @event, edit @stack) }
+  push_values(update.operands, state, @event, edit @stack)
+  for target in update.targets {
+    word = load(state, target, @stack[at..at + target.path.size])
+    @stack.push(word)
+    at += target.path.size
+  }
+}
+
+// Changes the values in the frame that begins at `start`, and stores them. Going backward stores
+// them in the opposite order, so that a record's `where` only meets values that it has met before.
+fn Machine.apply(edit self, update: Update, direction: Direction, start: Int, edit state: S) {
+  values = @stack.size - update.targets.size
+  operands = values - update.operands.size
+  update.change.apply(direction, edit @stack[values..], @stack[operands..values])
+  if direction == :forward {
+    var at = start
+    for index, target in update.targets {
+      state.store(@stack[at..at + target.path.size], @stack[values + index])
+      at += target.path.size
+    }
+  } else {
+    var end = operands
+    for index, target in reverse update.targets {
+      state.store(@stack[end - target.path.size..end], @stack[values + index])
+      end -= target.path.size
+    }
+  }
+}
+
+// Whether the backward run would find the same frame as the one that begins at `start`.
+fn Machine.is_frame_current(edit self, update: Update, start: Int, state: S) -> Bool {
+  end = @stack.size
+
+  // It didn't fail before the update, so a fault means that something it reads has changed.
+  is_same = {
+    @push_frame(update, state)
+    @stack[start..end] == @stack[end..]
+  } catch Fault(_) {
+    false
+  }
+
+  @stack.truncate(end)
+  is_same
+}
+
 fn Machine.recall_int(edit self, number: Recalled, state: S, edit tape: Tape) -> Int {
   if number.is_saved { tape.pop_int() } else { evaluate(number.term, state, @event, edit @stack) }
 }
@@ -95,3 +167,5 @@ fn Machine.recall_int(edit self, number: Recalled, state: S, edit tape: Tape) ->
 fn load<S: Cells>(state: S, place: Place, path: [Int]) -> Int {
   state.load(path) else fail Fault.out_of_range(place.name)
 }
+
+fn names_of(places: [Place]) -> Text { places.map(place => place.name).join(" and ") }

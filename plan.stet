@@ -1,13 +1,14 @@
 // Compiles statements into actions, which say what each run has to save.
 
 import ./cells { Cells, Kind }
-import ./footprint { may_change }
+import ./changes { Change }
+import ./footprint { may_change, reads }
 import ./problems { Refusal }
 import ./scope { Scope }
 import ./syntax { Node, Statement }
 import ./terms { Place, Term }
 
-pub type Action = | overwrite(Overwrite)
+pub type Action = overwrite(Overwrite) | update(Update)
 
 // A term that the backward run needs too. It's saved if the action may change it, and otherwise
 // it's worked out again.
@@ -15,6 +16,9 @@ pub data Recalled { term: Term, is_saved: Bool }
 
 // `keys` is the target's path. An overwrite can move its own target, as `next[next[0]] = 0` can.
 pub data Overwrite { target: Place, keys: List<Recalled>, kind: Kind, value: Term }
+
+// An invertible step. It needs a check if only a run can tell whether it changes an operand.
+pub data Update { change: Change, targets: List<Place>, operands: List<Term>, needs_check: Bool }
 
 pub fn compile<S: Cells, E: Cells>(statement: Statement, scope: Scope<S, E>) -> List<Action>
     fails Refusal {
@@ -25,7 +29,23 @@ pub fn compile<S: Cells, E: Cells>(statement: Statement, scope: Scope<S, E>) -> 
       keys = place.path.map(key => recalled(key, [place]))
       [:overwrite(Overwrite { target: place, keys, kind, value: scope.term(value, kind) })]
     }
+    :update(change, targets, operands) => {
+      kind = change.kind() else scope.target(targets[0]).1
+      places = targets.map(target => scope.target_of_kind(target, kind))
+      [:update(plan_update(change, places, operands.map(operand => scope.term(operand, :int))))]
+    }
   }
+}
+
+fn plan_update(take change: Change, take targets: List<Place>, take operands: List<Term>) -> Update
+    fails Refusal {
+  inputs = operands + targets.flat_map(target => target.path)
+  for place in inputs.flat_map(reads) {
+    if targets.has(place) { fail Refusal.changes_own_operand(place.name) }
+  }
+
+  needs_check = inputs.any(input => may_change(targets, input))
+  Update { change, targets, operands, needs_check }
 }
 
 fn recalled(term: Term, writes: [Place]) -> Recalled {

@@ -5,6 +5,7 @@ pub type Refusal =
   | no_such_field(Text)
   | wrong_type(expression: Text, expected: Text)
   | writes_event(Text)
+  | changes_own_operand(Text)
 
 Refusal is Shown {
   fn text(self) -> Text {
@@ -12,12 +13,13 @@ Refusal is Shown {
       :no_such_field(place) => "{place} doesn't exist"
       :wrong_type(expression, expected) => "{expression} has to be {expected}"
       :writes_event(place) => "{place} is part of the event, which can only be read"
+      :changes_own_operand(place) => own_operand_message(place)
     }
   }
 }
 
 // Why a forward run stopped. The state and the tape are as they were before it.
-pub type Fault = out_of_range(Text) | overflow | division_by_zero
+pub type Fault = out_of_range(Text) | overflow | division_by_zero | changes_own_operand(Text)
 
 Fault is Shown {
   fn text(self) -> Text {
@@ -25,8 +27,13 @@ Fault is Shown {
       :out_of_range(place) => "an index is out of range in {place}"
       :overflow => "a result doesn't fit in an Int"
       :division_by_zero => "an Int is divided by zero"
+      :changes_own_operand(place) => own_operand_message(place)
     }
   }
+}
+
+fn own_operand_message(place: Str) -> Text {
+  "an invertible step on {place} changes its own operand"
 }
 
 // A backward run found that the state, the event or the tape isn't what the forward run left.

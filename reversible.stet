@@ -5,6 +5,7 @@ pub module
 part expressions, steps
 
 import ./cells
+import ./changes { Change }
 import ./machine { Machine }
 import ./plan { Action }
 import ./problems

@@ -23,6 +23,12 @@ pub fn Scope.target(self, node: Node) -> (Place, Kind) fails Refusal {
   (place, kind)
 }
 
+pub fn Scope.target_of_kind(self, node: Node, expected: Kind) -> Place fails Refusal {
+  (place, kind) = @target(node)
+  if kind != expected { fail wrong_type(node, described(expected)) }
+  place
+}
+
 fn Scope.any_term(self, node: Node) -> (Term, Kind) fails Refusal {
   match node {
     :constant(kind, word) => (:constant(word), kind)

@@ -13,4 +13,26 @@ pub fn set(target: Expr, value: any Value) -> Step {
   Step { statement: :overwrite(target.node, node_of(value)) }
 }
 
+// The steps below destroy nothing, so they save nothing. That's only so if a step leaves its
+// operands alone, which include the indexes of its targets. One that doesn't is refused: when the
+// procedure is built if it names the same place twice, and otherwise by the run in which it
+// happens.
+
+// These two are for Ints. Adding floats rounds, so write that with `set`.
+pub fn add(target: Expr, amount: any Value) -> Step { update(:add, [target], [amount.expr()]) }
+
+pub fn subtract(target: Expr, amount: any Value) -> Step {
+  update(:subtract, [target], [amount.expr()])
+}
+
+// Exchanges two cells of the same type.
+pub fn swap(a: Expr, b: Expr) -> Step { update(:swap, [a, b], []) }
+
+// Flips a Bool.
+pub fn toggle(target: Expr) -> Step { update(:toggle, [target], []) }
+
+fn update(take change: Change, targets: [Expr], operands: [Expr]) -> Step {
+  Step { statement: :update(change, nodes(targets), nodes(operands)) }
+}
+
 fn statement_of(steps: [Step]) -> Statement { :sequence(steps.map(step => step.statement)) }

@@ -1,6 +1,7 @@
 // A procedure as its programmer wrote it, before any name or type has been checked.
 
 import ./cells { Kind }
+import ./changes { Change }
 
 pub type Root = state | event
 
@@ -49,4 +50,7 @@ Node is Shown {
   }
 }
 
-pub type Statement = sequence(List<Statement>) | overwrite(target: Node, value: Node)
+pub type Statement =
+  | sequence(List<Statement>)
+  | overwrite(target: Node, value: Node)
+  | update(Change, targets: List<Node>, operands: List<Node>)

@@ -1,0 +1,27 @@
+// What the invertible steps do to their targets' values.
+
+import ./cells { Kind }
+import ./problems { Fault }
+
+pub type Change = add | subtract | swap | toggle
+pub type Direction = forward | backward
+
+// The kind that its targets have to be, or none if they only have to match each other.
+pub fn Change.kind(self) -> Kind? {
+  match self {
+    :add | :subtract => :int
+    :toggle => :bool
+    :swap => none
+  }
+}
+
+pub fn Change.apply(self, direction: Direction, edit values: [Int], operands: [Int]) fails Fault {
+  match (self, direction) {
+    (:add, :forward) | (:subtract, :backward) =>
+      values[0] = values[0].checked_add(operands[0]) else fail Fault.overflow
+    (:subtract, :forward) | (:add, :backward) =>
+      values[0] = values[0].checked_sub(operands[0]) else fail Fault.overflow
+    (:swap, _) => values.swap(0, 1)
+    (:toggle, _) => values[0] ^= 1
+  }
+}
