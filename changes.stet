@@ -3,13 +3,16 @@
 import ./cells { Kind }
 import ./problems { Fault }
 
-pub type Change = add | subtract | swap | toggle
+// Changes its targets' values, given its operands'.
+pub type Transform = fn(edit [Int], [Int])
+
+pub type Change = add | subtract | swap | toggle | custom(forward: Transform, backward: Transform)
 pub type Direction = forward | backward
 
 // The kind that its targets have to be, or none if they only have to match each other.
 pub fn Change.kind(self) -> Kind? {
   match self {
-    :add | :subtract => :int
+    :add | :subtract | :custom(_, _) => :int
     :toggle => :bool
     :swap => none
   }
@@ -23,5 +26,7 @@ pub fn Change.apply(self, direction: Direction, edit values: [Int], operands: [I
       values[0] = values[0].checked_sub(operands[0]) else fail Fault.overflow
     (:swap, _) => values.swap(0, 1)
     (:toggle, _) => values[0] ^= 1
+    (:custom(transform, _), :forward) | (:custom(_, transform), :backward) =>
+      transform(edit values, operands)
   }
 }

@@ -94,9 +94,11 @@ fn Machine.undo_overwrite(edit self, overwrite: Overwrite, edit state: S, edit t
 fn Machine.run_update(edit self, update: Update, edit state: S) {
   start = @stack.size
   @push_frame(update, state)
-  @apply(update, :forward, start, edit state)
+  if update.change is :custom(_, _) { @apply_and_verify(update) } else { @apply(update, :forward) }
+  @store(update, :forward, start, edit state)
   if update.needs_check and not @is_frame_current(update, start, state) {
-    @apply(update, :backward, start, edit state)
+    @apply(update, :backward)
+    @store(update, :backward, start, edit state)
     fail Fault.changes_own_operand(names_of(update.targets))
   }
 
@@ -106,7 +108,8 @@ fn Machine.run_update(edit self, update: Update, edit state: S) {
 fn Machine.undo_update(edit self, update: Update, edit state: S) {
   start = @stack.size
   @push_frame(update, state)
-  @apply(update, :backward, start, edit state)
+  @apply(update, :backward)
+  @store(update, :backward, start, edit state)
   @stack.truncate(start)
 }
 
@@ -123,12 +126,36 @@ fn Machine.push_frame(edit self, update: Update, state: S) {
   }
 }
 
-// Changes the values in the frame that begins at `start`, and stores them. Going backward stores
-// them in the opposite order, so that a record's `where` only meets values that it has met before.
-fn Machine.apply(edit self, update: Update, direction: Direction, start: Int, edit state: S) {
+// Changes the values of the frame that's on top of the stack.
+fn Machine.apply(edit self, update: Update, direction: Direction) {
   values = @stack.size - update.targets.size
   operands = values - update.operands.size
   update.change.apply(direction, edit @stack[values..], @stack[operands..values])
+}
+
+// Goes forward as `apply` does, and then tries going backward on a copy.
+fn Machine.apply_and_verify(edit self, update: Update) {
+  end = @stack.size
+  values = end - update.targets.size
+  operands = values - update.operands.size
+  @push_copy(values, end)
+  update.change.apply(:forward, edit @stack[values..end], @stack[operands..values])
+
+  trial = @stack.size
+  @push_copy(values, end)
+  update.change.apply(:backward, edit @stack[trial..], @stack[..trial][operands..values])
+  if @stack[trial..] != @stack[end..trial] { fail Fault.not_inverse(names_of(update.targets)) }
+  @stack.truncate(end)
+}
+
+fn Machine.push_copy(edit self, start: Int, end: Int) {
+  for at in start..end { @stack.push(@stack[at]) }
+}
+
+// Stores the values of the frame that begins at `start`. Going backward stores them in the opposite
+// order, so that a record's `where` only meets values that it has met before.
+fn Machine.store(self, update: Update, direction: Direction, start: Int, edit state: S) {
+  values = @stack.size - update.targets.size
   if direction == :forward {
     var at = start
     for index, target in update.targets {
@@ -136,7 +163,7 @@ fn Machine.apply(edit self, update: Update, direction: Direction, start: Int, ed
       at += target.path.size
     }
   } else {
-    var end = operands
+    var end = values - update.operands.size
     for index, target in reverse update.targets {
       state.store(@stack[end - target.path.size..end], @stack[values + index])
       end -= target.path.size

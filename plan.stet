@@ -44,7 +44,17 @@ fn plan_update(take change: Change, take targets: List<Place>, take operands: Li
     if targets.has(place) { fail Refusal.changes_own_operand(place.name) }
   }
 
-  needs_check = inputs.any(input => may_change(targets, input))
+  var needs_check = inputs.any(input => may_change(targets, input))
+
+  // A custom step reads each of its targets to work out the others, so they're operands too.
+  if change is :custom(_, _) {
+    for index, target in targets {
+      earlier = targets[..index]
+      if earlier.has(target) { fail Refusal.changes_own_operand(target.name) }
+      if may_change(earlier, :load(target)) { needs_check = true }
+    }
+  }
+
   Update { change, targets, operands, needs_check }
 }
 

@@ -19,7 +19,12 @@ Refusal is Shown {
 }
 
 // Why a forward run stopped. The state and the tape are as they were before it.
-pub type Fault = out_of_range(Text) | overflow | division_by_zero | changes_own_operand(Text)
+pub type Fault =
+  | out_of_range(Text)
+  | overflow
+  | division_by_zero
+  | changes_own_operand(Text)
+  | not_inverse(Text)
 
 Fault is Shown {
   fn text(self) -> Text {
@@ -27,6 +32,8 @@ Fault is Shown {
       :out_of_range(place) => "an index is out of range in {place}"
       :overflow => "a result doesn't fit in an Int"
       :division_by_zero => "an Int is divided by zero"
+      :not_inverse(place) =>
+        "the backward function of a step on {place} doesn't undo its forward one"
       :changes_own_operand(place) => own_operand_message(place)
     }
   }

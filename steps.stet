@@ -31,6 +31,20 @@ pub fn swap(a: Expr, b: Expr) -> Step { update(:swap, [a, b], []) }
 // Flips a Bool.
 pub fn toggle(target: Expr) -> Step { update(:toggle, [target], []) }
 
+// A step of your own, on Ints. Each function changes the targets' values, and is given the
+// operands' too, in the order that they're listed here. It sees nothing else of the state.
+//
+// Every forward run tries `backward` on the new values, and is a Fault if that doesn't give the
+// old.
+pub fn invertible(
+  targets: [Expr],
+  operands: [Expr],
+  take forward: fn(edit [Int], [Int]),
+  take backward: fn(edit [Int], [Int]),
+) -> Step {
+  update(:custom(forward, backward), targets, operands)
+}
+
 fn update(take change: Change, targets: [Expr], operands: [Expr]) -> Step {
   Step { statement: :update(change, nodes(targets), nodes(operands)) }
 }
