@@ -2,10 +2,10 @@
 
 import ./cells { Cells, Kind, from_bool, to_bool }
 import ./changes { Direction }
-import ./plan { Action, Overwrite, Recalled, Update }
+import ./plan { Action, Branch, Overwrite, Recalled, Update }
 import ./problems { Fault }
 import ./tape { RanOut, Tape }
-import ./terms { Place, evaluate, push_values }
+import ./terms { Place, Term, evaluate, push_values }
 
 // Enough for most procedures, so that a run allocates once.
 const usual_stack_size = 32
@@ -25,6 +25,7 @@ pub fn Machine.run(edit self, actions: [Action], edit state: S, edit tape: Tape)
     match action {
       :overwrite(overwrite) => @run_overwrite(overwrite, edit state, edit tape)
       :update(update) => @run_update(update, edit state)
+      :branch(branch) => @run_branch(branch, edit state, edit tape)
     } catch fault {
       @stack.truncate(base)
       @take_back(actions[..done], edit state, edit tape)
@@ -40,6 +41,7 @@ pub fn Machine.undo(edit self, actions: [Action], edit state: S, edit tape: Tape
     match action {
       :overwrite(overwrite) => @undo_overwrite(overwrite, edit state, edit tape)
       :update(update) => @undo_update(update, edit state)
+      :branch(branch) => @undo_branch(branch, edit state, edit tape)
     }
   }
 }
@@ -48,6 +50,23 @@ fn Machine.take_back(edit self, actions: [Action], edit state: S, edit tape: Tap
   @undo(actions, edit state, edit tape) catch _ {
     panic("actions that have just run can be undone")
   }
+}
+
+fn Machine.run_branch(edit self, branch: Branch, edit state: S, edit tape: Tape) fails Fault {
+  choice = @holds(branch.condition.term, state)
+  @run(if choice { branch.then } else { branch.otherwise }, edit state, edit tape)
+  if branch.condition.is_saved { tape.push_bool(choice) }
+}
+
+fn Machine.undo_branch(edit self, branch: Branch, edit state: S, edit tape: Tape)
+    fails Fault | RanOut {
+  choice = if branch.condition.is_saved {
+    tape.pop_bool()
+  } else {
+    @holds(branch.condition.term, state)
+  }
+
+  @undo(if choice { branch.then } else { branch.otherwise }, edit state, edit tape)
 }
 
 fn Machine.run_overwrite(edit self, overwrite: Overwrite, edit state: S, edit tape: Tape) {
@@ -185,6 +204,10 @@ fn Machine.is_frame_current(edit self, update: Update, start: Int, state: S) -> 
 
   @stack.truncate(end)
   is_same
+}
+
+fn Machine.holds(edit self, condition: Term, state: S) -> Bool {
+  to_bool(evaluate(condition, state, @event, edit @stack))
 }
 
 fn Machine.recall_int(edit self, number: Recalled, state: S, edit tape: Tape) -> Int {

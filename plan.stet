@@ -8,7 +8,7 @@ import ./scope { Scope }
 import ./syntax { Node, Statement }
 import ./terms { Place, Term }
 
-pub type Action = overwrite(Overwrite) | update(Update)
+pub type Action = overwrite(Overwrite) | update(Update) | branch(Branch)
 
 // A term that the backward run needs too. It's saved if the action may change it, and otherwise
 // it's worked out again.
@@ -19,6 +19,8 @@ pub data Overwrite { target: Place, keys: List<Recalled>, kind: Kind, value: Ter
 
 // An invertible step. It needs a check if only a run can tell whether it changes an operand.
 pub data Update { change: Change, targets: List<Place>, operands: List<Term>, needs_check: Bool }
+
+pub data Branch { condition: Recalled, then: List<Action>, otherwise: List<Action> }
 
 pub fn compile<S: Cells, E: Cells>(statement: Statement, scope: Scope<S, E>) -> List<Action>
     fails Refusal {
@@ -33,6 +35,10 @@ pub fn compile<S: Cells, E: Cells>(statement: Statement, scope: Scope<S, E>) -> 
       kind = change.kind() else scope.target(targets[0]).1
       places = targets.map(target => scope.target_of_kind(target, kind))
       [:update(plan_update(change, places, operands.map(operand => scope.term(operand, :int))))]
+    }
+    :branch(condition, then, otherwise) => {
+      term = scope.term(condition, :bool)
+      [:branch(plan_branch(term, compile(then, scope), compile(otherwise, scope)))]
     }
   }
 }
@@ -56,6 +62,18 @@ fn plan_update(take change: Change, take targets: List<Place>, take operands: Li
   }
 
   Update { change, targets, operands, needs_check }
+}
+
+fn plan_branch(condition: Term, take then: List<Action>, take otherwise: List<Action>) -> Branch {
+  Branch { condition: recalled(condition, writes_of(then) + writes_of(otherwise)), then, otherwise }
+}
+
+fn writes_of(actions: [Action]) -> List<Place> {
+  actions.flat_map(action => match action {
+    :overwrite(overwrite) => [overwrite.target]
+    :update(update) => update.targets
+    :branch(branch) => writes_of(branch.then) + writes_of(branch.otherwise)
+  })
 }
 
 fn recalled(term: Term, writes: [Place]) -> Recalled {

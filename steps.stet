@@ -7,6 +7,12 @@ pub type Step { statement: Statement }
 
 pub fn sequence(steps: [Step]) -> Step { Step { statement: statement_of(steps) } }
 
+// Runs one list of steps or the other. The choice takes one bit, which is only saved if a step in
+// either list may change what the condition reads.
+pub fn when(condition: Expr, then: [Step], otherwise: [Step] = []) -> Step {
+  Step { statement: :branch(condition.node, statement_of(then), statement_of(otherwise)) }
+}
+
 // An ordinary overwrite. It saves a bit for a Bool. For a number it saves the difference from the
 // old value, which takes 1 bit if there's none, and at most 70.
 pub fn set(target: Expr, value: any Value) -> Step {

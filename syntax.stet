@@ -54,3 +54,4 @@ pub type Statement =
   | sequence(List<Statement>)
   | overwrite(target: Node, value: Node)
   | update(Change, targets: List<Node>, operands: List<Node>)
+  | branch(condition: Node, then: Statement, otherwise: Statement)

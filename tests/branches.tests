@@ -1,0 +1,55 @@
+import reversible { Fault, Refusal, add, event, set, state, subtract, swap, toggle, when }
+import ./helpers { Outcome, Pick, World, build, fault_of, round_trip }
+
+const x = state("x")
+const y = state("y")
+const is_on = state("is_on")
+const items = state("items")
+
+test "a choice isn't saved if the branch leaves its condition alone" {
+  steps = [when(x.is_above(0), [add(y, x)], otherwise: [toggle(is_on)])]
+  expect round_trip(steps, World { x: 5 }) == Outcome { world: World { x: 5, y: 5 }, bits: 0 }
+  expect round_trip(steps, World {}) == Outcome { world: World { is_on: true }, bits: 0 }
+}
+
+test "a choice is saved if either side may change the condition" {
+  step = each(when(x.is_above(0), [subtract(x, 1)]), when(x.is_at_most(0), [], [subtract(x, 1)]))
+
+  // Both runs end with the same state, so only the tape can tell them apart.
+  expect round_trip([step], World { x: each(0, 1) }) == Outcome { world: World {}, bits: 1 }
+}
+
+test "a write in an inner branch counts for the outer one" {
+  steps = [when(x.equals(0), [when(is_on, [swap(y, x)])])]
+  expect round_trip(steps, World { y: 3, is_on: true }).bits == 1
+}
+
+test "steps before and after a branch don't make it save" {
+  steps = [add(x, 1), when(x.equals(1), [add(y, 1)]), add(x, 1)]
+  expect round_trip(steps, World {}) == Outcome { world: World { x: 2, y: 1 }, bits: 0 }
+}
+
+test "a condition on the event or on a list's size is never saved" {
+  condition = each(event("i").equals(0), items.size().is_above(0))
+  expect round_trip([when(condition, [add(items.at(0), 1)])], World { items: [0] }).bits == 0
+}
+
+test "a condition on an item is saved only if that item or its index may change" {
+  (written, bits) =
+    each((items.at(x), 1), (items.at(y), 1), (x, 1), (items.at(x.plus(1)), 0), (y, 0))
+
+  steps = [when(items.at(x).equals(0), [add(written, 1)])]
+  expect round_trip(steps, World { items: [0, 5] }).bits == bits
+}
+
+test "a neighbor's index doesn't hide a write, once the index has moved" {
+  steps = [when(items.at(x).equals(0), [subtract(x, 1), add(items.at(x.plus(1)), 1), add(x, 1)])]
+  expect round_trip(steps, World { x: 1, items: [0, 0] }).world.items == [0, 1]
+}
+
+test "a fault inside a branch takes back what came before it" {
+  steps = [set(y, 1), when(x.equals(0), [set(x, 7), add(items.at(x), 1)])]
+  expect fault_of(steps, World {}) == Fault.out_of_range("state.items[state.x]")
+}
+
+expect build(when(x, [])) fails Refusal.wrong_type("state.x", "a Bool")
