@@ -10,7 +10,7 @@ pub fn may_change(writes: [Place], term: Term) -> Bool {
 // The places in the state that a term may read, including those in its indexes.
 pub fn reads(term: Term) -> List<Place> {
   match term {
-    :constant(_) => []
+    :constant(_) | :counter(_) => []
     :load(place) => {
       var places = place.path.flat_map(reads)
       if place.root == :state { places.push(place) }

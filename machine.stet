@@ -2,7 +2,7 @@
 
 import ./cells { Cells, Kind, from_bool, to_bool }
 import ./changes { Direction }
-import ./plan { Action, Branch, Overwrite, Recalled, Update }
+import ./plan { Action, Branch, ForEach, Overwrite, Recalled, Update, While }
 import ./problems { Fault }
 import ./tape { RanOut, Tape }
 import ./terms { Place, Term, evaluate, push_values }
@@ -10,7 +10,8 @@ import ./terms { Place, Term, evaluate, push_values }
 // Enough for most procedures, so that a run allocates once.
 const usual_stack_size = 32
 
-// One run. The stack is room for the paths and the values of the action that's under way.
+// One run. Between actions, the stack has just the counters of the loops that are under way.
+// Above those is room for an action's paths and values.
 pub type Machine<S: Cells, E: Cells> { event: read E, stack: List<Int> }
 
 pub fn Machine.new(event: read E) -> Machine<S, E> {
@@ -26,6 +27,8 @@ pub fn Machine.run(edit self, actions: [Action], edit state: S, edit tape: Tape)
       :overwrite(overwrite) => @run_overwrite(overwrite, edit state, edit tape)
       :update(update) => @run_update(update, edit state)
       :branch(branch) => @run_branch(branch, edit state, edit tape)
+      :for_each(counted) => @run_for_each(counted, edit state, edit tape)
+      :repeat_while(repeated) => @run_while(repeated, edit state, edit tape)
     } catch fault {
       @stack.truncate(base)
       @take_back(actions[..done], edit state, edit tape)
@@ -42,6 +45,8 @@ pub fn Machine.undo(edit self, actions: [Action], edit state: S, edit tape: Tape
       :overwrite(overwrite) => @undo_overwrite(overwrite, edit state, edit tape)
       :update(update) => @undo_update(update, edit state)
       :branch(branch) => @undo_branch(branch, edit state, edit tape)
+      :for_each(counted) => @undo_for_each(counted, edit state, edit tape)
+      :repeat_while(repeated) => @undo_while(repeated, edit state, edit tape)
     }
   }
 }
@@ -67,6 +72,65 @@ fn Machine.undo_branch(edit self, branch: Branch, edit state: S, edit tape: Tape
   }
 
   @undo(if choice { branch.then } else { branch.otherwise }, edit state, edit tape)
+}
+
+fn Machine.run_for_each(edit self, counted: ForEach, edit state: S, edit tape: Tape) fails Fault {
+  start = evaluate(counted.start.term, state, @event, edit @stack)
+  end = evaluate(counted.end.term, state, @event, edit @stack)
+  level = @stack.size
+  @stack.push(start)
+  for counter in start..end {
+    @stack[level] = counter
+    @run(counted.body, edit state, edit tape) catch fault {
+      for done in reverse start..counter {
+        @stack[level] = done
+        @take_back(counted.body, edit state, edit tape)
+      }
+
+      fail fault
+    }
+  }
+
+  @stack.truncate(level)
+  if counted.start.is_saved { tape.push_int(start) }
+  if counted.end.is_saved { tape.push_int(end) }
+}
+
+fn Machine.undo_for_each(edit self, counted: ForEach, edit state: S, edit tape: Tape)
+    fails Fault | RanOut {
+  end = @recall_int(counted.end, state, edit tape)
+  start = @recall_int(counted.start, state, edit tape)
+  level = @stack.size
+  @stack.push(end)
+  for counter in reverse start..end {
+    @stack[level] = counter
+    @undo(counted.body, edit state, edit tape)
+  }
+
+  @stack.truncate(level)
+}
+
+fn Machine.run_while(edit self, repeated: While, edit state: S, edit tape: Tape) fails Fault {
+  base = @stack.size
+  var passes = 0
+  {
+    while @holds(repeated.condition, state) {
+      @run(repeated.body, edit state, edit tape)
+      passes += 1
+    }
+  } catch fault {
+    @stack.truncate(base)
+    for _ in 0..passes { @take_back(repeated.body, edit state, edit tape) }
+    fail fault
+  }
+
+  tape.push_int(passes)
+}
+
+fn Machine.undo_while(edit self, repeated: While, edit state: S, edit tape: Tape)
+    fails Fault | RanOut {
+  passes = tape.pop_int()
+  for _ in 0..passes { @undo(repeated.body, edit state, edit tape) }
 }
 
 fn Machine.run_overwrite(edit self, overwrite: Overwrite, edit state: S, edit tape: Tape) {

@@ -8,7 +8,12 @@ import ./scope { Scope }
 import ./syntax { Node, Statement }
 import ./terms { Place, Term }
 
-pub type Action = overwrite(Overwrite) | update(Update) | branch(Branch)
+pub type Action =
+  | overwrite(Overwrite)
+  | update(Update)
+  | branch(Branch)
+  | for_each(ForEach)
+  | repeat_while(While)
 
 // A term that the backward run needs too. It's saved if the action may change it, and otherwise
 // it's worked out again.
@@ -21,6 +26,9 @@ pub data Overwrite { target: Place, keys: List<Recalled>, kind: Kind, value: Ter
 pub data Update { change: Change, targets: List<Place>, operands: List<Term>, needs_check: Bool }
 
 pub data Branch { condition: Recalled, then: List<Action>, otherwise: List<Action> }
+
+pub data ForEach { start: Recalled, end: Recalled, body: List<Action> }
+pub data While { condition: Term, body: List<Action> }
 
 pub fn compile<S: Cells, E: Cells>(statement: Statement, scope: Scope<S, E>) -> List<Action>
     fails Refusal {
@@ -39,6 +47,16 @@ pub fn compile<S: Cells, E: Cells>(statement: Statement, scope: Scope<S, E>) -> 
     :branch(condition, then, otherwise) => {
       term = scope.term(condition, :bool)
       [:branch(plan_branch(term, compile(then, scope), compile(otherwise, scope)))]
+    }
+    :for_each(counter, start, end, body) => {
+      actions = compile(body, scope.with_counter(counter))
+      [:for_each(plan_for_each(scope.term(start, :int), scope.term(end, :int), actions))]
+    }
+    :repeat_while(condition, body) => {
+      term = scope.term(condition, :bool)
+      actions = compile(body, scope)
+      if not may_change(writes_of(actions), term) { fail Refusal.endless_loop("{condition}") }
+      [:repeat_while(While { condition: term, body: actions })]
     }
   }
 }
@@ -68,11 +86,18 @@ fn plan_branch(condition: Term, take then: List<Action>, take otherwise: List<Ac
   Branch { condition: recalled(condition, writes_of(then) + writes_of(otherwise)), then, otherwise }
 }
 
+fn plan_for_each(start: Term, end: Term, take body: List<Action>) -> ForEach {
+  writes = writes_of(body)
+  ForEach { start: recalled(start, writes), end: recalled(end, writes), body }
+}
+
 fn writes_of(actions: [Action]) -> List<Place> {
   actions.flat_map(action => match action {
     :overwrite(overwrite) => [overwrite.target]
     :update(update) => update.targets
     :branch(branch) => writes_of(branch.then) + writes_of(branch.otherwise)
+    :for_each(counted) => writes_of(counted.body)
+    :repeat_while(repeated) => writes_of(repeated.body)
   })
 }
 

@@ -5,6 +5,7 @@ pub type Refusal =
   | no_such_field(Text)
   | wrong_type(expression: Text, expected: Text)
   | writes_event(Text)
+  | endless_loop(Text)
   | changes_own_operand(Text)
 
 Refusal is Shown {
@@ -13,6 +14,7 @@ Refusal is Shown {
       :no_such_field(place) => "{place} doesn't exist"
       :wrong_type(expression, expected) => "{expression} has to be {expected}"
       :writes_event(place) => "{place} is part of the event, which can only be read"
+      :endless_loop(condition) => "nothing in a loop can change its condition, {condition}"
       :changes_own_operand(place) => own_operand_message(place)
     }
   }

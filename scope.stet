@@ -6,8 +6,10 @@ import ./problems { Refusal }
 import ./syntax { Node, Operator, Root }
 import ./terms { Place, Term }
 
-// What an expression can name.
-pub data Scope<S: Cells, E: Cells> {}
+// What an expression can name. The counters are those of the loops around it, outermost first.
+pub data Scope<S: Cells, E: Cells> { counters: List<Int> = [] }
+
+pub fn Scope.with_counter(self, id: Int) -> Scope<S, E> { Scope { counters: @counters + [id] } }
 
 // Returns the term of an expression that has to be of one kind.
 pub fn Scope.term(self, node: Node, expected: Kind) -> Term fails Refusal {
@@ -32,6 +34,8 @@ pub fn Scope.target_of_kind(self, node: Node, expected: Kind) -> Place fails Ref
 fn Scope.any_term(self, node: Node) -> (Term, Kind) fails Refusal {
   match node {
     :constant(kind, word) => (:constant(word), kind)
+    :counter(id) =>
+      (:counter(@counters.find(id) else fail wrong_type(node, "inside its loop")), :int)
     :root(_) | :field(_, _) | :item(_, _) => {
       (place, kind) = @cell(node)
       (:load(place), kind)

@@ -13,6 +13,23 @@ pub fn when(condition: Expr, then: [Step], otherwise: [Step] = []) -> Step {
   Step { statement: :branch(condition.node, statement_of(then), statement_of(otherwise)) }
 }
 
+// Runs the body with a counter that goes from `start` up to, but not including, `end`. Those are
+// worked out once, and each is only saved if the body may change what it reads.
+pub fn for_each(start: any Value, end: any Value, body: pure fn(Expr) -> List<Step>) -> Step {
+  // The counter's id has to differ from that of each loop inside, even one that a helper has built.
+  // So the body is built twice, the first time just to see how deep those go.
+  id = statement_of(body(counter(0))).counter_depth() + 1
+  Step { statement: :for_each(id, node_of(start), node_of(end), statement_of(body(counter(id)))) }
+}
+
+fn counter(id: Int) -> Expr { Expr { node: :counter(id) } }
+
+// Runs the body for as long as the condition holds, and saves how many times that was. It's refused
+// if the body can't change the condition, since it would then never end once it had begun.
+pub fn repeat_while(condition: Expr, body: [Step]) -> Step {
+  Step { statement: :repeat_while(condition.node, statement_of(body)) }
+}
+
 // An ordinary overwrite. It saves a bit for a Bool. For a number it saves the difference from the
 // old value, which takes 1 bit if there's none, and at most 70.
 pub fn set(target: Expr, value: any Value) -> Step {

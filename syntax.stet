@@ -7,6 +7,7 @@ pub type Root = state | event
 
 pub type Node =
   | constant(Kind, Int)
+  | counter(Int)
   | root(Root)
   | field(Node, Text)
   | item(Node, Node)
@@ -38,6 +39,7 @@ Node is Shown {
       :constant(:int, word) => "{word}"
       :constant(:bool, word) => "{cells.to_bool(word)}"
       :constant(:float, word) => "{cells.to_float(word)}"
+      :counter(id) => "counter{id}"
       :root(root) => root.name
       :field(record, name) => "{record}.{name}"
       :item(list, index) => "{list}[{index}]"
@@ -55,3 +57,16 @@ pub type Statement =
   | overwrite(target: Node, value: Node)
   | update(Change, targets: List<Node>, operands: List<Node>)
   | branch(condition: Node, then: Statement, otherwise: Statement)
+  | for_each(counter: Int, start: Node, end: Node, body: Statement)
+  | repeat_while(condition: Node, body: Statement)
+
+// How deeply the counted loops in a statement are nested.
+pub fn Statement.counter_depth(self) -> Int {
+  match self {
+    :sequence(statements) => statements.map(inner => inner.counter_depth()).max() else 0
+    :overwrite(_, _) | :update(_, _, _) => 0
+    :branch(_, then, otherwise) => max(then.counter_depth(), otherwise.counter_depth())
+    :for_each(_, _, _, body) => body.counter_depth() + 1
+    :repeat_while(_, body) => body.counter_depth()
+  }
+}

@@ -6,6 +6,7 @@ import ./syntax { Operator, Root }
 
 pub type Term =
   | constant(Int)
+  | counter(level: Int)  // The outermost loop is level 0.
   | load(Place)
   | binary(Operator, Kind, Term, Term)  // The kind is that of both sides.
   | negation(Term)
@@ -15,12 +16,13 @@ pub type Term =
 // A field's position is a constant in the path. The name is only for messages.
 pub data Place { root: Root, path: List<Term>, name: Text }
 
-// Returns a term's value as a word. The stack is room for paths and arguments, and is as it was
-// afterward, unless the call fails.
+// Returns a term's value as a word. The stack begins with the loops' counters. The rest is room
+// for paths and arguments, and is as it was afterward, unless the call fails.
 pub fn evaluate<S: Cells, E: Cells>(term: Term, state: S, event: E, edit stack: List<Int>) -> Int
     fails Fault {
   match term {
     :constant(word) => word
+    :counter(level) => stack[level]
     :load(place) => {
       start = stack.size
       push_values(place.path, state, event, edit stack)
