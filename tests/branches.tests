@@ -1,4 +1,6 @@
-import reversible { Fault, Refusal, add, event, set, state, subtract, swap, toggle, when }
+import reversible {
+  Expr, Fault, Refusal, add, constant, event, set, state, subtract, swap, toggle, when,
+}
 import ./helpers { Outcome, Pick, World, build, fault_of, round_trip }
 
 const x = state("x")
@@ -53,3 +55,28 @@ test "a fault inside a branch takes back what came before it" {
 }
 
 expect build(when(x, [])) fails Refusal.wrong_type("state.x", "a Bool")
+
+// Each of these is sometimes in range, for the events below.
+fn places() -> List<Expr> {
+  i = event("i")
+  indexes = [constant(0), constant(1), i, i.plus(1), constant(1).plus(i), i.minus(1), event("j")]
+  [x, y] + indexes.map(index => items.at(index))
+}
+
+test "a choice is saved exactly when some event lets the branch change what it read" {
+  condition = each(places()).equals(0)
+  step = add(each(places()), 1)
+  start = World { items: [0, 0, 0] }
+  var can_change = false, bits = Set<Int>()
+  for i in -1..3 {
+    for j in 0..3 {
+      branch = when(condition, [step])
+      if fault_of([branch], start, Pick { i, j }) is not none { continue }
+      bits.add(round_trip([branch], start, Pick { i, j }).bits)
+      still_holds = round_trip([step, set(is_on, condition)], start, Pick { i, j }).world.is_on
+      if not still_holds { can_change = true }
+    }
+  }
+
+  expect bits.keys() == [if can_change { 1 } else { 0 }]
+}
