@@ -36,7 +36,8 @@ pub fn compile<S: Cells, E: Cells>(statement: Statement, scope: Scope<S, E>) -> 
     :sequence(statements) => statements.flat_map(inner => compile(inner, scope))
     :overwrite(target, value) => {
       (place, kind) = scope.target(target)
-      keys = place.path.map(key => recalled(key, [place]))
+      writes = [place]
+      keys = place.path.map(key => recalled(key, writes))
       [:overwrite(Overwrite { target: place, keys, kind, value: scope.term(value, kind) })]
     }
     :update(change, targets, operands) => {
