@@ -1,5 +1,5 @@
 import reversible {
-  Expr, Fault, Refusal, add, constant, event, set, state, subtract, swap, toggle, when,
+  Expr, Fault, Refusal, add, call, constant, event, set, state, subtract, swap, toggle, when,
 }
 import ./helpers { Outcome, Pick, World, build, fault_of, round_trip }
 
@@ -79,4 +79,15 @@ test "a choice is saved exactly when some event lets the branch change what it r
   }
 
   expect bits.keys() == [if can_change { 1 } else { 0 }]
+}
+
+fn one_if_positive(_values: [Int], zero: F64) -> Int {
+  if 1.0 / zero > 0.0 { 1 } else { 0 }
+}
+
+test "functions that compare equal aren't trusted to give the same index" {
+  read_index = call(one_if_positive(_, 0.0), [])
+  written_index = call(one_if_positive(_, -0.0), []).plus(1)
+  steps = [when(items.at(read_index).equals(0), [add(items.at(written_index), 1)])]
+  expect round_trip(steps, World { items: [0, 0] }).world.items == [0, 1]
 }
