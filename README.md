@@ -1,2 +1,68 @@
 # reversible
-Composes reversible steps, branches and loops over your own state into procedures that can run backward, saving only the information that a step destroys.
+Composes reversible steps, branches and loops over your own state into procedures that can run backward. It sees what each step reads and writes, and saves only what the step destroys, so a simulation can undo millions of events without copying its state.
+
+Add it to a project with `stet add DIR sim/reversible`, where DIR is this folder.
+
+```stet
+import sim/reversible { Procedure, Tape, add, event, set, state, subtract, when }
+
+data Shop { stock: List<Int>, missed: Int = 0, last_item: Int = 0 }
+data Order { item: Int, count: Int }
+
+fn main() {
+  stock = state("stock").at(event("item"))
+  count = event("count")
+  sell = Procedure<Shop, Order>.new([
+    when(stock.is_at_least(count), [subtract(stock, count)], otherwise: [add(state("missed"), 1)]),
+    set(state("last_item"), event("item")),
+  ])
+
+  var shop = Shop { stock: [5, 2] }, tape = Tape.new()
+  orders = [Order { item: 1, count: 2 }, Order { item: 1, count: 1 }]
+
+  for order in orders { sell.forward(edit shop, order, edit tape) }
+  Console.print("{shop.stock}, {shop.missed} missed, {tape.size_in_bits()} bits")
+
+  for order in reverse orders { sell.backward(edit shop, order, edit tape) }
+  Console.print("{shop.stock}, {shop.missed} missed, {tape.size_in_bits()} bits")
+}
+```
+It prints `[5, 0], 1 missed, 10 bits`, and then `[5, 2], 0 missed, 0 bits`.
+
+One tape serves any number of runs and procedures. Undo them newest first, each with its own event, and don't change the state in between except by procedures. To forget old history, start a new tape now and then, and drop the oldest.
+
+demo/main.stet is a bank with a random number generator that runs backward. It takes about 100 ns to run or undo an event, and saves 1.4 bytes for each. Build it with `stet build demo/main.stet -o tmp/demo`, and run `tmp/demo 10000000`.
+
+## Steps
+| Step | What it saves |
+|-|-|
+| `add(target, amount)`, `subtract(target, amount)`, `swap(a, b)`, `toggle(flag)` | Nothing |
+| `invertible(targets, operands, forward, backward)`, with two functions of your own on Ints | Nothing |
+| `set(target, value)` | A bit for a Bool. For a number, the difference from the old value, in 1 to 70 bits. If it may change its own index, that too |
+| `sequence(steps)` | Nothing of its own |
+| `when(condition, steps, otherwise: steps)` | One bit, only if the steps may change what the condition reads |
+| `for_each(start, end, i => steps)` | A bound, only if the steps may change what it reads |
+| `repeat_while(condition, steps)` | The number of passes |
+
+## Expressions
+The state and the event are your own records. `state("name")` and `event("name")` name their fields, and `.field("name")`, `.at(index)` and `.size()` go further into records, lists and arrays. Steps work on the Ints, Bools and F64s that they find there. Fields of other types can be in the state, but can't be named, and no step changes a list's size. A record with private fields needs the line `pub Shop is Cells { may read, edit }`.
+
+An expression has `plus`, `minus`, `times`, `divided_by`, `remainder`, `to_float`, `equals`, `differs_from`, `is_below`, `is_at_most`, `is_above`, `is_at_least`, `and_also`, `or_else` and `is_false`. For anything else, `call(function, arguments)` runs your own function on Ints. `constant(value)` makes an expression of a plain value.
+
+## Failures
+- `Procedure.new` fails with a `Refusal` for a wrong name or type, a write to the event, a while loop that can't end, or an invertible step that names its target as an operand, as `add(x, x)` does.
+- `forward` fails with a `Fault`, and changes nothing, for an index that's out of range, an overflow or a division by zero. So it does if an invertible step turns out to change its own operand, as `add(items.at(i), items.at(j))` can when `i` is `j`, or if your backward function doesn't undo your forward one.
+- `backward` fails with a `Mismatch` if it notices that the state, the event or the tape isn't what `forward` left. It can't always notice, and may have undone part of the run.
+
+## What's proved, checked and tested
+**Proved:**
+- A bit or a number that's put on the tape comes back the same, and leaves the tape exactly as it was. A bit or a zero takes 1 bit, and no number takes more than 70.
+- Undoing an addition, a subtraction, a swap or a toggle gives back the values that it was given, and only an overflow stops one. Reading and storing those values is only tested.
+- Two places that are judged to be apart can't be the same cell at one moment, whatever values their indexes have. Finding all the places that a step reads and writes is only tested.
+
+**Checked on every forward run:** a custom step's backward function undoes its forward one, and an invertible step whose places might coincide leaves its operands as they were.
+
+**Only tested:**
+- Forward and then backward restores the state and the tape, forward does what plain code would, and a fault changes nothing. Random handlers are compared with a plain model, and a script undoes five million events on a million accounts.
+- Invertible steps save nothing, and a choice is saved only if the branch may change its condition. That's compared with brute force for pairs of places.
+- Each refusal, and the reading and writing of your records.
