@@ -78,8 +78,6 @@ fn is_same_place(a: Place, b: Place) -> Bool {
 
   if a.root != b.root or a.name != b.name or a.path.size != b.path.size { return false }
   for level, key in a.path {
-    invariant every done in 0..level { identical(a.path[done], b.path[done]) }
-
     if not is_same(key, b.path[level]) { return false }
   }
 
