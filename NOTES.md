@@ -16,7 +16,7 @@
 ## Other rules
 - `add` and `subtract` refuse an F64, since rounding destroys information. Write `set(x, x.plus(y))`.
 - `set` always saves, even if its new value would give the old one, as in `set(x, x.plus(1))`.
-- A custom step's targets count as each other's operands, so naming one twice is refused. A cell may be swapped with itself.
+- A custom step's targets count as each other's operands, so naming one twice is refused when it's built, and so is any run in which two are one cell, even if the step would leave it as it is. A cell may be swapped with itself.
 - Ranged and narrow integers, such as `Size` and `u8`, are among the types that a step can't name.
 - A record's `where` is tested at each write of a cell, even halfway through a swap, and breaking it panics. So does a panic in the user's own function. Neither is rolled back.
 - A while loop has no limit on its passes.

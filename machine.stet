@@ -177,7 +177,16 @@ fn Machine.undo_overwrite(edit self, overwrite: Overwrite, edit state: S, edit t
 fn Machine.run_update(edit self, update: Update, edit state: S) {
   start = @stack.size
   @push_frame(update, state)
-  if update.change is :custom(_, _) { @apply_and_verify(update) } else { @apply(update, :forward) }
+  if update.change is :custom(_, _) {
+    if update.needs_check and has_repeat(update.targets, @stack[start..]) {
+      fail Fault.changes_own_operand(names_of(update.targets))
+    }
+
+    @apply_and_verify(update)
+  } else {
+    @apply(update, :forward)
+  }
+
   @store(update, :forward, start, edit state)
   if update.needs_check and not @is_frame_current(update, start, state) {
     @apply(update, :backward)
@@ -280,6 +289,27 @@ fn Machine.recall_int(edit self, number: Recalled, state: S, edit tape: Tape) ->
 
 fn load<S: Cells>(state: S, place: Place, path: [Int]) -> Int {
   state.load(path) else fail Fault.out_of_range(place.name)
+}
+
+// Whether two targets are one cell. `frame` begins with their paths.
+fn has_repeat(targets: [Place], frame: [Int]) -> Bool {
+  var at = 0
+  for index, target in targets {
+    if has_path(targets[..index], frame, frame[at..at + target.path.size]) { return true }
+    at += target.path.size
+  }
+
+  false
+}
+
+fn has_path(targets: [Place], frame: [Int], path: [Int]) -> Bool {
+  var at = 0
+  for target in targets {
+    if frame[at..at + target.path.size] == path { return true }
+    at += target.path.size
+  }
+
+  false
 }
 
 fn names_of(places: [Place]) -> Text { places.map(place => place.name).join(" and ") }

@@ -41,6 +41,35 @@ test "a custom step is refused by the run in which its places turn out to be the
   expect fault_of([step], start, Pick { i: 1, j: 1 }) is some(:changes_own_operand(_))
 }
 
+fn add_to_each(edit values: [Int], operands: [Int]) {
+  for edit value in values { value += operands[0] }
+}
+
+fn subtract_from_each(edit values: [Int], operands: [Int]) {
+  for edit value in values { value -= operands[0] }
+}
+
+test "two targets can't be one cell, even if their results agree or nothing changes" {
+  targets = [items.at(event("i")), items.at(event("j"))]
+  step = invertible(targets, [x], add_to_each, subtract_from_each)
+  start = World { x: each(1, 0), items: [0, 0, 0] }
+  expect round_trip([step], start, Pick { i: 0, j: 1 }).world.items == [start.x, start.x, 0]
+  expect fault_of([set(y, 5), step], start, Pick { i: 0, j: 0 })
+    == Fault.changes_own_operand("state.items[event.i] and state.items[event.j]")
+}
+
+test "a step with many targets is refused exactly when two of them are one cell" {
+  (i, j) = (each(0..3), each(0..3))
+  targets = [items.at(event("i")), y, items.at(2), items.at(event("j"))]
+  step = invertible(targets, [x], add_to_each, subtract_from_each)
+  fault = fault_of([step], World { x: 1, items: [0, 0, 0] }, Pick { i, j })
+  if i == j or i == 2 or j == 2 {
+    expect fault is some(:changes_own_operand(_))
+  } else {
+    expect fault is none
+  }
+}
+
 test "a run is refused if the backward function wouldn't undo it" {
   steps = [set(y, 1), invertible([x], [], halve, double)]
   expect round_trip(steps, World { x: 6 }).world.x == 3

@@ -190,7 +190,7 @@ fn Model.run_line(edit self, line: Line) fails Stopped {
     }
     :mix(a, b, n) => {
       (i, j, key) = (@address(a), @address(b), @value(n))
-      if i == j and key != 0 { fail Stopped {} }  // One cell can't hold both results.
+      if i == j { fail Stopped {} }  // Each target is an operand of the other.
       (@memory[i], @memory[j]) = (@memory[j], @memory[i] ^ key)
     }
     :if_below(a, b, then, otherwise) => @run(if @value(a) < @value(b) { then } else { otherwise })
