@@ -4,25 +4,44 @@
 import random { Rng }
 import reversible {
   Expr, Procedure, Step, Tape, add, call, constant, event, for_each, invertible, repeat_while, set,
-  state, subtract, swap, when,
+  state, subtract, swap, toggle, when,
 }
 
 const cell_count = 4
+const row_count = 2
+const row_size = 2
 const max_passes = 5
 
 // Only while loops touch `passes`, which is how they all end.
-data Board { scalars: [Int; 2], cells: List<Int>, passes: Int }
-data Move { at: Int }
+data Board { scalars: [Int; 2], cells: List<Int>, rows: List<Row>, passes: Int }
+data Row { slots: List<Int>, low: Int, high: Int, is_lit: Bool, level: F64 }
+data Move { at: Int, targets: List<Int> }
 
-type Spot = scalar(Int) | cell(Number)
+// An Int on the board.
+type Spot =
+  | scalar(Int)
+  | cell(Number)
+  | slot(row: Number, Number)
+  | low(row: Number)
+  | high(row: Number)
 
 type Number =
   | fixed(Int)
   | moved_at
+  | target(Number)
   | counter(Int)
   | value(Spot)
+  | slot_count(row: Number)
   | sum(Number, Int)
-  | wrapped(Number)
+  | wrapped(Number, size: Int)
+
+type Condition =
+  | below(Number, Number)
+  | is_lit(row: Number)
+  | level_below(row: Number, Number)
+  | opposite(Condition)
+  | both(Condition, Condition)
+  | either(Condition, Condition)
 
 type Line =
   | assign(Spot, Number)
@@ -30,30 +49,59 @@ type Line =
   | decrease(Spot, Number)
   | exchange(Spot, Spot)
   | mix(Spot, Spot, Number)
-  | if_below(Number, Number, List<Line>, List<Line>)
+  | light(row: Number, Condition)
+  | flip(row: Number)
+  | exchange_lights(Number, Number)
+  | pour(row: Number, Number)
+  | exchange_levels(Number, Number)
+  | choose(Condition, List<Line>, List<Line>)
   | count(Number, Number, List<Line>)
-  | while_below(Number, Number, List<Line>)
+  | repeat(Condition, List<Line>)
 
 fn random_spot(edit rng: Rng, loops: Int) -> Spot {
-  if rng.chance(0.55) { :scalar(rng.below(2)) } else { :cell(random_index(edit rng, loops)) }
+  match rng.below(10) {
+    0 | 1 => :cell(random_index(edit rng, loops, cell_count))
+    2 | 3 => :slot(random_row(edit rng, loops), random_index(edit rng, loops, row_size))
+    4 => :low(random_row(edit rng, loops))
+    5 => :high(random_row(edit rng, loops))
+    else => :scalar(rng.below(2))
+  }
 }
 
-// It's usually in range.
-fn random_index(edit rng: Rng, loops: Int) -> Number {
-  match rng.below(8) {
-    0 | 1 => :fixed(rng.below(cell_count))
-    2 => random_number(edit rng, loops)
-    else => :wrapped(random_number(edit rng, loops))
+fn random_row(edit rng: Rng, loops: Int) -> Number { random_index(edit rng, loops, row_count) }
+
+// It's usually in range. It often reads a slot, so that a write to a slot may move both its
+// indexes.
+fn random_index(edit rng: Rng, loops: Int, size: Int) -> Number {
+  match rng.below(12) {
+    0..=3 => :fixed(rng.below(size))
+    4 => random_number(edit rng, loops)
+    5..=7 =>
+      :wrapped(:value(:slot(:fixed(rng.below(row_count)), :fixed(rng.below(row_size)))), size)
+    else => :wrapped(random_number(edit rng, loops), size)
   }
 }
 
 fn random_number(edit rng: Rng, loops: Int) -> Number {
-  match rng.below(7) {
-    0 => :fixed(rng.below(4))
-    1 => :moved_at
-    2 if loops > 0 => :counter(rng.below(loops))
-    3 => :sum(random_number(edit rng, loops), rng.below(3) - 1)
+  match rng.below(16) {
+    0 | 1 => :fixed(rng.below(4))
+    2 | 3 => :moved_at
+    4 | 5 if loops > 0 => :counter(rng.below(loops))
+    6 | 7 => :sum(random_number(edit rng, loops), rng.below(3) - 1)
+    8 => :target(random_index(edit rng, loops, cell_count))
+    9 => :slot_count(random_row(edit rng, loops))
     else => :value(random_spot(edit rng, loops))
+  }
+}
+
+fn random_condition(edit rng: Rng, loops: Int) -> Condition {
+  match rng.below(12) {
+    0 | 1 => :is_lit(random_row(edit rng, loops))
+    2 | 3 => :level_below(random_row(edit rng, loops), random_number(edit rng, loops))
+    4 => :opposite(random_condition(edit rng, loops))
+    5 => :both(random_condition(edit rng, loops), random_condition(edit rng, loops))
+    6 => :either(random_condition(edit rng, loops), random_condition(edit rng, loops))
+    else => :below(random_number(edit rng, loops), random_number(edit rng, loops))
   }
 }
 
@@ -64,29 +112,48 @@ fn random_lines(edit rng: Rng, loops: Int, depth: Int) -> List<Line> {
 fn random_line(edit rng: Rng, loops: Int, depth: Int) -> Line {
   (spot, other) = (random_spot(edit rng, loops), random_spot(edit rng, loops))
   (a, b) = (random_number(edit rng, loops), random_number(edit rng, loops))
-  match rng.below(if depth == 0 { 6 } else { 11 }) {
-    0 | 1 => :assign(spot, a)
-    2 => :increase(spot, a)
-    3 => :decrease(spot, a)
-    4 => :exchange(spot, other)
-    5 => :mix(spot, other, a)
-    6 => :count(:wrapped(a), :wrapped(b), random_lines(edit rng, loops + 1, depth - 1))
-    7 => :while_below(a, b, random_lines(edit rng, loops, depth - 1))
+  row = random_row(edit rng, loops)
+  match rng.below(if depth == 0 { 14 } else { 24 }) {
+    0..=4 => :assign(spot, a)
+    5 => :increase(spot, a)
+    6 => :decrease(spot, a)
+    7 => :exchange(spot, other)
+    8 => :mix(spot, other, a)
+    9 => :light(row, random_condition(edit rng, loops))
+    10 => :flip(row)
+    11 => :exchange_lights(row, random_row(edit rng, loops))
+    12 => :pour(row, a)
+    13 => :exchange_levels(row, random_row(edit rng, loops))
+    14 | 15 => {
+      body = random_lines(edit rng, loops + 1, depth - 1)
+      :count(:wrapped(a, cell_count), :wrapped(b, cell_count), body)
+    }
+    16 | 17 => :repeat(random_condition(edit rng, loops), random_lines(edit rng, loops, depth - 1))
     else => {
       then = random_lines(edit rng, loops, depth - 1)
-      :if_below(
-        a,
-        b,
-        then,
-        if rng.chance(0.5) { [] } else { random_lines(edit rng, loops, depth - 1) },
-      )
+      otherwise = if rng.chance(0.5) { [] } else { random_lines(edit rng, loops, depth - 1) }
+      :choose(random_condition(edit rng, loops), then, otherwise)
     }
   }
 }
 
+fn random_ints(edit rng: Rng, count: Int) -> List<Int> { List.filled_by(count, _ => rng.below(4)) }
+
+fn random_board(edit rng: Rng) -> Board {
+  rows = List.filled_by(row_count, index => Row {
+    slots: random_ints(edit rng, row_size),
+    low: index,
+    high: rng.below(4),
+    is_lit: rng.chance(0.5),
+    level: rng.float(),
+  })
+
+  Board { scalars: [1, 2], cells: random_ints(edit rng, cell_count), rows, passes: 0 }
+}
+
 // The lines as steps of a procedure.
 
-fn wrap(values: [Int]) -> Int { values[0].floor_mod(cell_count) }
+fn wrap(values: [Int], size: Int) -> Int { values[0].floor_mod(size) }
 
 fn mix(edit pair: [Int], operands: [Int]) { (pair[0], pair[1]) = (pair[1], pair[0] ^ operands[0]) }
 
@@ -94,10 +161,17 @@ fn unmix(edit pair: [Int], operands: [Int]) {
   (pair[0], pair[1]) = (pair[1] ^ operands[0], pair[0])
 }
 
+fn row_field(row: Number, name: Str, counters: [Expr]) -> Expr {
+  state("rows").at(row.expr(counters)).field(name)
+}
+
 fn Spot.expr(self, counters: [Expr]) -> Expr {
   match self {
     :scalar(index) => state("scalars").at(index)
     :cell(index) => state("cells").at(index.expr(counters))
+    :slot(row, index) => row_field(row, "slots", counters).at(index.expr(counters))
+    :low(row) => row_field(row, "low", counters)
+    :high(row) => row_field(row, "high", counters)
   }
 }
 
@@ -105,10 +179,23 @@ fn Number.expr(self, counters: [Expr]) -> Expr {
   match self {
     :fixed(n) => constant(n)
     :moved_at => event("at")
+    :target(index) => event("targets").at(index.expr(counters))
     :counter(level) => counters[level]
     :value(spot) => spot.expr(counters)
+    :slot_count(row) => row_field(row, "slots", counters).size()
     :sum(base, n) => if n < 0 { base.expr(counters).minus(-n) } else { base.expr(counters).plus(n) }
-    :wrapped(number) => call(wrap, [number.expr(counters)])
+    :wrapped(number, size) => call(wrap(_, size), [number.expr(counters)])
+  }
+}
+
+fn Condition.expr(self, counters: [Expr]) -> Expr {
+  match self {
+    :below(a, b) => a.expr(counters).is_below(b.expr(counters))
+    :is_lit(row) => row_field(row, "is_lit", counters)
+    :level_below(row, n) => row_field(row, "level", counters).is_below(n.expr(counters).to_float())
+    :opposite(inner) => inner.expr(counters).is_false()
+    :both(a, b) => a.expr(counters).and_also(b.expr(counters))
+    :either(a, b) => a.expr(counters).or_else(b.expr(counters))
   }
 }
 
@@ -120,54 +207,104 @@ fn steps_of(lines: [Line], counters: [Expr]) -> List<Step> {
     :exchange(a, b) => swap(a.expr(counters), b.expr(counters))
     :mix(a, b, n) =>
       invertible([a.expr(counters), b.expr(counters)], [n.expr(counters)], mix, unmix)
-    :if_below(a, b, then, otherwise) => {
-      condition = a.expr(counters).is_below(b.expr(counters))
-      when(condition, steps_of(then, counters), steps_of(otherwise, counters))
+    :light(row, condition) => set(row_field(row, "is_lit", counters), condition.expr(counters))
+    :flip(row) => toggle(row_field(row, "is_lit", counters))
+    :exchange_lights(a, b) =>
+      swap(row_field(a, "is_lit", counters), row_field(b, "is_lit", counters))
+    :pour(row, n) => {
+      level = row_field(row, "level", counters)
+      set(level, level.divided_by(3.0).plus(n.expr(counters).to_float()))
     }
+    :exchange_levels(a, b) => swap(row_field(a, "level", counters), row_field(b, "level", counters))
+    :choose(condition, then, otherwise) =>
+      when(condition.expr(counters), steps_of(then, counters), steps_of(otherwise, counters))
     :count(a, b, body) =>
       for_each(a.expr(counters), b.expr(counters), i => steps_of(body, counters + [i]))
-    :while_below(a, b, body) => {
+    :repeat(condition, body) => {
       passes = state("passes")
-      condition = passes.is_below(max_passes).and_also(a.expr(counters).is_below(b.expr(counters)))
-      repeat_while(condition, [add(passes, 1)] + steps_of(body, counters))
+      goes_on = passes.is_below(max_passes).and_also(condition.expr(counters))
+      repeat_while(goes_on, [add(passes, 1)] + steps_of(body, counters))
     }
   })
 }
 
-// The lines as plain code. The memory is the scalars followed by the cells.
+// The lines as plain code.
 
-data Model { memory: List<Int>, passes: Int, at: Int, counters: List<Int> = [] }
+data Model { board: Board, move: Move, counters: List<Int> = [] }
 data Stopped {}
 
-fn Model.address(self, spot: Spot) -> Int fails Stopped {
+// A spot whose indexes have been worked out.
+type Address = scalar(Int) | cell(Int) | slot(row: Int, Int) | low(row: Int) | high(row: Int)
+
+fn Model.index(self, number: Number, size: Int) -> Int fails Stopped {
+  index = @value(number)
+  if not 0 <= index < size { fail Stopped {} }
+  index
+}
+
+fn Model.row(self, number: Number) -> Int fails Stopped { @index(number, row_count) }
+
+fn Model.address(self, spot: Spot) -> Address fails Stopped {
   match spot {
-    :scalar(index) => index
-    :cell(number) => {
-      index = @value(number)
-      if not 0 <= index < cell_count { fail Stopped {} }
-      2 + index
-    }
+    :scalar(index) => :scalar(index)
+    :cell(index) => :cell(@index(index, cell_count))
+    :slot(row, index) => :slot(@row(row), @index(index, row_size))
+    :low(row) => :low(@row(row))
+    :high(row) => :high(@row(row))
+  }
+}
+
+fn Model.get(self, address: Address) -> Int {
+  match address {
+    :scalar(index) => @board.scalars[index]
+    :cell(index) => @board.cells[index]
+    :slot(row, index) => @board.rows[row].slots[index]
+    :low(row) => @board.rows[row].low
+    :high(row) => @board.rows[row].high
+  }
+}
+
+fn Model.put(edit self, address: Address, value: Int) {
+  match address {
+    :scalar(index) => @board.scalars[index] = value
+    :cell(index) => @board.cells[index] = value
+    :slot(row, index) => @board.rows[row].slots[index] = value
+    :low(row) => @board.rows[row].low = value
+    :high(row) => @board.rows[row].high = value
   }
 }
 
 fn Model.value(self, number: Number) -> Int fails Stopped {
   match number {
     :fixed(n) => n
-    :moved_at => @at
+    :moved_at => @move.at
+    :target(index) => @move.targets[@index(index, cell_count)]
     :counter(level) => @counters[level]
-    :value(spot) => @memory[@address(spot)]
+    :value(spot) => @get(@address(spot))
+    :slot_count(row) => @board.rows[@row(row)].slots.size
     :sum(base, n) => @value(base).checked_add(n) else fail Stopped {}
-    :wrapped(inner) => @value(inner).floor_mod(cell_count)
+    :wrapped(inner, size) => @value(inner).floor_mod(size)
+  }
+}
+
+fn Model.holds(self, condition: Condition) -> Bool fails Stopped {
+  match condition {
+    :below(a, b) => @value(a) < @value(b)
+    :is_lit(row) => @board.rows[@row(row)].is_lit
+    :level_below(row, n) => @board.rows[@row(row)].level < F64(@value(n))
+    :opposite(inner) => not @holds(inner)
+    :both(a, b) => @holds(a) and @holds(b)
+    :either(a, b) => @holds(a) or @holds(b)
   }
 }
 
 // What an invertible line has to leave alone.
-fn Model.operands(self, line: Line) -> List<Int> {
+fn Model.operands(self, line: Line) -> (List<Address>, List<Int>) {
   match line {
-    :increase(spot, n) | :decrease(spot, n) => [@address(spot), @value(n)]
-    :exchange(a, b) => [@address(a), @address(b)]
-    :mix(a, b, n) => [@address(a), @address(b), @value(n)]
-    else => []
+    :increase(spot, n) | :decrease(spot, n) => ([@address(spot)], [@value(n)])
+    :exchange(a, b) => ([@address(a), @address(b)], [])
+    :mix(a, b, n) => ([@address(a), @address(b)], [@value(n)])
+    else => ([], [])
   }
 }
 
@@ -181,19 +318,39 @@ fn Model.run(edit self, lines: [Line]) fails Stopped {
 
 fn Model.run_line(edit self, line: Line) fails Stopped {
   match line {
-    :assign(spot, n) => @put(spot, @value(n))
-    :increase(spot, n) => @put(spot, @value(:value(spot)).checked_add(@value(n)))
-    :decrease(spot, n) => @put(spot, @value(:value(spot)).checked_sub(@value(n)))
-    :exchange(a, b) => {
-      (i, j) = (@address(a), @address(b))
-      @memory.swap(i, j)
-    }
+    :assign(spot, n) => @put(@address(spot), @value(n))
+    :increase(spot, n) =>
+      @put(@address(spot), @value(:value(spot)).checked_add(@value(n)) else fail Stopped {})
+    :decrease(spot, n) =>
+      @put(@address(spot), @value(:value(spot)).checked_sub(@value(n)) else fail Stopped {})
+    :exchange(a, b) => @exchange(@address(a), @address(b), 0)
     :mix(a, b, n) => {
-      (i, j, key) = (@address(a), @address(b), @value(n))
-      if i == j { fail Stopped {} }  // Each target is an operand of the other.
-      (@memory[i], @memory[j]) = (@memory[j], @memory[i] ^ key)
+      if @address(a) == @address(b) { fail Stopped {} }  // Each target is an operand of the other.
+      @exchange(@address(a), @address(b), @value(n))
     }
-    :if_below(a, b, then, otherwise) => @run(if @value(a) < @value(b) { then } else { otherwise })
+    :light(row, condition) => {
+      (i, is_lit) = (@row(row), @holds(condition))
+      @board.rows[i].is_lit = is_lit
+    }
+    :flip(row) => {
+      i = @row(row)
+      @board.rows[i].is_lit = not @board.rows[i].is_lit
+    }
+    :exchange_lights(a, b) => {
+      (i, j) = (@row(a), @row(b))
+      edit rows = @board.rows
+      (rows[i].is_lit, rows[j].is_lit) = (rows[j].is_lit, rows[i].is_lit)
+    }
+    :pour(row, n) => {
+      (i, amount) = (@row(row), @value(n))
+      @board.rows[i].level = @board.rows[i].level / 3.0 + F64(amount)
+    }
+    :exchange_levels(a, b) => {
+      (i, j) = (@row(a), @row(b))
+      edit rows = @board.rows
+      (rows[i].level, rows[j].level) = (rows[j].level, rows[i].level)
+    }
+    :choose(condition, then, otherwise) => @run(if @holds(condition) { then } else { otherwise })
     :count(a, b, body) => {
       (start, end) = (@value(a), @value(b))
       for counter in start..end {
@@ -202,32 +359,25 @@ fn Model.run_line(edit self, line: Line) fails Stopped {
         _ = @counters.pop()
       }
     }
-    :while_below(a, b, body) => while @passes < max_passes and @value(a) < @value(b) {
-      @passes += 1
+    :repeat(condition, body) => while @board.passes < max_passes and @holds(condition) {
+      @board.passes += 1
       @run(body)
     }
   }
 }
 
-fn Model.put(edit self, spot: Spot, value: Int?) {
-  address = @address(spot)
-  @memory[address] = value else fail Stopped {}
+// The value that moves from `a` to `b` has the key's bits flipped.
+fn Model.exchange(edit self, a: Address, b: Address, key: Int) {
+  (first, second) = (@get(a), @get(b))
+  @put(a, second)
+  @put(b, first ^ key)
 }
 
 // The board after the lines have run, or none if they can't.
 fn expected_board(lines: [Line], board: Board, move: Move) -> Board? {
-  var model = Model {
-    memory: board.scalars.list() + board.cells,
-    passes: board.passes,
-    at: move.at,
-  }
-
+  var model = Model { board, move }
   model.run(lines) catch _ { return none }
-  Board {
-    scalars: [model.memory[0], model.memory[1]],
-    cells: model.memory[2..],
-    passes: model.passes,
-  }
+  model.board
 }
 
 data Run { procedure: Procedure<Board, Move>, move: Move, board: Board, tape: Tape }
@@ -236,19 +386,14 @@ data Run { procedure: Procedure<Board, Move>, move: Move, board: Board, tape: Ta
 // of them succeeded.
 fn simulate_handlers(seed: Int, count: Int) -> Int {
   var rng = random.new(seed), tape = Tape.new(), history = List<Run>(), successes = 0
-  var board = Board {
-    scalars: [1, 2],
-    cells: List.filled_by(cell_count, _ => rng.below(4)),
-    passes: 0,
-  }
-
+  var board = random_board(edit rng)
   for _ in 0..count {
     lines = random_lines(edit rng, 0, rng.below(4))
     procedure = Procedure<Board, Move>.new(steps_of(lines, [])) catch :changes_own_operand(_) {
       continue
     }
 
-    move = Move { at: rng.below(cell_count) }
+    move = Move { at: rng.below(cell_count), targets: random_ints(edit rng, cell_count) }
     before = Run { procedure, move, board, tape }
     if expected_board(lines, board, move) is some(expected) {
       procedure.forward(edit board, move, edit tape)

@@ -27,6 +27,16 @@ test "a float comes back to the last bit" {
   expect round_trip([set(level, level.plus(1e17))], start).world.level == start.level + 1e17
 }
 
+test "a NaN can be written and overwritten" {
+  (before, after) = each((0.0 / 0.0, 1.5), (1.5, 0.0 / 0.0), (-0.0, -(0.0 / 0.0)))
+  procedure = Procedure<World, Pick>.new([set(state("level"), after)])
+  var world = World { level: before }, tape = Tape.new()
+  procedure.forward(edit world, Pick {}, edit tape)
+  expect world.level.bits() == after.bits()
+  procedure.backward(edit world, Pick {}, edit tape)
+  expect world.level.bits() == before.bits() and tape.is_empty()
+}
+
 test "steps run in order, and are undone in the opposite order" {
   steps = [set(x, y), sequence([set(y, 5), sequence([]), set(x, x.times(y))])]
   expect round_trip(steps, World { x: 1, y: 2 }).world == World { x: 10, y: 5 }
@@ -40,6 +50,20 @@ test "an index that the overwrite leaves alone isn't saved" {
 test "an overwrite may move its own target" {
   outcome = round_trip([set(items.at(items.at(0)), 2)], World { items: [0, 8, 9] })
   expect outcome.world.items == [2, 8, 9]
+}
+
+data Grid { rows: List<List<Int>> }
+
+test "an overwrite that saves two indexes gets each back at its own level" {
+  rows = state("rows")
+  top = rows.at(0)
+  procedure = Procedure<Grid, Pick>.new([set(rows.at(top.at(0)).at(top.at(1)), 9)])
+  start = Grid { rows: [[0, 1], [2, 3]] }
+  var grid = copy start, tape = Tape.new()
+  procedure.forward(edit grid, Pick {}, edit tape)
+  expect grid == Grid { rows: [[0, 9], [2, 3]] }
+  procedure.backward(edit grid, Pick {}, edit tape)
+  expect grid == start and tape.is_empty()
 }
 
 test "a run that fails takes back its earlier steps" {
