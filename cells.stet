@@ -14,9 +14,21 @@ pub trait Cells edits {
 
   // A cell's word, or a list's size. It's none if an index is out of range.
   internal load(self, path: [Int]) -> Int? uses nothing
+    claim result == @word_at(path)
 
-  // Changes a cell that `load` has found.
+  // Changes a cell that `load` has found, to a word of the cell's own kind.
   internal store(edit self, path: [Int], word: Int) uses nothing
+    claim identical(self, (old self).with_word(path, word)) and @word_at(path) == word
+    // No other cell changes, and nor does a list's size.
+    claim every other: List<Int> {
+      other == path or @word_at(other) == (old self).word_at(other)
+    }
+    // Storing the old word restores the whole value.
+    claim (old self).word_at(path) is some(was) and identical(@with_word(path, was), old self)
+
+  // What `load` and `store` do, for claims. These have an answer for any path.
+  internal spec word_at(self, path: [Int]) -> Int?
+  internal spec with_word(self, path: [Int], word: Int) -> Self
 }
 
 pub fn from_bool(value: Bool) -> Int {
@@ -29,32 +41,74 @@ pub fn to_float(word: Int) -> F64 { F64.from_bits(u64.wrap(word)) }
 
 Int is Cells {
   fn shape(_path: [Int]) -> Shape { :cell(:int) }
-  fn load(self, _path: [Int]) -> Int? { self }
-  fn store(edit self, _path: [Int], word: Int) { self = word }
+  fn load(self, path: [Int]) -> Int? { at_end(path, self) }
+  fn store(edit self, path: [Int], word: Int) { self = at_end(path, word) }
+
+  spec fn word_at(self, path: [Int]) -> Int? {
+    if path.is_empty() { self } else { none }
+  }
+
+  spec fn with_word(self, _path: [Int], word: Int) -> Int { Int.wrap(word) }
 }
 
 Bool is Cells {
   fn shape(_path: [Int]) -> Shape { :cell(:bool) }
-  fn load(self, _path: [Int]) -> Int? { from_bool(self) }
-  fn store(edit self, _path: [Int], word: Int) { self = to_bool(word) }
+  fn load(self, path: [Int]) -> Int? { at_end(path, from_bool(self)) }
+
+  fn store(edit self, path: [Int], word: Int) {
+    self = to_bool(at_end(path, word))
+    if from_bool(self) != word { of_another_kind() }
+  }
+
+  spec fn word_at(self, path: [Int]) -> Int? {
+    if path.is_empty() { from_bool(self) } else { none }
+  }
+
+  spec fn with_word(self, _path: [Int], word: Int) -> Bool { word != 0 }
 }
 
 F64 is Cells {
   fn shape(_path: [Int]) -> Shape { :cell(:float) }
-  fn load(self, _path: [Int]) -> Int? { from_float(self) }
-  fn store(edit self, _path: [Int], word: Int) { self = to_float(word) }
+  fn load(self, path: [Int]) -> Int? { at_end(path, from_float(self)) }
+
+  fn store(edit self, path: [Int], word: Int) {
+    self = to_float(at_end(path, word))
+    if from_float(self) != word { of_another_kind() }
+  }
+
+  spec fn word_at(self, path: [Int]) -> Int? {
+    if path.is_empty() { from_float(self) } else { none }
+  }
+
+  spec fn with_word(self, _path: [Int], word: Int) -> F64 { to_float(Int.wrap(word)) }
 }
 
 List<T: Cells> is Cells {
   fn shape(path: [Int]) -> Shape { shape_of_items<T>(path) }
   fn load(self, path: [Int]) -> Int? { load_from_items(self, path) }
   fn store(edit self, path: [Int], word: Int) { self[path[0]].store(path[1..], word) }
+
+  spec fn word_at(self, path: [Int]) -> Int? { word_in_items(self, path) }
+
+  spec fn with_word(self, path: [Int], word: Int) -> List<T> {
+    if path.is_empty() or not 0 <= path[0] < @size { return self }
+    @with_item_at(path[0], self[path[0]].with_word(path[1..], word))
+  }
 }
 
 Array<T: Cells, n> is Cells {
   fn shape(path: [Int]) -> Shape { shape_of_items<T>(path) }
   fn load(self, path: [Int]) -> Int? { load_from_items(self, path) }
   fn store(edit self, path: [Int], word: Int) { self[..][path[0]].store(path[1..], word) }
+
+  spec fn word_at(self, path: [Int]) -> Int? { word_in_items(self, path) }
+
+  spec fn with_word(self, path: [Int], word: Int) -> Array<T, n> {
+    if path.is_empty() or not 0 <= path[0] < n { return self }
+    var items = self
+    items[path[0]] = self[path[0]].with_word(path[1..], word)
+    items
+  }
 }
 
 fn shape_of_items<T: Cells>(path: [Int]) -> Shape {
@@ -64,6 +118,11 @@ fn shape_of_items<T: Cells>(path: [Int]) -> Shape {
 fn load_from_items<T: Cells>(items: [T], path: [Int]) -> Int? {
   [index, ..] = path else return items.size
   (try items.get(index)).load(path[1..])
+}
+
+spec fn word_in_items<T: Cells>(items: [T], path: [Int]) -> Int? {
+  if path.is_empty() { return items.size }
+  (try items.get(path[0])).word_at(path[1..])
 }
 
 every record of Cells is Cells {
@@ -93,6 +152,25 @@ every record of Cells is Cells {
       else => off_the_shape()
     }
   }
+
+  spec fn word_at(self, path: [Int]) -> Int? {
+    if path.is_empty() { return none }
+    for part in Self {
+      if part.index == path[0] { return self[part].word_at(path[1..]) }
+    }
+
+    none
+  }
+
+  spec fn with_word(self, path: [Int], word: Int) -> Self {
+    if path.is_empty() { return self }
+    var changed = self
+    for part in Self {
+      if part.index == path[0] { changed[part] = self[part].with_word(path[1..], word) }
+    }
+
+    changed
+  }
 }
 
 // A state may have fields of any other type, such as a Text or a Map, which no step can name.
@@ -100,8 +178,20 @@ every other type is Cells {
   fn shape(_path: [Int]) -> Shape { :other }
   fn load(self, _path: [Int]) -> Int? { off_the_shape() }
   fn store(edit self, _path: [Int], _word: Int) { off_the_shape() }
+
+  spec fn word_at(self, _path: [Int]) -> Int? { none }
+  spec fn with_word(self, _path: [Int], _word: Int) -> Self { self }
+}
+
+// A path has to end at its cell, or two paths could lead to the same one.
+fn at_end(path: [Int], word: Int) -> Int {
+  if path.is_empty() { word } else { off_the_shape() }
 }
 
 fn off_the_shape() -> never {
   panic("a path is checked against the shape when it's compiled")
+}
+
+fn of_another_kind() -> never {
+  panic("a value is checked against its target's kind when it's compiled")
 }
