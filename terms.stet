@@ -1,6 +1,7 @@
 // Expressions whose names and types have been checked, and how to work out their values.
 
 import ./cells { Cells, Kind, from_bool, from_float, to_bool, to_float }
+import ./meaning { View, are_in_scope, is_in_scope, value_of, values_of }
 import ./problems { Fault }
 import ./syntax { Operator, Root }
 
@@ -20,6 +21,14 @@ pub data Place { root: Root, path: List<Term>, name: Text }
 // for paths and arguments, and is as it was afterward, unless the call fails.
 pub fn evaluate<S: Cells, E: Cells>(term: Term, state: S, event: E, edit stack: List<Int>) -> Int
     fails Fault {
+  claim if succeeds { stack == old stack } else { (old stack).is_prefix_of(stack) }
+  claim every depth in 0..=old stack.size {
+    if is_in_scope(term, depth) {
+      value = value_of(term, View { state, event, counters: (old stack)[..depth] })
+      if succeeds { value == result } else { value is none }
+    }
+  }
+
   match term {
     :constant(word) => word
     :counter(level) => stack[level]
@@ -38,11 +47,7 @@ pub fn evaluate<S: Cells, E: Cells>(term: Term, state: S, event: E, edit stack: 
       first = evaluate(left, state, event, edit stack)
       if is_settled_by(operator, first) { return first }
       second = evaluate(right, state, event, edit stack)
-      if kind == :float {
-        on_floats(operator, to_float(first), to_float(second))
-      } else {
-        on_ints(operator, first, second)
-      }
+      combine(operator, kind, first, second)
     }
     :negation(value) => from_bool(not to_bool(evaluate(value, state, event, edit stack)))
     :to_float(value) => from_float(F64(evaluate(value, state, event, edit stack)))
@@ -58,7 +63,26 @@ pub fn evaluate<S: Cells, E: Cells>(term: Term, state: S, event: E, edit stack: 
 
 pub fn push_values<S: Cells, E: Cells>(terms: [Term], state: S, event: E, edit stack: List<Int>)
     fails Fault {
-  for term in terms {
+  claim (old stack).is_prefix_of(stack)
+  claim if succeeds { stack.size == old stack.size + terms.size }
+  claim every depth in 0..=old stack.size {
+    if are_in_scope(terms, depth) {
+      values = values_of(terms, View { state, event, counters: (old stack)[..depth] })
+      if succeeds { values == stack[old stack.size..] } else { values is none }
+    }
+  }
+
+  for _done, term in terms {
+    invariant (old stack).is_prefix_of(stack) and stack.size == old stack.size + _done
+    invariant every depth in 0..=old stack.size {
+      if are_in_scope(terms, depth) {
+        every i in 0.._done {
+          value_of(terms[i], View { state, event, counters: (old stack)[..depth] })
+            == stack[old stack.size + i]
+        }
+      }
+    }
+
     // Most are fields' positions, which aren't worth a call.
     word = if term is :constant(known) { known } else { evaluate(term, state, event, edit stack) }
     stack.push(word)
@@ -66,8 +90,16 @@ pub fn push_values<S: Cells, E: Cells>(terms: [Term], state: S, event: E, edit s
 }
 
 // The right side is then skipped, so that the left can guard an index or a division in it.
-fn is_settled_by(operator: Operator, left: Int) -> Bool {
+pub fn is_settled_by(operator: Operator, left: Int) -> Bool {
   (operator == :and_also and not to_bool(left)) or (operator == :or_else and to_bool(left))
+}
+
+pub fn combine(operator: Operator, kind: Kind, left: Int, right: Int) -> Int fails Fault {
+  if kind == :float {
+    on_floats(operator, to_float(left), to_float(right))
+  } else {
+    on_ints(operator, left, right)
+  }
 }
 
 // This serves for Bools too, whose words are 0 and 1.
