@@ -4,11 +4,17 @@
 import ./terms { Place, Term }
 
 pub fn may_change(writes: [Place], term: Term) -> Bool {
+  claim result == not all_spare(writes, term)
+
   reads(term).any(read_place => writes.any(written => may_overlap(written, read_place)))
 }
 
 // The places in the state that a term may read, including those in its indexes.
 pub fn reads(term: Term) -> List<Place> {
+  claim every written: Place {
+    spares(written, term) == every place in result { are_apart(written, place) }
+  }
+
   match term {
     :constant(_) | :counter(_) => []
     :load(place) => {
@@ -25,10 +31,7 @@ pub fn reads(term: Term) -> List<Place> {
 // A path that's shorter than a cell's, and leads the same way, is a list's. Only its size is read,
 // and no step changes that.
 fn may_overlap(a: Place, b: Place) -> Bool {
-  // Places are only called apart if they can't be the same cell.
-  claim every values: Valuation {
-    if is_same_cell(a, b, values) { result }
-  }
+  claim result == not are_apart(a, b)
 
   if a.path.size != b.path.size { return false }
   for level, key in a.path {
@@ -42,9 +45,7 @@ fn may_overlap(a: Place, b: Place) -> Bool {
 // They'd be worked out in different states if `i` were written in between. But `i` is then among
 // the term's reads itself, so `may_change` says yes anyway.
 fn always_differ(a: Term, b: Term) -> Bool {
-  claim if result {
-    every values: Valuation { value_of(a, values) != value_of(b, values) }
-  }
+  claim result == are_distinct(a, b)
 
   (a_base, a_offset) = base_and_offset(a)
   (b_base, b_offset) = base_and_offset(b)
@@ -54,7 +55,7 @@ fn always_differ(a: Term, b: Term) -> Bool {
 // This is `==`, except that it trusts no call. Two stored functions can be equal and still give
 // different results, as when one holds 0.0 and the other -0.0.
 fn is_same(a: Term, b: Term) -> Bool {
-  claim if result { identical(a, b) }
+  claim result == (identical(a, b) and not has_call(a))
 
   match a {
     :constant(word) => b is :constant(other) and word == other
@@ -74,7 +75,7 @@ fn is_same(a: Term, b: Term) -> Bool {
 }
 
 fn is_same_place(a: Place, b: Place) -> Bool {
-  claim if result { identical(a, b) }
+  claim result == (identical(a, b) and every key in a.path { not has_call(key) })
 
   if a.root != b.root or a.name != b.name or a.path.size != b.path.size { return false }
   for level, key in a.path {
@@ -85,9 +86,7 @@ fn is_same_place(a: Place, b: Place) -> Bool {
 }
 
 fn base_and_offset(key: Term) -> (Term, i128) {
-  claim every values: Valuation {
-    value_of(key, values) == value_of(result.0, values) + result.1
-  }
+  claim identical(result.0, base_of(key)) and result.1 == offset_of(key)
 
   match key {
     :constant(offset) => (:constant(0), offset)
@@ -98,26 +97,63 @@ fn base_and_offset(key: Term) -> (Term, i128) {
   }
 }
 
-// The rest is for the claims above.
+// The rest is for claims. It's what NOTES.md means by "may change", and proofs/sparing.stet shows
+// that it misses no change.
 
-// Stands for a moment in a run. It gives any value at all to each term that isn't a constant, a sum
-// or a difference.
-type Valuation = List<(Term, Int)>
+pub spec fn all_spare(writes: [Place], term: Term) -> Bool {
+  every written in writes { spares(written, term) }
+}
 
-spec fn value_of(term: Term, values: Valuation) -> Int {
+// Whether a place is apart from all that a term reads of the state.
+pub spec fn spares(written: Place, term: Term) -> Bool {
   match term {
-    :constant(n) => n
-    :binary(:plus, :int, left, right) => value_of(left, values) + value_of(right, values)
-    :binary(:minus, :int, left, right) => value_of(left, values) - value_of(right, values)
-    else => match values.first_where(pair => pair.0 == term) {
-      some(pair) => pair.1
-      none => 0
-    }
+    :constant(_) | :counter(_) => true
+    :load(place) => (place.root == :event or are_apart(written, place))
+      and every key in place.path { spares(written, key) }
+    :binary(_, _, left, right) => spares(written, left) and spares(written, right)
+    :negation(value) | :to_float(value) => spares(written, value)
+    :call(_, arguments) => every argument in arguments { spares(written, argument) }
   }
 }
 
-spec fn is_same_cell(a: Place, b: Place, values: Valuation) -> Bool {
-  a.path.size == b.path.size and every level in 0..a.path.size {
-    value_of(a.path[level], values) == value_of(b.path[level], values)
+pub spec fn are_apart(a: Place, b: Place) -> Bool {
+  opaque
+
+  a.path.size != b.path.size
+    or any level in 0..a.path.size { are_distinct(a.path[level], b.path[level]) }
+}
+
+// Two different constants, or one term with no call in it plus two different constants.
+pub spec fn are_distinct(a: Term, b: Term) -> Bool {
+  opaque
+
+  identical(base_of(a), base_of(b)) and not has_call(base_of(a)) and offset_of(a) != offset_of(b)
+}
+
+pub spec fn base_of(key: Term) -> Term {
+  match key {
+    :constant(_) => :constant(0)
+    :binary(:plus | :minus, :int, base, :constant(_)) => base
+    :binary(:plus, :int, :constant(_), base) => base
+    else => key
+  }
+}
+
+pub spec fn offset_of(key: Term) -> Int {
+  match key {
+    :constant(n) | :binary(:plus, :int, _, :constant(n)) | :binary(:plus, :int, :constant(n), _) =>
+      n
+    :binary(:minus, :int, _, :constant(n)) => -n
+    else => 0
+  }
+}
+
+spec fn has_call(term: Term) -> Bool {
+  match term {
+    :constant(_) | :counter(_) => false
+    :load(place) => any key in place.path { has_call(key) }
+    :binary(_, _, left, right) => has_call(left) or has_call(right)
+    :negation(value) | :to_float(value) => has_call(value)
+    :call(_, _) => true
   }
 }

@@ -1,0 +1,84 @@
+// Why it's safe not to save a term that the writes spare: it keeps its value.
+
+import ../cells { Cells }
+import ../footprint { all_spare, are_apart, are_distinct, base_of, offset_of, spares }
+import ../meaning { View, value_of, values_of }
+import ../terms { Place, Term }
+
+// Whether the state differs from the view's only at cells that the places name in that view.
+pub spec fn differs_only_at<S: Cells, E: Cells>(
+  places: [Place],
+  view: View<S, E>,
+  state: S,
+) -> Bool {
+  every path: List<Int> {
+    state.word_at(path) == view.state.word_at(path)
+      or any place in places { values_of(place.path, view) == path }
+  }
+}
+
+pub proof fn spared_term_is_kept<S: Cells, E: Cells>(
+  term: Term,
+  writes: [Place],
+  view: View<S, E>,
+  state: S,
+) {
+  require all_spare(writes, term), differs_only_at(writes, view, state)
+
+  claim value_of(term, View { ..view, state }) == value_of(term, view)
+
+  after = View { ..view, state }
+  match term {
+    :constant(_) | :counter(_) => {}
+    :load(place) => {
+      prove every key in place.path { value_of(key, after) == value_of(key, view) } by {
+        spared_term_is_kept(key, writes, view, state)
+      }
+
+      prove values_of(place.path, after) == values_of(place.path, view)
+      if place.root == :state and values_of(place.path, view) is some(path) {
+        prove every written in writes { values_of(written.path, view) != path } by {
+          apart_places_differ(written, place, view)
+        }
+      }
+    }
+    :binary(_, _, left, right) => {
+      spared_term_is_kept(left, writes, view, state)
+      spared_term_is_kept(right, writes, view, state)
+    }
+    :negation(value) | :to_float(value) => spared_term_is_kept(value, writes, view, state)
+    :call(_, arguments) => {
+      prove every argument in arguments {
+        value_of(argument, after) == value_of(argument, view)
+      } by {
+        spared_term_is_kept(argument, writes, view, state)
+      }
+
+      prove values_of(arguments, after) == values_of(arguments, view)
+    }
+  }
+}
+
+// Places that are called apart are never the same cell at one moment.
+pub proof fn apart_places_differ<S: Cells, E: Cells>(a: Place, b: Place, view: View<S, E>) {
+  require are_apart(a, b)
+
+  claim values_of(a.path, view) is none or values_of(a.path, view) != values_of(b.path, view)
+
+  if a.path.size == b.path.size {
+    prove every level in 0..a.path.size {
+      if are_distinct(a.path[level], b.path[level]) and value_of(a.path[level], view) is some(key) {
+        value_of(b.path[level], view) != key
+      }
+    } by {
+      is_base_plus_offset(a.path[level], view)
+      is_base_plus_offset(b.path[level], view)
+    }
+  }
+}
+
+proof fn is_base_plus_offset<S: Cells, E: Cells>(key: Term, view: View<S, E>) {
+  claim if value_of(key, view) is some(value) {
+    value_of(base_of(key), view) == value - offset_of(key)
+  }
+}
