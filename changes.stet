@@ -18,6 +18,14 @@ pub fn Change.kind(self) -> Kind? {
   }
 }
 
+pub fn Change.takes(self, target_count: Int) -> Bool {
+  match self {
+    :add | :subtract | :toggle => target_count == 1
+    :swap => target_count == 2
+    :custom(_, _) => true
+  }
+}
+
 pub fn Change.apply(self, direction: Direction, edit values: [Int], operands: [Int]) fails Fault {
   match (self, direction) {
     (:add, :forward) | (:subtract, :backward) =>

@@ -2,7 +2,8 @@
 
 import ./cells { Cells, Kind }
 import ./changes { Change }
-import ./footprint { may_change, reads }
+import ./footprint { all_spare, are_apart, may_change, reads, spares }
+import ./meaning { are_in_scope, is_in_scope }
 import ./problems { Refusal }
 import ./scope { Scope }
 import ./syntax { Node, Statement }
@@ -32,6 +33,8 @@ pub data While { condition: Term, body: List<Action> }
 
 pub fn compile<S: Cells, E: Cells>(statement: Statement, scope: Scope<S, E>) -> List<Action>
     fails Refusal {
+  claim if succeeds { are_sound(result, scope.counters.size) }
+
   match statement {
     :sequence(statements) => statements.flat_map(inner => compile(inner, scope))
     :overwrite(target, value) => {
@@ -64,6 +67,12 @@ pub fn compile<S: Cells, E: Cells>(statement: Statement, scope: Scope<S, E>) -> 
 
 fn plan_update(take change: Change, take targets: List<Place>, take operands: List<Term>) -> Update
     fails Refusal {
+  require change.takes(targets.size)
+
+  claim if succeeds and every target in targets { target.root == :state } {
+    identical(result.targets, targets) and identical(result.operands, operands) and result.is_safe()
+  }
+
   inputs = operands + targets.flat_map(target => target.path)
   for place in inputs.flat_map(reads) {
     if targets.has(place) { fail Refusal.changes_own_operand(place.name) }
@@ -93,6 +102,8 @@ fn plan_for_each(start: Term, end: Term, take body: List<Action>) -> ForEach {
 }
 
 fn writes_of(actions: [Action]) -> List<Place> {
+  claim every term: Term { all_spare(result, term) == all_leave(actions, term) }
+
   actions.flat_map(action => match action {
     :overwrite(overwrite) => [overwrite.target]
     :update(update) => update.targets
@@ -104,4 +115,71 @@ fn writes_of(actions: [Action]) -> List<Place> {
 
 fn recalled(term: Term, writes: [Place]) -> Recalled {
   Recalled { term, is_saved: may_change(writes, term) }
+}
+
+// The rest is for claims.
+
+// Whether every place that an action may write is apart from all that a term reads.
+pub spec fn leaves(action: Action, term: Term) -> Bool {
+  match action {
+    :overwrite(overwrite) => spares(overwrite.target, term)
+    :update(update) => all_spare(update.targets, term)
+    :branch(branch) => all_leave(branch.then, term) and all_leave(branch.otherwise, term)
+    :for_each(counted) => all_leave(counted.body, term)
+    :repeat_while(repeated) => all_leave(repeated.body, term)
+  }
+}
+
+pub spec fn all_leave(actions: [Action], term: Term) -> Bool {
+  every action in actions { leaves(action, term) }
+}
+
+// What the machine relies on in an action that's inside `depth` counted loops. Each term is in
+// scope, and is saved exactly when the action may change it.
+pub spec fn is_sound(action: Action, depth: Int) -> Bool {
+  match action {
+    :overwrite(overwrite) => overwrite.keys.size == overwrite.target.path.size
+      and every level, key in overwrite.keys {
+        identical(key.term, overwrite.target.path[level]) and key.suits(action, depth)
+      }
+    :update(update) => update.is_safe() and update.is_in_scope(depth)
+    :branch(branch) => branch.condition.suits(action, depth)
+      and are_sound(branch.then, depth)
+      and are_sound(branch.otherwise, depth)
+    :for_each(counted) => counted.start.suits(action, depth)
+      and counted.end.suits(action, depth)
+      and are_sound(counted.body, depth + 1)
+    :repeat_while(repeated) => are_sound(repeated.body, depth)
+  }
+}
+
+pub spec fn are_sound(actions: [Action], depth: Int) -> Bool {
+  every action in actions { is_sound(action, depth) }
+}
+
+spec fn Recalled.suits(self, action: Action, depth: Int) -> Bool {
+  is_in_scope(@term, depth) and @is_saved == not leaves(action, @term)
+}
+
+pub spec fn Update.is_in_scope(self, depth: Int) -> Bool {
+  are_in_scope(@operands, depth) and every target in @targets { are_in_scope(target.path, depth) }
+}
+
+// An update only goes unchecked if no run of it can change an operand.
+pub spec fn Update.is_safe(self) -> Bool {
+  @change.takes(@targets.size)
+    and (@needs_check
+      or (@spares_inputs() and (@change is not :custom(_, _) or @has_apart_targets())))
+}
+
+pub spec fn Update.spares_inputs(self) -> Bool {
+  (every operand in @operands { all_spare(@targets, operand) }) and every target in @targets {
+    every key in target.path { all_spare(@targets, key) }
+  }
+}
+
+pub spec fn Update.has_apart_targets(self) -> Bool {
+  every j in 0..@targets.size {
+    every i in 0..j { are_apart(@targets[i], @targets[j]) }
+  }
 }

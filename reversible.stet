@@ -28,6 +28,8 @@ pub trait Cells = cells.Cells
 // Steps that have been checked against a type of state and a type of event. It holds nothing from
 // any run, so it can be built once and shared.
 pub type Procedure<State: Cells + Owned, Event: Cells> { actions: List<Action> }
+  // A choice, a bound or an index is saved exactly when its step may change it.
+  claim plan.are_sound(@actions, 0)
 
 // Checks the steps, and decides what a run of them has to save.
 pub fn Procedure.new(steps: [Step]) -> Procedure<State, Event> fails Refusal {

@@ -2,6 +2,7 @@
 // types.
 
 import ./cells { Cells, Kind, Shape }
+import ./meaning { are_in_scope, is_in_scope }
 import ./problems { Refusal }
 import ./syntax { Node, Operator, Root }
 import ./terms { Place, Term }
@@ -13,6 +14,8 @@ pub fn Scope.with_counter(self, id: Int) -> Scope<S, E> { Scope { counters: @cou
 
 // Returns the term of an expression that has to be of one kind.
 pub fn Scope.term(self, node: Node, expected: Kind) -> Term fails Refusal {
+  claim if succeeds { is_in_scope(result, @counters.size) }
+
   (term, kind) = @any_term(node)
   if kind != expected { fail wrong_type(node, described(expected)) }
   term
@@ -20,18 +23,28 @@ pub fn Scope.term(self, node: Node, expected: Kind) -> Term fails Refusal {
 
 // Returns a cell that a step is to write.
 pub fn Scope.target(self, node: Node) -> (Place, Kind) fails Refusal {
+  claim if succeeds {
+    result.0.root == :state and are_in_scope(result.0.path, @counters.size)
+  }
+
   (place, kind) = @cell(node)
   if place.root == :event { fail Refusal.writes_event(place.name) }
   (place, kind)
 }
 
 pub fn Scope.target_of_kind(self, node: Node, expected: Kind) -> Place fails Refusal {
+  claim if succeeds {
+    result.root == :state and are_in_scope(result.path, @counters.size)
+  }
+
   (place, kind) = @target(node)
   if kind != expected { fail wrong_type(node, described(expected)) }
   place
 }
 
 fn Scope.any_term(self, node: Node) -> (Term, Kind) fails Refusal {
+  claim if succeeds { is_in_scope(result.0, @counters.size) }
+
   match node {
     :constant(kind, word) => (:constant(word), kind)
     :counter(id) =>
@@ -64,18 +77,24 @@ table kind_of_result(operator: Operator, sides: Kind) -> Kind? {
 }
 
 fn Scope.cell(self, node: Node) -> (Place, Kind) fails Refusal {
+  claim if succeeds { are_in_scope(result.0.path, @counters.size) }
+
   place = @place(node)
   :cell(kind) = @shape(place) else fail wrong_type(node, "an Int, a Bool or an F64")
   (place, kind)
 }
 
 fn Scope.list(self, node: Node) -> Place fails Refusal {
+  claim if succeeds { are_in_scope(result.path, @counters.size) }
+
   place = @place(node)
   if @shape(place) != :list { fail wrong_type(node, "a list") }
   place
 }
 
 fn Scope.place(self, node: Node) -> Place fails Refusal {
+  claim if succeeds { are_in_scope(result.path, @counters.size) }
+
   match node {
     :root(root) => Place { root, path: [], name: "{node}" }
     :field(record, name) => {
