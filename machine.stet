@@ -1,5 +1,7 @@
 // Runs actions forward and backward. An action that fails on its way forward has changed nothing.
 
+part updates
+
 import ./cells { Cells, Kind, from_bool, to_bool }
 import ./changes { Direction }
 import ./plan { Action, Branch, ForEach, Overwrite, Recalled, Update, While }
@@ -174,111 +176,6 @@ fn Machine.undo_overwrite(edit self, overwrite: Overwrite, edit state: S, edit t
   @stack.truncate(start)
 }
 
-fn Machine.run_update(edit self, update: Update, edit state: S) {
-  start = @stack.size
-  @push_frame(update, state)
-  if update.change is :custom(_, _) {
-    if update.needs_check and has_repeat(update.targets, @stack[start..]) {
-      fail Fault.changes_own_operand(names_of(update.targets))
-    }
-
-    @apply_and_verify(update)
-  } else {
-    @apply(update, :forward)
-  }
-
-  @store(update, :forward, start, edit state)
-  if update.needs_check and not @is_frame_current(update, start, state) {
-    @apply(update, :backward)
-    @store(update, :backward, start, edit state)
-    fail Fault.changes_own_operand(names_of(update.targets))
-  }
-
-  @stack.truncate(start)
-}
-
-fn Machine.undo_update(edit self, update: Update, edit state: S) {
-  start = @stack.size
-  @push_frame(update, state)
-  @apply(update, :backward)
-  @store(update, :backward, start, edit state)
-  @stack.truncate(start)
-}
-
-// A frame is all that an update works from: its targets' paths, its operands, and its targets'
-// values.
-fn Machine.push_frame(edit self, update: Update, state: S) {
-  var at = @stack.size
-  for target in update.targets { push_values(target.path, state, @event, edit @stack) }
-  push_values(update.operands, state, @event, edit @stack)
-  for target in update.targets {
-    word = load(state, target, @stack[at..at + target.path.size])
-    @stack.push(word)
-    at += target.path.size
-  }
-}
-
-// Changes the values of the frame that's on top of the stack.
-fn Machine.apply(edit self, update: Update, direction: Direction) {
-  values = @stack.size - update.targets.size
-  operands = values - update.operands.size
-  update.change.apply(direction, edit @stack[values..], @stack[operands..values])
-}
-
-// Goes forward as `apply` does, and then tries going backward on a copy.
-fn Machine.apply_and_verify(edit self, update: Update) {
-  end = @stack.size
-  values = end - update.targets.size
-  operands = values - update.operands.size
-  @push_copy(values, end)
-  update.change.apply(:forward, edit @stack[values..end], @stack[operands..values])
-
-  trial = @stack.size
-  @push_copy(values, end)
-  update.change.apply(:backward, edit @stack[trial..], @stack[..trial][operands..values])
-  if @stack[trial..] != @stack[end..trial] { fail Fault.not_inverse(names_of(update.targets)) }
-  @stack.truncate(end)
-}
-
-fn Machine.push_copy(edit self, start: Int, end: Int) {
-  for at in start..end { @stack.push(@stack[at]) }
-}
-
-// Stores the values of the frame that begins at `start`. Going backward stores them in the opposite
-// order, so that a record's `where` only meets values that it has met before.
-fn Machine.store(self, update: Update, direction: Direction, start: Int, edit state: S) {
-  values = @stack.size - update.targets.size
-  if direction == :forward {
-    var at = start
-    for index, target in update.targets {
-      state.store(@stack[at..at + target.path.size], @stack[values + index])
-      at += target.path.size
-    }
-  } else {
-    var end = values - update.operands.size
-    for index, target in reverse update.targets {
-      state.store(@stack[end - target.path.size..end], @stack[values + index])
-      end -= target.path.size
-    }
-  }
-}
-
-// Whether the backward run would find the same frame as the one that begins at `start`.
-fn Machine.is_frame_current(edit self, update: Update, start: Int, state: S) -> Bool {
-  end = @stack.size
-
-  // It didn't fail before the update, so a fault means that something it reads has changed.
-  is_same = {
-    @push_frame(update, state)
-    @stack[start..end] == @stack[end..]
-  } catch Fault(_) {
-    false
-  }
-
-  @stack.truncate(end)
-  is_same
-}
-
 fn Machine.holds(edit self, condition: Term, state: S) -> Bool {
   to_bool(evaluate(condition, state, @event, edit @stack))
 }
@@ -290,26 +187,3 @@ fn Machine.recall_int(edit self, number: Recalled, state: S, edit tape: Tape) ->
 fn load<S: Cells>(state: S, place: Place, path: [Int]) -> Int {
   state.load(path) else fail Fault.out_of_range(place.name)
 }
-
-// Whether two targets are one cell. `frame` begins with their paths.
-fn has_repeat(targets: [Place], frame: [Int]) -> Bool {
-  var at = 0
-  for index, target in targets {
-    if has_path(targets[..index], frame, frame[at..at + target.path.size]) { return true }
-    at += target.path.size
-  }
-
-  false
-}
-
-fn has_path(targets: [Place], frame: [Int], path: [Int]) -> Bool {
-  var at = 0
-  for target in targets {
-    if frame[at..at + target.path.size] == path { return true }
-    at += target.path.size
-  }
-
-  false
-}
-
-fn names_of(places: [Place]) -> Text { places.map(place => place.name).join(" and ") }
