@@ -4,6 +4,11 @@ part updates
 
 import ./cells { Cells, Kind, from_bool, to_bool }
 import ./changes { Direction }
+import ./frames {
+  are_separate, changed, frame_in, frame_of, keeps_shared_cells, path_in, path_start, paths_of,
+  stored_back, words_at,
+}
+import ./meaning { View }
 import ./plan { Action, Branch, ForEach, Overwrite, Recalled, Update, While }
 import ./problems { Fault }
 import ./tape { RanOut, Tape }
@@ -186,4 +191,11 @@ fn Machine.recall_int(edit self, number: Recalled, state: S, edit tape: Tape) ->
 
 fn load<S: Cells>(state: S, place: Place, path: [Int]) -> Int {
   state.load(path) else fail Fault.out_of_range(place.name)
+}
+
+// What a term sees, when `depth` counted loops are under way.
+pub inline spec fn Machine.view(self, state: S, depth: Int) -> View<S, E> {
+  require 0 <= depth <= @stack.size
+
+  View<S, E> { state, event: @event, counters: @stack[..depth] }
 }

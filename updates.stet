@@ -27,18 +27,70 @@ fn Machine.undo_update(edit self, update: Update, edit state: S) {
 // A frame is all that an update works from: its targets' paths, its operands, and its targets'
 // values.
 fn Machine.push_frame(edit self, update: Update, state: S) {
+  spec start = old @stack.size
+
+  claim (old @stack).is_prefix_of(@stack)
+  claim every depth in 0..=start {
+    if update.is_in_scope(depth) {
+      frame = frame_of(update, (old self).view(state, depth))
+      fails == (frame is none) and (fails or frame == frame_in(update, @stack, start))
+    }
+  }
+
   var at = @stack.size
-  for target in update.targets { push_values(target.path, state, @event, edit @stack) }
+  @push_paths(update.targets, state)
+  spec paths = @stack[start..]
   push_values(update.operands, state, @event, edit @stack)
-  for target in update.targets {
+  spec inputs = @stack
+  for _index, target in update.targets {
+    invariant inputs.is_prefix_of(@stack) and @stack.size == inputs.size + _index
+    invariant at == start + path_start(update.targets, _index)
+    invariant every i in 0.._index {
+      state.word_at(path_in(update.targets, paths, i)) == @stack[inputs.size + i]
+    }
+
+    prove at + target.path.size <= start + paths.size
+    prove @stack[at..at + target.path.size] == path_in(update.targets, paths, _index)
     word = load(state, target, @stack[at..at + target.path.size])
     @stack.push(word)
     at += target.path.size
   }
 }
 
+fn Machine.push_paths(edit self, targets: [Place], state: S) {
+  spec start = old @stack.size
+
+  claim (old @stack).is_prefix_of(@stack)
+  claim if succeeds { @stack.size == start + path_start(targets, targets.size) }
+  claim every depth in 0..=start {
+    if every target in targets { meaning.are_in_scope(target.path, depth) } {
+      paths = paths_of(targets, targets.size, (old self).view(state, depth))
+      if succeeds { paths == @stack[start..] } else { paths is none }
+    }
+  }
+
+  for _index, target in targets {
+    invariant (old @stack).is_prefix_of(@stack)
+      and @stack.size == start + path_start(targets, _index)
+    invariant every depth in 0..=start {
+      if every place in targets { meaning.are_in_scope(place.path, depth) } {
+        paths_of(targets, _index, (old self).view(state, depth)) == @stack[start..]
+      }
+    }
+
+    push_values(target.path, state, @event, edit @stack)
+  }
+}
+
 // Changes the values of the frame that's on top of the stack.
 fn Machine.apply(edit self, update: Update, direction: Direction) {
+  spec top = old @stack.size - update.targets.size
+  spec inputs = (old @stack)[top - update.operands.size..top]
+
+  claim @stack.size == old @stack.size and @stack[..top] == (old @stack)[..top]
+  claim changed(update.change, direction, (old @stack)[top..], inputs)
+    == if succeeds { some(@stack[top..]) } else { none }
+
   values = @stack.size - update.targets.size
   operands = values - update.operands.size
   update.change.apply(direction, edit @stack[values..], @stack[operands..values])
@@ -57,6 +109,15 @@ fn Machine.apply_forward(edit self, update: Update, start: Int) {
 
 // Goes forward as `apply` does, and then tries going backward on a copy.
 fn Machine.apply_and_verify(edit self, update: Update) {
+  spec top = old @stack.size - update.targets.size
+  spec inputs = (old @stack)[top - update.operands.size..top]
+
+  claim (old @stack)[..top].is_prefix_of(@stack)
+  claim if succeeds {
+    @stack.size == old @stack.size
+      and changed(update.change, :backward, @stack[top..], inputs) == (old @stack)[top..]
+  }
+
   end = @stack.size
   values = end - update.targets.size
   operands = values - update.operands.size
@@ -65,12 +126,18 @@ fn Machine.apply_and_verify(edit self, update: Update) {
 
   trial = @stack.size
   @push_copy(values, end)
+  spec results = @stack[values..end]
+  prove @stack[trial..] == results and @stack[..trial][operands..values] == inputs
   update.change.apply(:backward, edit @stack[trial..], @stack[..trial][operands..values])
+  prove changed(update.change, :backward, results, inputs) == @stack[trial..]
+  prove @stack[end..trial] == (old @stack)[top..] and @stack[values..end] == results
   if @stack[trial..] != @stack[end..trial] { fail Fault.not_inverse(names_of(update.targets)) }
   @stack.truncate(end)
 }
 
 fn Machine.push_copy(edit self, start: Int, end: Int) {
+  claim if 0 <= start <= end <= old @stack.size { @stack == old @stack + (old @stack)[start..end] }
+
   for at in start..end { @stack.push(@stack[at]) }
 }
 
@@ -87,9 +154,28 @@ fn Machine.store_forward(self, update: Update, start: Int, edit state: S) {
 // Stores them in the opposite order, so that a record's `where` only meets values that it has met
 // before.
 fn Machine.store_backward(self, update: Update, _start: Int, edit state: S) {
+  claim if frame_in(update, @stack, _start) is some(frame) {
+    identical(
+      state,
+      stored_back(update.targets, frame.paths, frame.values, update.targets.size, old state),
+    )
+  }
+
   values = @stack.size - update.targets.size
   var end = values - update.operands.size
   for index, target in reverse update.targets {
+    invariant if frame_in(update, @stack, _start) is some(frame) {
+      end == _start + path_start(update.targets, index)
+        and identical(
+          stored_back(update.targets, frame.paths, frame.values, index, state),
+          stored_back(update.targets, frame.paths, frame.values, update.targets.size, old state),
+        )
+    }
+
+    prove if frame_in(update, @stack, _start) is some(frame) {
+      @stack[end - target.path.size..end] == path_in(update.targets, frame.paths, index)
+    }
+
     state.store(@stack[end - target.path.size..end], @stack[values + index])
     end -= target.path.size
   }
@@ -113,6 +199,8 @@ fn Machine.is_frame_current(edit self, update: Update, start: Int, state: S) -> 
 
 // Whether two targets are one cell. `paths` has theirs, end to end.
 fn has_repeat(targets: [Place], paths: [Int]) -> Bool {
+  claim result == not are_separate(targets, paths)
+
   var at = 0
   for index, target in targets {
     if has_path(targets[..index], paths, paths[at..at + target.path.size]) { return true }
@@ -123,6 +211,8 @@ fn has_repeat(targets: [Place], paths: [Int]) -> Bool {
 }
 
 fn has_path(targets: [Place], paths: [Int], path: [Int]) -> Bool {
+  claim result == any i in 0..targets.size { path_in(targets, paths, i) == path }
+
   var at = 0
   for target in targets {
     if paths[at..at + target.path.size] == path { return true }

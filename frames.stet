@@ -1,0 +1,135 @@
+// What an update works from, for claims. The machine keeps these three lists on its stack.
+
+import ./cells { Cells }
+import ./changes { Change, Direction }
+import ./meaning { View, all_of, are_words, values_of }
+import ./plan { Update }
+import ./terms { Place }
+
+// The targets' paths are end to end.
+pub spec data Frame { paths: List<Int>, operands: List<Int>, values: List<Int> }
+
+// It's none if working it out is a fault.
+pub spec fn frame_of<S: Cells, E: Cells>(update: Update, view: View<S, E>) -> Frame? {
+  paths = try paths_of(update.targets, update.targets.size, view)
+  operands = try values_of(update.operands, view)
+  Frame { paths, operands, values: try words_at(update.targets, paths, view.state) }
+}
+
+// The frame that runs from `start` to the top of a stack.
+pub spec fn frame_in(update: Update, stack: [Int], start: Int) -> Frame? {
+  operands = start + path_start(update.targets, update.targets.size)
+  values = operands + update.operands.size
+  if start < 0 or stack.size != values + update.targets.size { return none }
+  Frame {
+    paths: stack[start..operands],
+    operands: stack[operands..values],
+    values: stack[values..],
+  }
+}
+
+// The paths of the first `count` targets.
+pub spec fn paths_of<S: Cells, E: Cells>(
+  targets: [Place],
+  count: Int,
+  view: View<S, E>,
+) -> List<Int>? {
+  require 0 <= count <= targets.size
+
+  claim (result is none) == any i in 0..count { values_of(targets[i].path, view) is none }
+  claim if result is some(paths) {
+    paths.size == path_start(targets, count) and every i in 0..count {
+      values_of(targets[i].path, view) == path_in(targets, paths, i)
+    }
+  }
+
+  if count == 0 { return [] }
+  (try paths_of(targets, count - 1, view)) + (try values_of(targets[count - 1].path, view))
+}
+
+pub spec fn path_start(targets: [Place], index: Int) -> Int {
+  require 0 <= index <= targets.size
+
+  targets[..index].sum(target => target.path.size)
+}
+
+pub spec fn path_in(targets: [Place], paths: [Int], index: Int) -> List<Int> {
+  require 0 <= index < targets.size
+
+  start = path_start(targets, index)
+  end = start + targets[index].path.size
+  if end <= paths.size { paths[start..end] } else { [] }
+}
+
+// The targets' values in a state.
+pub spec fn words_at<S: Cells>(targets: [Place], paths: [Int], state: S) -> List<Int>? {
+  opaque
+
+  claim (result is none)
+    == any i in 0..targets.size { state.word_at(path_in(targets, paths, i)) is none }
+  claim if result is some(words) {
+    words.size == targets.size
+      and every i in 0..targets.size { state.word_at(path_in(targets, paths, i)) == words[i] }
+  }
+
+  all_of(range_list(0, targets.size).map(i => state.word_at(path_in(targets, paths, i))))
+}
+
+// The state once the first `count` values have been stored, last first.
+pub spec fn stored_back<S: Cells>(
+  targets: [Place],
+  paths: [Int],
+  values: [Int],
+  count: Int,
+  state: S,
+) -> S {
+  require 0 <= count <= targets.size, count <= values.size
+
+  if count == 0 { return state }
+  stored = state.with_word(path_in(targets, paths, count - 1), values[count - 1])
+  stored_back(targets, paths, values, count - 1, stored)
+}
+
+pub spec fn are_separate(targets: [Place], paths: [Int]) -> Bool {
+  every j in 0..targets.size {
+    every i in 0..j { path_in(targets, paths, i) != path_in(targets, paths, j) }
+  }
+}
+
+// Whether targets that are one cell all keep its value, as when a cell is swapped with itself.
+pub spec fn keeps_shared_cells(
+  targets: [Place],
+  paths: [Int],
+  before: [Int],
+  after: [Int],
+) -> Bool {
+  before.size == targets.size and after.size == targets.size and every j in 0..targets.size {
+    every i in 0..j {
+      if path_in(targets, paths, i) == path_in(targets, paths, j) {
+        after[i] == before[i] and after[j] == before[j]
+      }
+    }
+  }
+}
+
+// The targets' values after a change. It's none if that's a fault or a panic.
+pub spec fn changed(
+  change: Change,
+  direction: Direction,
+  values: [Int],
+  operands: [Int],
+) -> List<Int>? {
+  opaque
+
+  if are_words(values) and are_words(operands) {
+    applied(change, direction, values, operands)
+  } else {
+    none
+  }
+}
+
+fn applied(change: Change, direction: Direction, values: [Int], operands: [Int]) -> List<Int>? {
+  var results = copy values
+  change.apply(direction, edit results, operands) catch _ { return none }
+  results
+}
