@@ -6,14 +6,37 @@ import ./meaning { View, all_of, are_words, values_of }
 import ./plan { Update }
 import ./terms { Place }
 
+// A plain Int in a spec type has no limit, and so couldn't be given to a custom step's function.
+pub type Word = Int where Int.min_value() <= it <= Int.max_value()
+
 // The targets' paths are end to end.
-pub spec data Frame { paths: List<Int>, operands: List<Int>, values: List<Int> }
+pub spec data Frame { paths: List<Word>, operands: List<Word>, values: List<Word> }
 
 // It's none if working it out is a fault.
 pub spec fn frame_of<S: Cells, E: Cells>(update: Update, view: View<S, E>) -> Frame? {
+  opaque
+
   paths = try paths_of(update.targets, update.targets.size, view)
   operands = try values_of(update.operands, view)
-  Frame { paths, operands, values: try words_at(update.targets, paths, view.state) }
+  if not are_words(paths) or not are_words(operands) { return none }
+  values = try words_at(update.targets, paths, view.state)
+  if are_words(values) { Frame { paths, operands, values } } else { none }
+}
+
+// The state that undoing an update gives, or none if that's a fault.
+pub spec fn state_before<S: Cells, E: Cells>(update: Update, view: View<S, E>) -> S? {
+  frame = try frame_of(update, view)
+  values = try changed(update.change, :backward, frame.values, frame.operands)
+  if values.size != update.targets.size { return none }
+  stored_back(update.targets, frame.paths, values, values.size, view.state)
+}
+
+// Whether `after` is a change of `before` that can be stored, and then undone.
+pub spec fn is_reversible(update: Update, before: Frame, after: Frame) -> Bool {
+  after.paths == before.paths
+    and after.operands == before.operands
+    and changed(update.change, :backward, after.values, after.operands) == before.values
+    and keeps_shared_cells(update.targets, before.paths, before.values, after.values)
 }
 
 // The frame that runs from `start` to the top of a stack.
@@ -90,6 +113,60 @@ pub spec fn stored_back<S: Cells>(
   stored_back(targets, paths, values, count - 1, stored)
 }
 
+// What storing a frame's first `count` values does. It changes no other cell. If no two values
+// compete for a cell, each is then in its place, and storing back the old ones undoes it.
+pub spec fn is_stored<S: Cells>(
+  targets: [Place],
+  frame: Frame,
+  count: Int,
+  before: S,
+  after: S,
+) -> Bool {
+  require 0 <= count <= targets.size
+
+  is_confined = every path: List<Int> {
+    after.word_at(path) == before.word_at(path)
+      or any i in 0..count { path_in(targets, frame.paths, i) == path }
+  }
+
+  olds = words_at(targets, frame.paths, before) else return is_confined
+  if not keeps_shared_cells(targets, frame.paths, olds, frame.values) { return is_confined }
+  is_confined
+    and identical(stored_back(targets, frame.paths, olds, count, after), before)
+    and every i in 0..count {
+      after.word_at(path_in(targets, frame.paths, i)) == frame.values[i]
+    }
+}
+
+// Whether an update's operands and indexes are the same in a state as they are in a view.
+pub spec fn keeps_inputs<S: Cells, E: Cells>(update: Update, view: View<S, E>, state: S) -> Bool {
+  after = View { ..view, state }
+  count = update.targets.size
+  values_of(update.operands, after) == values_of(update.operands, view)
+    and paths_of(update.targets, count, after) == paths_of(update.targets, count, view)
+}
+
+// Once an update has stored its values, it finds its own frame again just if it has kept its
+// inputs.
+pub proof fn frame_follows_inputs<S: Cells, E: Cells>(
+  update: Update,
+  view: View<S, E>,
+  state: S,
+  was: Frame,
+  now: Frame,
+) {
+  require frame_of(update, view) == was, now.paths == was.paths, now.operands == was.operands
+  require words_at(update.targets, was.paths, state) == now.values
+
+  claim keeps_inputs(update, view, state) == (frame_of(update, View { ..view, state }) == now)
+
+  unfold frame_of(update, view)
+  unfold frame_of(update, View { ..view, state })
+  prove are_words(now.values)
+  prove paths_of(update.targets, update.targets.size, view) == was.paths
+  prove values_of(update.operands, view) == was.operands
+}
+
 pub spec fn are_separate(targets: [Place], paths: [Int]) -> Bool {
   every j in 0..targets.size {
     every i in 0..j { path_in(targets, paths, i) != path_in(targets, paths, j) }
@@ -105,7 +182,7 @@ pub spec fn keeps_shared_cells(
 ) -> Bool {
   before.size == targets.size and after.size == targets.size and every j in 0..targets.size {
     every i in 0..j {
-      if path_in(targets, paths, i) == path_in(targets, paths, j) {
+      if path_in(targets, paths, i) == path_in(targets, paths, j) and before[i] == before[j] {
         after[i] == before[i] and after[j] == before[j]
       }
     }

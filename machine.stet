@@ -5,12 +5,13 @@ part updates
 import ./cells { Cells, Kind, from_bool, to_bool }
 import ./changes { Direction }
 import ./frames {
-  are_separate, changed, frame_in, frame_of, keeps_shared_cells, path_in, path_start, paths_of,
-  stored_back, words_at,
+  are_separate, changed, frame_in, frame_of, is_reversible, state_before, keeps_shared_cells,
+  path_in, path_start, paths_of, stored_back, words_at,
 }
-import ./meaning { View }
+import ./meaning { View, values_of }
 import ./plan { Action, Branch, ForEach, Overwrite, Recalled, Update, While }
 import ./problems { Fault }
+import ./proofs/sparing { differs_only_at, spared_inputs_are_kept }
 import ./tape { RanOut, Tape }
 import ./terms { Place, Term, evaluate, push_values }
 

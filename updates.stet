@@ -3,20 +3,79 @@
 part of machine
 
 fn Machine.run_update(edit self, update: Update, edit state: S) {
+  spec before = (old self).view(old state, old @stack.size)
+  spec is_planned = update.is_safe() and update.is_in_scope(old @stack.size)
+
+  claim if succeeds { @stack == old @stack } else { (old @stack).is_prefix_of(@stack) }
+  claim if is_planned and fails { identical(state, old state) }
+  claim if is_planned and succeeds {
+    identical(state_before(update, View { ..before, state }), some(old state))
+  }
+
+  claim if is_planned and succeeds { differs_only_at(update.targets, before, state) }
+
+  // A step that's accepted has changed none of its operands, and none of its targets' indexes.
+  claim if is_planned and succeeds { frames.keeps_inputs(update, before, state) }
+
+  // A custom step that's accepted has a different cell for each target.
+  claim if is_planned and succeeds and update.change is :custom(_, _) {
+    paths_of(update.targets, update.targets.size, before) is some(paths)
+      and are_separate(update.targets, paths)
+  }
+
   start = @stack.size
   @push_frame(update, state)
+  spec found = frame_in(update, @stack, start)
+  prove if is_planned { found is not none and found == frame_of(update, before) }
+  prove if is_planned {
+    found is some(was)
+      and paths_of(update.targets, update.targets.size, before) == was.paths
+      and words_at(update.targets, was.paths, state) == was.values
+  }
+
+  proof if is_planned and update.has_apart_targets() {
+    sparing.apart_targets_are_separate(update, before)
+  }
+
   @apply_forward(update, start)
   @store_forward(update, start, edit state)
+  spec stored = frame_in(update, @stack, start)
+  prove @stack[..start] == old @stack
+  prove if is_planned { differs_only_at(update.targets, before, state) }
+  prove if is_planned {
+    found is some(was)
+      and stored is some(now)
+      and words_at(update.targets, was.paths, state) == now.values
+      and identical(
+        stored_back(update.targets, was.paths, was.values, update.targets.size, state),
+        old state,
+      )
+  }
+
+  proof if is_planned and found is some(was) and stored is some(now) {
+    frames.frame_follows_inputs(update, before, state, was, now)
+  }
+
   if update.needs_check and not @is_frame_current(update, start, state) {
     @apply(update, :backward)
+    prove @stack[..start] == old @stack
+    prove if is_planned { frame_in(update, @stack, start) == found }
     @store_backward(update, start, edit state)
     fail Fault.changes_own_operand(names_of(update.targets))
   }
 
+  proof if is_planned and not update.needs_check { spared_inputs_are_kept(update, before, state) }
+  prove if is_planned { frame_of(update, View { ..before, state }) == stored }
   @stack.truncate(start)
 }
 
 fn Machine.undo_update(edit self, update: Update, edit state: S) {
+  claim if succeeds { @stack == old @stack }
+  claim if update.is_in_scope(old @stack.size)
+      and state_before(update, (old self).view(old state, old @stack.size)) is some(earlier) {
+    succeeds and identical(state, earlier)
+  }
+
   start = @stack.size
   @push_frame(update, state)
   @apply(update, :backward)
@@ -30,6 +89,7 @@ fn Machine.push_frame(edit self, update: Update, state: S) {
   spec start = old @stack.size
 
   claim (old @stack).is_prefix_of(@stack)
+  claim if succeeds { frame_in(update, @stack, start) is not none }
   claim every depth in 0..=start {
     if update.is_in_scope(depth) {
       frame = frame_of(update, (old self).view(state, depth))
@@ -98,6 +158,23 @@ fn Machine.apply(edit self, update: Update, direction: Direction) {
 
 // Goes forward as `apply` does, but refuses a custom step that couldn't be undone.
 fn Machine.apply_forward(edit self, update: Update, start: Int) {
+  spec found = frame_in(update, old @stack, start)
+
+  claim (old @stack)[..old @stack.size - update.targets.size].is_prefix_of(@stack)
+  claim if succeeds
+      and update.change is :custom(_, _)
+      and update.needs_check
+      and found is some(frame) {
+    are_separate(update.targets, frame.paths)
+  }
+
+  claim if succeeds
+      and update.change.takes(update.targets.size)
+      and found is some(frame)
+      and (update.change is not :custom(_, _) or are_separate(update.targets, frame.paths)) {
+    frame_in(update, @stack, start) is some(after) and is_reversible(update, frame, after)
+  }
+
   if update.change is not :custom(_, _) { return @apply(update, :forward) }
   paths_end = @stack.size - update.targets.size - update.operands.size
   if update.needs_check and has_repeat(update.targets, @stack[start..paths_end]) {
@@ -143,9 +220,22 @@ fn Machine.push_copy(edit self, start: Int, end: Int) {
 
 // Stores the values of the frame that begins at `start`.
 fn Machine.store_forward(self, update: Update, start: Int, edit state: S) {
+  claim if frame_in(update, @stack, start) is some(frame) {
+    frames.is_stored(update.targets, frame, update.targets.size, old state, state)
+  }
+
   values = @stack.size - update.targets.size
   var at = start
   for index, target in update.targets {
+    invariant at == start + path_start(update.targets, index)
+    invariant if frame_in(update, @stack, start) is some(frame) {
+      frames.is_stored(update.targets, frame, index, old state, state)
+    }
+
+    prove if frame_in(update, @stack, start) is some(frame) {
+      @stack[at..at + target.path.size] == path_in(update.targets, frame.paths, index)
+    }
+
     state.store(@stack[at..at + target.path.size], @stack[values + index])
     at += target.path.size
   }
@@ -183,6 +273,11 @@ fn Machine.store_backward(self, update: Update, _start: Int, edit state: S) {
 
 // Whether the backward run would find the same frame as the one that begins at `start`.
 fn Machine.is_frame_current(edit self, update: Update, start: Int, state: S) -> Bool {
+  claim @stack == old @stack
+  claim if update.is_in_scope(start) and frame_in(update, @stack, start) is some(frame) {
+    if result { frame_of(update, @view(state, start)) == frame }
+  }
+
   end = @stack.size
 
   // It didn't fail before the update, so a fault means that something it reads has changed.

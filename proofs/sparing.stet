@@ -2,7 +2,9 @@
 
 import ../cells { Cells }
 import ../footprint { all_spare, are_apart, are_distinct, base_of, offset_of, spares }
+import ../frames { are_separate, keeps_inputs, path_in, paths_of }
 import ../meaning { View, value_of, values_of }
+import ../plan { Update }
 import ../terms { Place, Term }
 
 // Whether the state differs from the view's only at cells that the places name in that view.
@@ -55,6 +57,71 @@ pub proof fn spared_term_is_kept<S: Cells, E: Cells>(
       }
 
       prove values_of(arguments, after) == values_of(arguments, view)
+    }
+  }
+}
+
+pub proof fn spared_terms_are_kept<S: Cells, E: Cells>(
+  terms: [Term],
+  writes: [Place],
+  view: View<S, E>,
+  state: S,
+) {
+  require every term in terms { all_spare(writes, term) }, differs_only_at(writes, view, state)
+
+  claim values_of(terms, View { ..view, state }) == values_of(terms, view)
+
+  prove every term in terms {
+    value_of(term, View { ..view, state }) == value_of(term, view)
+  } by {
+    spared_term_is_kept(term, writes, view, state)
+  }
+}
+
+pub proof fn spared_inputs_are_kept<S: Cells, E: Cells>(
+  update: Update,
+  view: View<S, E>,
+  state: S,
+) {
+  require update.spares_inputs(), differs_only_at(update.targets, view, state)
+
+  claim keeps_inputs(update, view, state)
+
+  spared_terms_are_kept(update.operands, update.targets, view, state)
+  spared_paths_are_kept(update, update.targets.size, view, state)
+}
+
+proof fn spared_paths_are_kept<S: Cells, E: Cells>(
+  update: Update,
+  count: Int,
+  view: View<S, E>,
+  state: S,
+) {
+  require update.spares_inputs(), differs_only_at(update.targets, view, state)
+  require 0 <= count <= update.targets.size
+
+  claim paths_of(update.targets, count, View { ..view, state })
+    == paths_of(update.targets, count, view)
+
+  if count > 0 {
+    spared_paths_are_kept(update, count - 1, view, state)
+    spared_terms_are_kept(update.targets[count - 1].path, update.targets, view, state)
+  }
+}
+
+pub proof fn apart_targets_are_separate<S: Cells, E: Cells>(update: Update, view: View<S, E>) {
+  require update.has_apart_targets()
+
+  claim if paths_of(update.targets, update.targets.size, view) is some(paths) {
+    are_separate(update.targets, paths)
+  }
+
+  targets = update.targets
+  if paths_of(targets, targets.size, view) is some(paths) {
+    prove every j in 0..targets.size {
+      every i in 0..j { path_in(targets, paths, i) != path_in(targets, paths, j) }
+    } by {
+      apart_places_differ(targets[i], targets[j], view)
     }
   }
 }
