@@ -196,8 +196,6 @@ pub spec fn changed(
   values: [Int],
   operands: [Int],
 ) -> List<Int>? {
-  opaque
-
   if are_words(values) and are_words(operands) {
     applied(change, direction, values, operands)
   } else {

@@ -8,10 +8,14 @@ import ./frames {
   are_separate, changed, frame_in, frame_of, is_reversible, state_before, keeps_shared_cells,
   path_in, path_start, paths_of, stored_back, words_at,
 }
-import ./meaning { View, values_of }
-import ./plan { Action, Branch, ForEach, Overwrite, Recalled, Update, While }
+import ./meaning { View, is_in_scope, value_of }
+import ./plan { Action, Branch, ForEach, Overwrite, Recalled, Update, While, are_sound, is_sound }
 import ./problems { Fault }
 import ./proofs/sparing { differs_only_at, spared_inputs_are_kept }
+import ./rewinding {
+  Context, Snapshot, before_action, before_actions, before_passes, before_range, recalled_int,
+  recalled_path,
+}
 import ./tape { RanOut, Tape }
 import ./terms { Place, Term, evaluate, push_values }
 
@@ -48,7 +52,22 @@ pub fn Machine.run(edit self, actions: [Action], edit state: S, edit tape: Tape)
 // Only fails if the state, the event or the tape isn't what a run of the actions left.
 pub fn Machine.undo(edit self, actions: [Action], edit state: S, edit tape: Tape)
     fails Fault | RanOut {
-  for action in reverse actions {
+  spec context = (old self).context()
+  spec entry = Snapshot { state: old state, tape: old tape }
+
+  claim if succeeds { @stack == old @stack }
+  claim if are_sound(actions, old @stack.size)
+      and before_actions(actions, actions.size, context, entry) is some(earlier) {
+    succeeds and identical(Snapshot { state, tape }, earlier)
+  }
+
+  for _left, action in reverse actions {
+    invariant @stack == old @stack
+    invariant if are_sound(actions, @stack.size)
+        and before_actions(actions, actions.size, context, entry) is some(earlier) {
+      identical(before_actions(actions, _left, context, Snapshot { state, tape }), some(earlier))
+    }
+
     match action {
       :overwrite(overwrite) => @undo_overwrite(overwrite, edit state, edit tape)
       :update(update) => @undo_update(update, edit state)
@@ -73,6 +92,15 @@ fn Machine.run_branch(edit self, branch: Branch, edit state: S, edit tape: Tape)
 
 fn Machine.undo_branch(edit self, branch: Branch, edit state: S, edit tape: Tape)
     fails Fault | RanOut {
+  spec context = (old self).context()
+  spec entry = Snapshot { state: old state, tape: old tape }
+
+  claim if succeeds { @stack == old @stack }
+  claim if is_sound(:branch(branch), old @stack.size)
+      and before_action(:branch(branch), context, entry) is some(earlier) {
+    succeeds and identical(Snapshot { state, tape }, earlier)
+  }
+
   choice = if branch.condition.is_saved {
     tape.pop_bool()
   } else {
@@ -106,12 +134,32 @@ fn Machine.run_for_each(edit self, counted: ForEach, edit state: S, edit tape: T
 
 fn Machine.undo_for_each(edit self, counted: ForEach, edit state: S, edit tape: Tape)
     fails Fault | RanOut {
+  spec context = (old self).context()
+  spec entry = Snapshot { state: old state, tape: old tape }
+
+  claim if succeeds { @stack == old @stack }
+  claim if is_sound(:for_each(counted), old @stack.size)
+      and before_action(:for_each(counted), context, entry) is some(earlier) {
+    succeeds and identical(Snapshot { state, tape }, earlier)
+  }
+
   end = @recall_int(counted.end, state, edit tape)
   start = @recall_int(counted.start, state, edit tape)
   level = @stack.size
   @stack.push(end)
+  spec recalled = Snapshot { state, tape }
   for counter in reverse start..end {
+    invariant @stack.size == level + 1 and @stack[..level] == old @stack
+    invariant if are_sound(counted.body, level + 1)
+        and before_range(counted.body, start, end, context, recalled) is some(earlier) {
+      identical(
+        before_range(counted.body, start, counter, context, Snapshot { state, tape }),
+        some(earlier),
+      )
+    }
+
     @stack[level] = counter
+    prove @stack == old @stack + [counter]
     @undo(counted.body, edit state, edit tape)
   }
 
@@ -137,8 +185,29 @@ fn Machine.run_while(edit self, repeated: While, edit state: S, edit tape: Tape)
 
 fn Machine.undo_while(edit self, repeated: While, edit state: S, edit tape: Tape)
     fails Fault | RanOut {
+  spec context = (old self).context()
+  spec entry = Snapshot { state: old state, tape: old tape }
+
+  claim if succeeds { @stack == old @stack }
+  claim if is_sound(:repeat_while(repeated), old @stack.size)
+      and before_action(:repeat_while(repeated), context, entry) is some(earlier) {
+    succeeds and identical(Snapshot { state, tape }, earlier)
+  }
+
   passes = tape.pop_int()
-  for _ in 0..passes { @undo(repeated.body, edit state, edit tape) }
+  spec recalled = Snapshot { state, tape }
+  for _left in reverse 0..passes {
+    invariant @stack == old @stack
+    invariant if are_sound(repeated.body, @stack.size)
+        and before_passes(repeated.body, passes, context, recalled) is some(earlier) {
+      identical(
+        before_passes(repeated.body, _left, context, Snapshot { state, tape }),
+        some(earlier),
+      )
+    }
+
+    @undo(repeated.body, edit state, edit tape)
+  }
 }
 
 fn Machine.run_overwrite(edit self, overwrite: Overwrite, edit state: S, edit tape: Tape) {
@@ -164,8 +233,31 @@ fn Machine.run_overwrite(edit self, overwrite: Overwrite, edit state: S, edit ta
 }
 
 fn Machine.undo_overwrite(edit self, overwrite: Overwrite, edit state: S, edit tape: Tape) {
+  spec context = (old self).context()
+  spec entry = Snapshot { state: old state, tape: old tape }
+
+  claim if succeeds { @stack == old @stack }
+  claim if is_sound(:overwrite(overwrite), old @stack.size)
+      and before_action(:overwrite(overwrite), context, entry) is some(earlier) {
+    succeeds and identical(Snapshot { state, tape }, earlier)
+  }
+
   start = @stack.size
-  for key in overwrite.keys {
+  for _level, key in overwrite.keys {
+    invariant (old @stack).is_prefix_of(@stack)
+    invariant if is_sound(:overwrite(overwrite), start) {
+      recalled_path(overwrite.keys, _level, context.view(state), old tape)
+        == (@stack[start..], tape)
+    }
+
+    prove @stack[..start] == old @stack
+    proof rewinding.path_needs_each_key(
+      overwrite.keys,
+      _level + 1,
+      overwrite.keys.size,
+      context.view(state),
+      old tape,
+    )
     word = @recall_int(key, state, edit tape)
     @stack.push(word)
   }
@@ -183,10 +275,24 @@ fn Machine.undo_overwrite(edit self, overwrite: Overwrite, edit state: S, edit t
 }
 
 fn Machine.holds(edit self, condition: Term, state: S) -> Bool {
+  claim if succeeds { @stack == old @stack } else { (old @stack).is_prefix_of(@stack) }
+  claim if is_in_scope(condition, old @stack.size) {
+    value = value_of(condition, (old self).context().view(state))
+    if succeeds { value is some(word) and result == (word != 0) } else { value is none }
+  }
+
   to_bool(evaluate(condition, state, @event, edit @stack))
 }
 
 fn Machine.recall_int(edit self, number: Recalled, state: S, edit tape: Tape) -> Int {
+  claim if succeeds { @stack == old @stack }
+  claim every depth in 0..=old @stack.size {
+    if is_in_scope(number.term, depth) {
+      recalled_int(number, (old self).view(state, depth), old tape)
+        == if succeeds { some((result, tape)) } else { none }
+    }
+  }
+
   if number.is_saved { tape.pop_int() } else { evaluate(number.term, state, @event, edit @stack) }
 }
 
@@ -199,4 +305,9 @@ pub inline spec fn Machine.view(self, state: S, depth: Int) -> View<S, E> {
   require 0 <= depth <= @stack.size
 
   View<S, E> { state, event: @event, counters: @stack[..depth] }
+}
+
+// Between actions, the whole stack is counters.
+pub inline spec fn Machine.context(self) -> Context<E> {
+  Context<E> { event: @event, counters: @stack }
 }

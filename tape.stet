@@ -34,18 +34,23 @@ pub fn Tape.is_empty(self) -> Bool {
 
 internal fn Tape.push_bool(edit self, value: Bool) {
   claim @size_in_bits() == (old self).size_in_bits() + 1
+  claim @last_bool() == (value, old self)
 
   @push_bits(if value { 1 } else { 0 }, 1)
 }
 
-internal fn Tape.pop_bool(edit self) -> Bool { @pop_bits(1) == 1 }
+internal fn Tape.pop_bool(edit self) -> Bool {
+  claim (old self).last_bool() == if succeeds { some((result, self)) } else { none }
+
+  @pop_bits(1) == 1
+}
 
 // Numbers near zero take less room. Zero is one bit. Any other number is its digits, then how many
 // there are, then a set bit. The leading digit is always 1, so it's left out.
 internal fn Tape.push_int(edit self, value: Int) {
   claim if value == 0 { @size_in_bits() == (old self).size_in_bits() + 1 }
   claim @size_in_bits() <= (old self).size_in_bits() + 70
-  claim @ends_with_code(leb128.zigzag(value), old self)
+  claim @last_int() == (value, old self)
 
   code = leb128.zigzag(value)
   if code != 0 {
@@ -59,13 +64,7 @@ internal fn Tape.push_int(edit self, value: Int) {
 }
 
 internal fn Tape.pop_int(edit self) -> Int {
-  claim every code: u64 {
-    every before: Tape {
-      if (old self).ends_with_code(code, before) {
-        succeeds and result == leb128.from_zigzag(code) and self == before
-      }
-    }
-  }
+  claim (old self).last_int() == if succeeds { some((result, self)) } else { none }
 
   if not @pop_bool() { return 0 }
   width = Int(@pop_bits(width_bits))
@@ -138,16 +137,26 @@ spec fn Tape.without(self, width: Width) -> Tape {
   Tape { full: @full[..@full.size - 1], top: low_bits(word, used), used }
 }
 
-// Whether this tape is `before` with a number's code pushed on it.
-spec fn Tape.ends_with_code(self, code: u64, before: Tape) -> Bool {
-  if @size_in_bits() < 1 { return false }
-  rest = @without(1)
-  if @newest(1) != 1 { return code == 0 and rest == before }
-  width = Int(rest.newest(width_bits))
-  digits = rest.without(width_bits)
-  rest.size_in_bits() >= width_bits
-    and width < 64
-    and digits.size_in_bits() >= width
-    and with_leading_one(digits.newest(width), width) == code
-    and digits.without(width) == before
+// The newest entry, read as a Bool, and the tape without it.
+internal spec fn Tape.last_bool(self) -> (Bool, Tape)? {
+  opaque
+
+  (bit, rest) = try @last_bits(1)
+  (bit == 1, rest)
+}
+
+// The newest entry, read as a number, and the tape without it.
+internal spec fn Tape.last_int(self) -> (Int, Tape)? {
+  opaque
+
+  (has_digits, after_flag) = try @last_bool()
+  if not has_digits { return (0, after_flag) }
+  (count, after_count) = try after_flag.last_bits(width_bits)
+  if count >= 64 { return none }
+  (digits, rest) = try after_count.last_bits(Int(count))
+  (leb128.from_zigzag(with_leading_one(digits, Int(count))), rest)
+}
+
+spec fn Tape.last_bits(self, width: Width) -> (u64, Tape)? {
+  if @size_in_bits() < width { none } else { (@newest(width), @without(width)) }
 }

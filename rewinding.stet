@@ -1,0 +1,179 @@
+// What going backward gives, for claims. The machine is proved to go backward just like this, and
+// to go forward to a snapshot that this leads back from. Each function is none where it can't go
+// on.
+
+import ./cells { Cells, from_bool }
+import ./frames { state_before }
+import ./meaning { View, is_word, value_of }
+import ./plan { Action, Branch, ForEach, Overwrite, Recalled }
+import ./tape { Tape }
+
+// What a run changes.
+pub spec data Snapshot<S: Cells> { state: S, tape: Tape }
+
+// What an action can only read.
+pub spec data Context<E: Cells> { event: E, counters: List<Int> }
+
+pub inline spec fn Context.view<E: Cells, S: Cells>(self, state: S) -> View<S, E> {
+  View<S, E> { state, event: @event, counters: @counters }
+}
+
+pub inline spec fn Context.with_counter(self, counter: Int) -> Context<E> {
+  Context<E> { event: @event, counters: @counters + [counter] }
+}
+
+// Undoes the first `count` actions, last first.
+pub spec fn before_actions<S: Cells, E: Cells>(
+  actions: [Action],
+  count: Int,
+  context: Context<E>,
+  now: Snapshot<S>,
+) -> Snapshot<S>? {
+  decreases (weight_of_all(actions), 1, max(count, 0))
+
+  if not 0 < count <= actions.size { return now }
+  before_actions(actions, count - 1, context, try before_action(actions[count - 1], context, now))
+}
+
+pub spec fn before_action<S: Cells, E: Cells>(
+  action: Action,
+  context: Context<E>,
+  now: Snapshot<S>,
+) -> Snapshot<S>? {
+  decreases (weight(action), 0, 0)
+
+  match action {
+    :overwrite(overwrite) => before_overwrite(overwrite, context, now)
+    :update(update) => Snapshot { ..now, state: try state_before(update, context.view(now.state)) }
+    :branch(branch) => {
+      (choice, tape) = try recalled_choice(branch.condition, context.view(now.state), now.tape)
+      if choice {
+        before_actions(branch.then, branch.then.size, context, Snapshot { ..now, tape })
+      } else {
+        before_actions(branch.otherwise, branch.otherwise.size, context, Snapshot { ..now, tape })
+      }
+    }
+    :for_each(counted) => {
+      (end, rest) = try recalled_int(counted.end, context.view(now.state), now.tape)
+      (start, tape) = try recalled_int(counted.start, context.view(now.state), rest)
+      before_range(counted.body, start, end, context, Snapshot { ..now, tape })
+    }
+    :repeat_while(repeated) => {
+      (passes, tape) = try now.tape.last_int()
+      before_passes(repeated.body, passes, context, Snapshot { ..now, tape })
+    }
+  }
+}
+
+pub spec fn before_range<S: Cells, E: Cells>(
+  body: [Action],
+  start: Int,
+  end: Int,
+  context: Context<E>,
+  now: Snapshot<S>,
+) -> Snapshot<S>? {
+  decreases (weight_of_all(body), 2, max(end - start, 0))
+
+  if end <= start { return now }
+  earlier = try before_actions(body, body.size, context.with_counter(end - 1), now)
+  before_range(body, start, end - 1, context, earlier)
+}
+
+pub spec fn before_passes<S: Cells, E: Cells>(
+  body: [Action],
+  passes: Int,
+  context: Context<E>,
+  now: Snapshot<S>,
+) -> Snapshot<S>? {
+  decreases (weight_of_all(body), 2, max(passes, 0))
+
+  if passes <= 0 { return now }
+  before_passes(body, passes - 1, context, try before_actions(body, body.size, context, now))
+}
+
+pub spec fn before_overwrite<S: Cells, E: Cells>(
+  overwrite: Overwrite,
+  context: Context<E>,
+  now: Snapshot<S>,
+) -> Snapshot<S>? {
+  opaque
+
+  (path, rest) =
+    try recalled_path(overwrite.keys, overwrite.keys.size, context.view(now.state), now.tape)
+  word = try now.state.word_at(path)
+  if overwrite.kind == :bool {
+    (was, tape) = try rest.last_bool()
+    return Snapshot { state: now.state.with_word(path, from_bool(was)), tape }
+  }
+
+  (difference, tape) = try rest.last_int()
+  Snapshot { state: now.state.with_word(path, Int.wrap(word + difference)), tape }
+}
+
+// How many actions there are in a tree, which is why the recursion above ends.
+spec fn weight(action: Action) -> Int {
+  claim result > 0
+
+  match action {
+    :overwrite(_) | :update(_) => 1
+    :branch(branch) => 1 + weight_of_all(branch.then) + weight_of_all(branch.otherwise)
+    :for_each(counted) => 1 + weight_of_all(counted.body)
+    :repeat_while(repeated) => 1 + weight_of_all(repeated.body)
+  }
+}
+
+spec fn weight_of_all(actions: [Action]) -> Int {
+  claim result >= 0
+
+  actions.sum(action => weight(action))
+}
+
+// These give a value, and what's left of the tape.
+
+pub spec fn recalled_path<S: Cells, E: Cells>(
+  keys: [Recalled],
+  count: Int,
+  view: View<S, E>,
+  tape: Tape,
+) -> (List<Int>, Tape)? {
+  if not 0 < count <= keys.size { return ([], tape) }
+  (path, rest) = try recalled_path(keys, count - 1, view, tape)
+  (key, left) = try recalled_int(keys[count - 1], view, rest)
+  (path + [key], left)
+}
+
+pub spec fn recalled_int<S: Cells, E: Cells>(
+  number: Recalled,
+  view: View<S, E>,
+  tape: Tape,
+) -> (Int, Tape)? {
+  if number.is_saved { tape.last_int() } else { (try value_of(number.term, view), tape) }
+}
+
+pub spec fn recalled_choice<S: Cells, E: Cells>(
+  condition: Recalled,
+  view: View<S, E>,
+  tape: Tape,
+) -> (Bool, Tape)? {
+  if condition.is_saved {
+    tape.last_bool()
+  } else {
+    ((try value_of(condition.term, view)) != 0, tape)
+  }
+}
+
+pub proof fn path_needs_each_key<S: Cells, E: Cells>(
+  keys: [Recalled],
+  few: Int,
+  count: Int,
+  view: View<S, E>,
+  tape: Tape,
+) {
+  require 0 <= few <= count <= keys.size
+
+  claim if recalled_path(keys, few, view, tape) is none {
+    recalled_path(keys, count, view, tape) is none
+  }
+
+  if few < count { path_needs_each_key(keys, few, count - 1, view, tape) }
+}
