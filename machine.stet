@@ -2,8 +2,9 @@
 
 part updates
 
-import ./cells { Cells, Kind, from_bool, to_bool }
+import ./cells { Cells, Kind, from_bool, to_bool, to_exact_bool }
 import ./changes { Direction }
+import ./footprint
 import ./frames {
   are_separate, changed, frame_in, frame_of, is_reversible, state_before, keeps_shared_cells,
   path_in, path_start, paths_of, stored_back, words_at,
@@ -11,10 +12,12 @@ import ./frames {
 import ./meaning { View, is_in_scope, value_of }
 import ./plan { Action, Branch, ForEach, Overwrite, Recalled, Update, While, are_sound, is_sound }
 import ./problems { Fault }
-import ./proofs/sparing { differs_only_at, spared_inputs_are_kept }
+import ./proofs/sparing {
+  differs_only_at, every_spared_term_is_kept, kept_outside_the_loop, spared_inputs_are_kept,
+}
 import ./rewinding {
-  Context, Snapshot, before_action, before_actions, before_passes, before_range, recalled_int,
-  recalled_path,
+  Context, Snapshot, before_action, before_actions, before_passes, before_range, has_run, have_run,
+  keeps_terms, recalled_int, recalled_path,
 }
 import ./tape { RanOut, Tape }
 import ./terms { Place, Term, evaluate, push_values }
@@ -33,8 +36,26 @@ pub fn Machine.new(event: read E) -> Machine<S, E> {
 }
 
 pub fn Machine.run(edit self, actions: [Action], edit state: S, edit tape: Tape) fails Fault {
+  spec context = (old self).context()
+  spec entry = Snapshot { state: old state, tape: old tape }
+
+  claim @stack == old @stack
+  claim if are_sound(actions, @stack.size) {
+    now = Snapshot { state, tape }
+    if succeeds {
+      have_run(actions, actions.size, context, entry, now)
+    } else {
+      identical(now, entry)
+    }
+  }
+
   base = @stack.size
   for done, action in actions {
+    invariant @stack == old @stack
+    invariant if are_sound(actions, base) {
+      have_run(actions, done, context, entry, Snapshot { state, tape })
+    }
+
     match action {
       :overwrite(overwrite) => @run_overwrite(overwrite, edit state, edit tape)
       :update(update) => @run_update(update, edit state)
@@ -43,6 +64,11 @@ pub fn Machine.run(edit self, actions: [Action], edit state: S, edit tape: Tape)
       :repeat_while(repeated) => @run_while(repeated, edit state, edit tape)
     } catch fault {
       @stack.truncate(base)
+      proof rewinding.later_actions_are_ignored(actions, done, done, context, Snapshot {
+        state,
+        tape,
+      })
+
       @take_back(actions[..done], edit state, edit tape)
       fail fault
     }
@@ -79,12 +105,30 @@ pub fn Machine.undo(edit self, actions: [Action], edit state: S, edit tape: Tape
 }
 
 fn Machine.take_back(edit self, actions: [Action], edit state: S, edit tape: Tape) {
+  spec context = (old self).context()
+  spec entry = Snapshot { state: old state, tape: old tape }
+
+  claim @stack == old @stack
+  claim if are_sound(actions, old @stack.size)
+      and before_actions(actions, actions.size, context, entry) is some(earlier) {
+    identical(Snapshot { state, tape }, earlier)
+  }
+
   @undo(actions, edit state, edit tape) catch _ {
     panic("actions that have just run can be undone")
   }
 }
 
 fn Machine.run_branch(edit self, branch: Branch, edit state: S, edit tape: Tape) fails Fault {
+  spec context = (old self).context()
+  spec entry = Snapshot { state: old state, tape: old tape }
+
+  claim if succeeds { @stack == old @stack } else { (old @stack).is_prefix_of(@stack) }
+  claim if is_sound(:branch(branch), old @stack.size) {
+    now = Snapshot { state, tape }
+    if succeeds { has_run(:branch(branch), context, entry, now) } else { identical(now, entry) }
+  }
+
   choice = @holds(branch.condition.term, state)
   @run(if choice { branch.then } else { branch.otherwise }, edit state, edit tape)
   if branch.condition.is_saved { tape.push_bool(choice) }
@@ -111,19 +155,51 @@ fn Machine.undo_branch(edit self, branch: Branch, edit state: S, edit tape: Tape
 }
 
 fn Machine.run_for_each(edit self, counted: ForEach, edit state: S, edit tape: Tape) fails Fault {
+  spec context = (old self).context()
+  spec entry = Snapshot { state: old state, tape: old tape }
+
+  claim if succeeds { @stack == old @stack } else { (old @stack).is_prefix_of(@stack) }
+  claim if is_sound(:for_each(counted), old @stack.size) {
+    now = Snapshot { state, tape }
+    if succeeds { has_run(:for_each(counted), context, entry, now) } else { identical(now, entry) }
+  }
+
   start = evaluate(counted.start.term, state, @event, edit @stack)
   end = evaluate(counted.end.term, state, @event, edit @stack)
   level = @stack.size
   @stack.push(start)
   for counter in start..end {
+    invariant @stack.size == level + 1 and @stack[..level] == old @stack
+    invariant if are_sound(counted.body, level + 1) {
+      identical(
+        before_range(counted.body, start, counter, context, Snapshot { state, tape }),
+        some(entry),
+      ) and keeps_terms(counted.body, context, old state, state)
+    }
+
     @stack[level] = counter
+    prove @stack == old @stack + [counter]
+    spec previous = state
     @run(counted.body, edit state, edit tape) catch fault {
       for done in reverse start..counter {
+        invariant @stack.size == level + 1 and @stack[..level] == old @stack
+        invariant if are_sound(counted.body, level + 1) {
+          identical(
+            before_range(counted.body, start, done, context, Snapshot { state, tape }),
+            some(entry),
+          )
+        }
+
         @stack[level] = done
+        prove @stack == old @stack + [done]
         @take_back(counted.body, edit state, edit tape)
       }
 
       fail fault
+    }
+
+    proof if are_sound(counted.body, level + 1) {
+      kept_outside_the_loop(counted.body, context, counter, previous, state)
     }
   }
 
@@ -167,16 +243,48 @@ fn Machine.undo_for_each(edit self, counted: ForEach, edit state: S, edit tape: 
 }
 
 fn Machine.run_while(edit self, repeated: While, edit state: S, edit tape: Tape) fails Fault {
+  spec context = (old self).context()
+  spec entry = Snapshot { state: old state, tape: old tape }
+
+  claim if succeeds { @stack == old @stack } else { (old @stack).is_prefix_of(@stack) }
+  claim if is_sound(:repeat_while(repeated), old @stack.size) {
+    now = Snapshot { state, tape }
+    if succeeds {
+      has_run(:repeat_while(repeated), context, entry, now)
+    } else {
+      identical(now, entry)
+    }
+  }
+
   base = @stack.size
   var passes = 0
   {
     while @holds(repeated.condition, state) {
+      invariant @stack == old @stack and passes >= 0
+      invariant if are_sound(repeated.body, base) {
+        identical(
+          before_passes(repeated.body, passes, context, Snapshot { state, tape }),
+          some(entry),
+        ) and keeps_terms(repeated.body, context, old state, state)
+      }
+
       @run(repeated.body, edit state, edit tape)
       passes += 1
     }
   } catch fault {
     @stack.truncate(base)
-    for _ in 0..passes { @take_back(repeated.body, edit state, edit tape) }
+    for _left in reverse 0..passes {
+      invariant @stack == old @stack
+      invariant if are_sound(repeated.body, base) {
+        identical(
+          before_passes(repeated.body, _left, context, Snapshot { state, tape }),
+          some(entry),
+        )
+      }
+
+      @take_back(repeated.body, edit state, edit tape)
+    }
+
     fail fault
   }
 
@@ -211,21 +319,56 @@ fn Machine.undo_while(edit self, repeated: While, edit state: S, edit tape: Tape
 }
 
 fn Machine.run_overwrite(edit self, overwrite: Overwrite, edit state: S, edit tape: Tape) {
+  spec context = (old self).context()
+  spec entry = Snapshot { state: old state, tape: old tape }
+
+  claim if succeeds { @stack == old @stack } else { (old @stack).is_prefix_of(@stack) }
+  claim if is_sound(:overwrite(overwrite), old @stack.size) {
+    now = Snapshot { state, tape }
+    if succeeds {
+      has_run(:overwrite(overwrite), context, entry, now)
+    } else {
+      identical(now, entry)
+    }
+  }
+
   start = @stack.size
   new_word = evaluate(overwrite.value, state, @event, edit @stack)
   push_values(overwrite.target.path, state, @event, edit @stack)
   path = @stack[start..]
   old_word = load(state, overwrite.target, path)
   state.store(path, new_word)
+  spec is_planned = is_sound(:overwrite(overwrite), start)
+  spec view = context.view(state)
+  prove if is_planned {
+    meaning.values_of(overwrite.target.path, context.view(old state)) == path
+  }
+
+  proof if is_planned {
+    every_spared_term_is_kept([overwrite.target], context.view(old state), state)
+  }
+
+  prove if is_planned {
+    every level, key in overwrite.keys { key.is_saved or value_of(key.term, view) == path[level] }
+  }
 
   // A difference is meant to wrap, since undoing it wraps back.
   if overwrite.kind == :bool {
-    tape.push_bool(to_bool(old_word))
+    tape.push_bool(to_exact_bool(old_word))
   } else {
     tape.push_int(old_word -% new_word)
   }
 
+  spec below_keys = tape
   for level, key in reverse overwrite.keys {
+    invariant if is_planned {
+      every full: Tape {
+        if recalled_path(overwrite.keys, level, view, full) == (path[..level], tape) {
+          recalled_path(overwrite.keys, overwrite.keys.size, view, full) == (path, below_keys)
+        }
+      }
+    }
+
     if key.is_saved { tape.push_int(path[level]) }
   }
 

@@ -1,7 +1,35 @@
 // Laws about several calls. This file is only here for its proofs, and users can't import it.
 
 import ./changes { Change }
+import ./reversible { Cells, Procedure, Step }
 import ./tape { Tape }
+
+// A forward run that succeeds is undone by a backward one, with no mismatch, and one that fails has
+// changed nothing. The state and the tape end exactly as they began, so this nests to any depth.
+pub fn run_is_undone<S: Cells + Owned, E: Cells>(
+  procedure: Procedure<S, E>,
+  edit state: S,
+  event: E,
+  edit tape: Tape,
+) {
+  claim succeeds and identical(state, old state) and tape == old tape
+
+  procedure.forward(edit state, event, edit tape) catch _ { return }
+  procedure.backward(edit state, event, edit tape)
+}
+
+// Nothing calls that law, so it's proved for any types that keep the claims of `Cells`. A record's
+// are proved one type at a time, so this state has every sort of field, at several depths.
+pub data Tank { is_open: Bool, liters: F64, readings: List<List<Int>>, valves: [Bool; 3] }
+pub data Plant { name: Text, day: Int, spare: Tank, tanks: List<Tank>, owners: Map<Text, Int> }
+
+pub fn plant_run_is_undone(steps: [Step], edit plant: Plant, event: Tank, edit tape: Tape) {
+  claim succeeds and identical(plant, old plant) and tape == old tape
+
+  procedure = Procedure<Plant, Tank>.new(steps) catch _ { return }
+  procedure.forward(edit plant, event, edit tape) catch _ { return }
+  procedure.backward(edit plant, event, edit tape)
+}
 
 // Each law leaves the tape exactly as it was, so they hold for any number of nested entries.
 

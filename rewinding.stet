@@ -4,9 +4,10 @@
 
 import ./cells { Cells, from_bool }
 import ./frames { state_before }
-import ./meaning { View, is_word, value_of }
-import ./plan { Action, Branch, ForEach, Overwrite, Recalled }
+import ./meaning { View, is_in_scope, value_of }
+import ./plan { Action, Overwrite, Recalled, all_leave, leaves }
 import ./tape { Tape }
+import ./terms { Term }
 
 // What a run changes.
 pub spec data Snapshot<S: Cells> { state: S, tape: Tape }
@@ -20,6 +21,52 @@ pub inline spec fn Context.view<E: Cells, S: Cells>(self, state: S) -> View<S, E
 
 pub inline spec fn Context.with_counter(self, counter: Int) -> Context<E> {
   Context<E> { event: @event, counters: @counters + [counter] }
+}
+
+// What a forward run of an action guarantees. Going backward from its end leads to its entry, and
+// each term that it's said to leave alone has kept its value.
+pub spec fn has_run<S: Cells, E: Cells>(
+  action: Action,
+  context: Context<E>,
+  entry: Snapshot<S>,
+  now: Snapshot<S>,
+) -> Bool {
+  identical(before_action(action, context, now), some(entry)) and every term: Term {
+    if leaves(action, term) { keeps_term(term, context, entry.state, now.state) }
+  }
+}
+
+// The same, for the first `count` actions.
+pub spec fn have_run<S: Cells, E: Cells>(
+  actions: [Action],
+  count: Int,
+  context: Context<E>,
+  entry: Snapshot<S>,
+  now: Snapshot<S>,
+) -> Bool {
+  identical(before_actions(actions, count, context, now), some(entry))
+    and keeps_terms(actions, context, entry.state, now.state)
+}
+
+pub spec fn keeps_terms<S: Cells, E: Cells>(
+  actions: [Action],
+  context: Context<E>,
+  before: S,
+  after: S,
+) -> Bool {
+  every term: Term {
+    if all_leave(actions, term) { keeps_term(term, context, before, after) }
+  }
+}
+
+pub inline spec fn keeps_term<S: Cells, E: Cells>(
+  term: Term,
+  context: Context<E>,
+  before: S,
+  after: S,
+) -> Bool {
+  not is_in_scope(term, context.counters.size)
+    or value_of(term, context.view(after)) == value_of(term, context.view(before))
 }
 
 // Undoes the first `count` actions, last first.
@@ -176,4 +223,23 @@ pub proof fn path_needs_each_key<S: Cells, E: Cells>(
   }
 
   if few < count { path_needs_each_key(keys, few, count - 1, view, tape) }
+}
+
+pub proof fn later_actions_are_ignored<S: Cells, E: Cells>(
+  actions: [Action],
+  end: Int,
+  count: Int,
+  context: Context<E>,
+  now: Snapshot<S>,
+) {
+  require 0 <= count <= end <= actions.size
+
+  claim identical(
+    before_actions(actions[..end], count, context, now),
+    before_actions(actions, count, context, now),
+  )
+
+  if count > 0 and before_action(actions[count - 1], context, now) is some(earlier) {
+    later_actions_are_ignored(actions, end, count - 1, context, earlier)
+  }
 }

@@ -12,7 +12,13 @@ fn Machine.run_update(edit self, update: Update, edit state: S) {
     identical(state_before(update, View { ..before, state }), some(old state))
   }
 
-  claim if is_planned and succeeds { differs_only_at(update.targets, before, state) }
+  claim if is_planned and succeeds {
+    every term: Term {
+      if footprint.all_spare(update.targets, term) {
+        value_of(term, View { ..before, state }) == value_of(term, before)
+      }
+    }
+  }
 
   // A step that's accepted has changed none of its operands, and none of its targets' indexes.
   claim if is_planned and succeeds { frames.keeps_inputs(update, before, state) }
@@ -42,6 +48,7 @@ fn Machine.run_update(edit self, update: Update, edit state: S) {
   spec stored = frame_in(update, @stack, start)
   prove @stack[..start] == old @stack
   prove if is_planned { differs_only_at(update.targets, before, state) }
+  proof if is_planned { every_spared_term_is_kept(update.targets, before, state) }
   prove if is_planned {
     found is some(was)
       and stored is some(now)

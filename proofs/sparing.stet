@@ -3,8 +3,9 @@
 import ../cells { Cells }
 import ../footprint { all_spare, are_apart, are_distinct, base_of, offset_of, spares }
 import ../frames { are_separate, keeps_inputs, path_in, paths_of }
-import ../meaning { View, value_of, values_of }
-import ../plan { Update }
+import ../meaning { View, is_in_scope, value_of, values_of }
+import ../plan { Action, Update, all_leave }
+import ../rewinding { Context, keeps_term, keeps_terms }
 import ../terms { Place, Term }
 
 // Whether the state differs from the view's only at cells that the places name in that view.
@@ -61,7 +62,23 @@ pub proof fn spared_term_is_kept<S: Cells, E: Cells>(
   }
 }
 
-pub proof fn spared_terms_are_kept<S: Cells, E: Cells>(
+pub proof fn every_spared_term_is_kept<S: Cells, E: Cells>(
+  writes: [Place],
+  view: View<S, E>,
+  state: S,
+) {
+  require differs_only_at(writes, view, state)
+
+  claim every term: Term {
+    if all_spare(writes, term) {
+      value_of(term, View { ..view, state }) == value_of(term, view)
+    }
+  } by {
+    spared_term_is_kept(term, writes, view, state)
+  }
+}
+
+proof fn spared_terms_are_kept<S: Cells, E: Cells>(
   terms: [Term],
   writes: [Place],
   view: View<S, E>,
@@ -148,4 +165,63 @@ proof fn is_base_plus_offset<S: Cells, E: Cells>(key: Term, view: View<S, E>) {
   claim if value_of(key, view) is some(value) {
     value_of(base_of(key), view) == value - offset_of(key)
   }
+}
+
+// What one pass of a counted loop keeps is also kept as it's seen from outside the loop.
+pub proof fn kept_outside_the_loop<S: Cells, E: Cells>(
+  body: [Action],
+  context: Context<E>,
+  counter: Int,
+  before: S,
+  after: S,
+) {
+  require keeps_terms(body, context.with_counter(counter), before, after)
+
+  claim keeps_terms(body, context, before, after)
+
+  prove every term: Term {
+    if all_leave(body, term) { keeps_term(term, context, before, after) }
+  } by {
+    inner_counter_is_ignored(term, context.view(before), counter)
+    inner_counter_is_ignored(term, context.view(after), counter)
+  }
+}
+
+proof fn inner_counter_is_ignored<S: Cells, E: Cells>(term: Term, view: View<S, E>, counter: Int) {
+  require is_in_scope(term, view.counters.size)
+
+  claim ignores_counter(term, view, counter)
+
+  inner = View { ..view, counters: view.counters + [counter] }
+  match term {
+    :constant(_) | :counter(_) => {}
+    :load(place) => {
+      prove every key in place.path { ignores_counter(key, view, counter) } by {
+        inner_counter_is_ignored(key, view, counter)
+      }
+
+      prove values_of(place.path, inner) == values_of(place.path, view)
+    }
+    :binary(_, _, left, right) => {
+      inner_counter_is_ignored(left, view, counter)
+      inner_counter_is_ignored(right, view, counter)
+    }
+    :negation(value) | :to_float(value) => inner_counter_is_ignored(value, view, counter)
+    :call(_, arguments) => {
+      prove every argument in arguments { ignores_counter(argument, view, counter) } by {
+        inner_counter_is_ignored(argument, view, counter)
+      }
+
+      prove values_of(arguments, inner) == values_of(arguments, view)
+    }
+  }
+}
+
+inline spec fn ignores_counter<S: Cells, E: Cells>(
+  term: Term,
+  view: View<S, E>,
+  counter: Int,
+) -> Bool {
+  is_in_scope(term, view.counters.size + 1)
+    and value_of(term, View { ..view, counters: view.counters + [counter] }) == value_of(term, view)
 }
