@@ -46,7 +46,16 @@ pub fn compile<S: Cells, E: Cells>(statement: Statement, scope: Scope<S, E>) -> 
     :update(change, targets, operands) => {
       kind = change.kind() else scope.target(targets[0]).1
       places = targets.map(target => scope.target_of_kind(target, kind))
-      [:update(plan_update(change, places, operands.map(operand => scope.term(operand, :int))))]
+      terms = operands.map(operand => scope.term(operand, :int))
+
+      // The package's own proof does without these, but a user's for their own types may not.
+      proof {
+        prove every place in places { place.root == :state }
+        prove every place in places { are_in_scope(place.path, scope.counters.size) }
+        prove are_in_scope(terms, scope.counters.size)
+      }
+
+      [:update(plan_update(change, places, terms))]
     }
     :branch(condition, then, otherwise) => {
       term = scope.term(condition, :bool)
