@@ -86,6 +86,30 @@ test "going back past the first run is a mismatch" {
   expect procedure.backward(edit world, Pick {}, edit tape) fails Mismatch {}
 }
 
+test "going back with an event that finds no such item is a mismatch" {
+  var world = World { items: [0] }, tape = Tape.new()
+  procedure = Procedure<World, Pick>.new([set(items.at(event("i")), 1)])
+  procedure.forward(edit world, Pick { i: 0 }, edit tape)
+  expect procedure.backward(edit world, Pick { i: 1 }, edit tape) fails Mismatch {}
+}
+
+data Span { low: Int, high: Int } where low <= high
+
+test "undoing a run, or taking back one that fails, keeps a rule that the run kept" {
+  (low, high) = (state("low"), state("high"))
+  steps = [set(high, 20), set(low, 10), set(high, high.divided_by(event("i")))]
+  procedure = Procedure<Span, Pick>.new(steps)
+  start = Span { low: 0, high: 1 }
+  var span = copy start, tape = Tape.new()
+  expect procedure.forward(edit span, Pick { i: 0 }, edit tape) fails Fault.division_by_zero
+  expect span == start
+
+  procedure.forward(edit span, Pick { i: 2 }, edit tape)
+  expect span == Span { low: 10, high: 10 }
+  procedure.backward(edit span, Pick { i: 2 }, edit tape)
+  expect span == start and tape.is_empty()
+}
+
 type Safe { code: Int }
 
 Safe is Cells { may read, edit }

@@ -1,5 +1,5 @@
-// Compares what's saved with brute force. For each pair of places, one that's read and one that's
-// written, something should be saved exactly when some event makes them the same cell.
+// Compares what's saved and refused with brute force. For each pair of places, one that's read and
+// one that's written, something should be saved exactly when some event makes them the same cell.
 
 import reversible {
   Expr, Procedure, Step, Tape, add, constant, event, for_each, repeat_while, set, state, when,
@@ -25,13 +25,13 @@ fn places() -> List<Expr> {
 // These are enough to make any two indexes above equal, if they can be.
 const picks = [-1, 0, 1].flat_map(i => [-1, 0, 1].map(j => Pick { i, j }))
 
-fn can_be_one_cell(a: Expr, b: Expr) -> Bool {
+fn can_be_one_cell(a: Expr, b: Expr) -> Bool { picks.any(pick => is_one_cell(a, b, pick)) }
+
+fn is_one_cell(a: Expr, b: Expr, pick: Pick) -> Bool {
   probe = Procedure<Depot, Pick>.new([add(a, 1), set(state("seen"), b)])
-  picks.any(pick => {
-    var depot = Depot {}, tape = Tape.new()
-    probe.forward(edit depot, pick, edit tape) catch :out_of_range(_) { return false }
-    depot.seen == 1
-  })
+  var depot = Depot {}, tape = Tape.new()
+  probe.forward(edit depot, pick, edit tape) catch :out_of_range(_) { return false }
+  depot.seen == 1
 }
 
 // What a step saves on a depot of zeros, having checked that it's undone.
@@ -76,6 +76,28 @@ test "a while loop is refused exactly when its body can't write what it reads" {
     } else {
       expect Procedure<Depot, Pick>.new(steps) fails :endless_loop(_)
     }
+  }
+}
+
+test "an addition is refused when built just if it names one place twice, or else by the run" {
+  target = each(places())
+  for operand in places() {
+    if "{target}" == "{operand}" {
+      expect Procedure<Depot, Pick>.new([add(target, operand)]) fails :changes_own_operand(_)
+      continue
+    }
+
+    procedure = Procedure<Depot, Pick>.new([add(operand, 1), add(target, operand)])
+    var depot = Depot {}, tape = Tape.new()
+    if is_one_cell(target, operand, Pick {}) {
+      expect procedure.forward(edit depot, Pick {}, edit tape) fails :changes_own_operand(_)
+    } else {
+      procedure.forward(edit depot, Pick {}, edit tape)
+      expect tape.is_empty()
+      procedure.backward(edit depot, Pick {}, edit tape)
+    }
+
+    expect depot == Depot {}
   }
 }
 
