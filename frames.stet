@@ -160,11 +160,7 @@ pub proof fn frame_follows_inputs<S: Cells, E: Cells>(
 
   claim keeps_inputs(update, view, state) == (frame_of(update, View { ..view, state }) == now)
 
-  unfold frame_of(update, view)
-  unfold frame_of(update, View { ..view, state })
   prove are_words(now.values)
-  prove paths_of(update.targets, update.targets.size, view) == was.paths
-  prove values_of(update.operands, view) == was.operands
 }
 
 pub spec fn are_separate(targets: [Place], paths: [Int]) -> Bool {

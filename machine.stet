@@ -178,11 +178,9 @@ fn Machine.run_for_each(edit self, counted: ForEach, edit state: S, edit tape: T
     }
 
     @stack[level] = counter
-    prove @stack == old @stack + [counter]
     spec previous = state
     @run(counted.body, edit state, edit tape) catch fault {
       for done in reverse start..counter {
-        invariant @stack.size == level + 1 and @stack[..level] == old @stack
         invariant if are_sound(counted.body, level + 1) {
           identical(
             before_range(counted.body, start, done, context, Snapshot { state, tape }),
@@ -393,7 +391,6 @@ fn Machine.undo_overwrite(edit self, overwrite: Overwrite, edit state: S, edit t
         == (@stack[start..], tape)
     }
 
-    prove @stack[..start] == old @stack
     proof rewinding.path_needs_each_key(
       overwrite.keys,
       _level + 1,

@@ -46,9 +46,14 @@ fn Machine.run_update(edit self, update: Update, edit state: S) {
   @apply_forward(update, start)
   @store_forward(update, start, edit state)
   spec stored = frame_in(update, @stack, start)
-  prove @stack[..start] == old @stack
-  prove if is_planned { differs_only_at(update.targets, before, state) }
-  proof if is_planned { every_spared_term_is_kept(update.targets, before, state) }
+
+  // Only the targets' cells have changed, so a term that reads none of them hasn't.
+  proof if is_planned {
+    prove differs_only_at(update.targets, before, state)
+    every_spared_term_is_kept(update.targets, before, state)
+  }
+
+  // The new values are in place, and storing back the old ones would restore the state.
   prove if is_planned {
     found is some(was)
       and stored is some(now)
@@ -65,14 +70,11 @@ fn Machine.run_update(edit self, update: Update, edit state: S) {
 
   if update.needs_check and not @is_frame_current(update, start, state) {
     @apply(update, :backward)
-    prove @stack[..start] == old @stack
-    prove if is_planned { frame_in(update, @stack, start) == found }
     @store_backward(update, start, edit state)
     fail Fault.changes_own_operand(names_of(update.targets))
   }
 
   proof if is_planned and not update.needs_check { spared_inputs_are_kept(update, before, state) }
-  prove if is_planned { frame_of(update, View { ..before, state }) == stored }
   @stack.truncate(start)
 }
 
@@ -116,7 +118,6 @@ fn Machine.push_frame(edit self, update: Update, state: S) {
       state.word_at(path_in(update.targets, paths, i)) == @stack[inputs.size + i]
     }
 
-    prove at + target.path.size <= start + paths.size
     prove @stack[at..at + target.path.size] == path_in(update.targets, paths, _index)
     word = load(state, target, @stack[at..at + target.path.size])
     @stack.push(word)
@@ -211,10 +212,8 @@ fn Machine.apply_and_verify(edit self, update: Update) {
   trial = @stack.size
   @push_copy(values, end)
   spec results = @stack[values..end]
-  prove @stack[trial..] == results and @stack[..trial][operands..values] == inputs
   update.change.apply(:backward, edit @stack[trial..], @stack[..trial][operands..values])
   prove changed(update.change, :backward, results, inputs) == @stack[trial..]
-  prove @stack[end..trial] == (old @stack)[top..] and @stack[values..end] == results
   if @stack[trial..] != @stack[end..trial] { fail Fault.not_inverse(names_of(update.targets)) }
   @stack.truncate(end)
 }
@@ -234,7 +233,6 @@ fn Machine.store_forward(self, update: Update, start: Int, edit state: S) {
   values = @stack.size - update.targets.size
   var at = start
   for index, target in update.targets {
-    invariant at == start + path_start(update.targets, index)
     invariant if frame_in(update, @stack, start) is some(frame) {
       frames.is_stored(update.targets, frame, index, old state, state)
     }
@@ -249,7 +247,7 @@ fn Machine.store_forward(self, update: Update, start: Int, edit state: S) {
 }
 
 // Stores them in the opposite order, so that a record's `where` only meets values that it has met
-// before.
+// before. Only the claim needs to know where the frame starts.
 fn Machine.store_backward(self, update: Update, _start: Int, edit state: S) {
   claim if frame_in(update, @stack, _start) is some(frame) {
     identical(
@@ -267,10 +265,6 @@ fn Machine.store_backward(self, update: Update, _start: Int, edit state: S) {
           stored_back(update.targets, frame.paths, frame.values, index, state),
           stored_back(update.targets, frame.paths, frame.values, update.targets.size, old state),
         )
-    }
-
-    prove if frame_in(update, @stack, _start) is some(frame) {
-      @stack[end - target.path.size..end] == path_in(update.targets, frame.paths, index)
     }
 
     state.store(@stack[end - target.path.size..end], @stack[values + index])

@@ -56,8 +56,6 @@ pub proof fn spared_term_is_kept<S: Cells, E: Cells>(
       } by {
         spared_term_is_kept(argument, writes, view, state)
       }
-
-      prove values_of(arguments, after) == values_of(arguments, view)
     }
   }
 }
@@ -155,6 +153,7 @@ pub proof fn apart_places_differ<S: Cells, E: Cells>(a: Place, b: Place, view: V
         value_of(b.path[level], view) != key
       }
     } by {
+      // The two keys have the same base, so they differ as their offsets do.
       is_base_plus_offset(a.path[level], view)
       is_base_plus_offset(b.path[level], view)
     }
@@ -192,15 +191,12 @@ proof fn inner_counter_is_ignored<S: Cells, E: Cells>(term: Term, view: View<S, 
 
   claim ignores_counter(term, view, counter)
 
-  inner = View { ..view, counters: view.counters + [counter] }
   match term {
     :constant(_) | :counter(_) => {}
     :load(place) => {
       prove every key in place.path { ignores_counter(key, view, counter) } by {
         inner_counter_is_ignored(key, view, counter)
       }
-
-      prove values_of(place.path, inner) == values_of(place.path, view)
     }
     :binary(_, _, left, right) => {
       inner_counter_is_ignored(left, view, counter)
@@ -211,8 +207,6 @@ proof fn inner_counter_is_ignored<S: Cells, E: Cells>(term: Term, view: View<S, 
       prove every argument in arguments { ignores_counter(argument, view, counter) } by {
         inner_counter_is_ignored(argument, view, counter)
       }
-
-      prove values_of(arguments, inner) == values_of(arguments, view)
     }
   }
 }
