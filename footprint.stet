@@ -18,14 +18,23 @@ pub fn reads(term: Term) -> List<Place> {
   match term {
     :constant(_) | :counter(_) => []
     :load(place) => {
-      var places = place.path.flat_map(reads)
+      var places = reads_of_all(place.path)
       if place.root == :state { places.push(place) }
       places
     }
     :binary(_, _, left, right) => reads(left) + reads(right)
     :negation(value) | :to_float(value) => reads(value)
-    :call(_, arguments) => arguments.flat_map(reads)
+    :call(_, arguments) => reads_of_all(arguments)
   }
+}
+
+pub fn reads_of_all(terms: [Term]) -> List<Place> {
+  claim every written: Place {
+    (every term in terms { spares(written, term) })
+      == every place in result { are_apart(written, place) }
+  }
+
+  terms.flat_map(reads)
 }
 
 // A path that's shorter than a cell's, and leads the same way, is a list's. Only its size is read,

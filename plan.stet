@@ -2,7 +2,7 @@
 
 import ./cells { Cells, Kind }
 import ./changes { Change }
-import ./footprint { all_spare, are_apart, may_change, reads, spares }
+import ./footprint { all_spare, are_apart, may_change, reads_of_all, spares }
 import ./meaning { are_in_scope, is_in_scope }
 import ./problems { Refusal }
 import ./scope { Scope }
@@ -83,7 +83,7 @@ fn plan_update(take change: Change, take targets: List<Place>, take operands: Li
   }
 
   inputs = operands + targets.flat_map(target => target.path)
-  for place in inputs.flat_map(reads) {
+  for place in reads_of_all(inputs) {
     if targets.has(place) { fail Refusal.changes_own_operand(place.name) }
   }
 
