@@ -44,6 +44,13 @@ test "a condition on an item is saved only if that item or its index may change"
   expect round_trip(steps, World { items: [0, 5] }).bits == bits
 }
 
+test "a choice on the top of a stack isn't saved for a write to the item below it" {
+  top = items.size().minus(1)
+  steps = [when(items.at(top).equals(0), [add(items.at(top.minus(1)), 1)])]
+  outcome = round_trip(steps, World { items: [0, 0] })
+  expect outcome == Outcome { world: World { items: [1, 0] }, bits: 0 }
+}
+
 test "a neighbor's index doesn't hide a write, once the index has moved" {
   steps = [when(items.at(x).equals(0), [subtract(x, 1), add(items.at(x.plus(1)), 1), add(x, 1)])]
   expect round_trip(steps, World { x: 1, items: [0, 0] }).world.items == [0, 1]
