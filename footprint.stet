@@ -56,6 +56,11 @@ fn may_overlap(a: Place, b: Place) -> Bool {
 fn always_differ(a: Term, b: Term) -> Bool {
   claim result == are_distinct(a, b)
 
+  // Whatever an index is made of, adding or subtracting a constant gives another item.
+  claim if b is :binary(:plus | :minus, :int, base, :constant(n)) and identical(base, a) {
+    result == (n != 0 and not has_call(a))
+  }
+
   (a_base, a_offset) = base_and_offset(a)
   (b_base, b_offset) = base_and_offset(b)
   a_offset != b_offset and is_same(a_base, b_base)

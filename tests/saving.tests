@@ -4,7 +4,7 @@
 import reversible {
   Expr, Procedure, Step, Tape, add, constant, event, for_each, repeat_while, set, state, when,
 }
-import ./helpers { Pick }
+import ./helpers { Pick, World, round_trip }
 
 data Bin { low: Int = 0, high: Int = 0, slots: [Int; 3] = [0, 0, 0] }
 data Depot { total: Int = 0, bins: List<Bin> = [Bin {}, Bin {}, Bin {}], seen: Int = 0 }
@@ -127,6 +127,36 @@ test "an index differs from itself plus one, whatever it's made of" {
   condition = bin(index).field("low").equals(0)
   expect bits_saved(when(condition, [add(bin(index.plus(1)).field("low"), 1)])) == 0
   expect bits_saved(when(condition, [add(bin(index.plus(0)).field("low"), 1)])) == 1
+}
+
+type Nudge = Int where -2 <= it <= 2
+type Shift = plus(Nudge) | minus(Nudge) | added_to(Nudge)
+
+fn shifted(start: Expr, shifts: [Shift]) -> Expr {
+  var index = start
+  for shift in shifts {
+    index = match shift {
+      :plus(n) => index.plus(Int(n))
+      :minus(n) => index.minus(Int(n))
+      :added_to(n) => constant(Int(n)).plus(index)
+    }
+  }
+
+  index
+}
+
+test "an index is one item however its constants are added" (
+  reading: [Shift; 3],
+  writing: [Shift; 3],
+) {
+  start = each(constant(6), event("i").plus(6), state("x").plus(6), event("i").times(2).plus(6))
+  read_place = state("items").at(shifted(start, reading[..each(0..=3)]))
+  written = state("items").at(shifted(start, writing))
+  steps = [when(read_place.equals(0), [add(written, 1)]), add(state("y"), read_place)]
+  outcome = round_trip(steps, World { items: List.filled(13, 0) })
+
+  // y is 1 just if the branch wrote the item that it read.
+  expect outcome.bits == outcome.world.y
 }
 
 test "a counter differs from itself plus one, but not from another counter plus one" {
