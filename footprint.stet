@@ -99,14 +99,20 @@ fn is_same_place(a: Place, b: Place) -> Bool {
   true
 }
 
+// Takes off every constant that's added or subtracted, so `i + 1 - 3` is `i` and -2.
 fn base_and_offset(key: Term) -> (Term, i128) {
   claim identical(result.0, base_of(key)) and result.1 == offset_of(key)
 
   match key {
     :constant(offset) => (:constant(0), offset)
-    :binary(:plus, :int, base, :constant(offset)) | :binary(:plus, :int, :constant(offset), base) =>
-      (base, offset)
-    :binary(:minus, :int, base, :constant(offset)) => (base, -i128(offset))
+    :binary(:plus, :int, inner, :constant(n)) | :binary(:plus, :int, :constant(n), inner) => {
+      (base, offset) = base_and_offset(inner)
+      (base, offset + n)
+    }
+    :binary(:minus, :int, inner, :constant(n)) => {
+      (base, offset) = base_and_offset(inner)
+      (base, offset - n)
+    }
     else => (key, 0)
   }
 }
@@ -145,19 +151,22 @@ pub spec fn are_distinct(a: Term, b: Term) -> Bool {
 }
 
 pub spec fn base_of(key: Term) -> Term {
+  claim has_call(result) == has_call(key)
+
   match key {
     :constant(_) => :constant(0)
-    :binary(:plus | :minus, :int, base, :constant(_)) => base
-    :binary(:plus, :int, :constant(_), base) => base
+    :binary(:plus | :minus, :int, inner, :constant(_)) => base_of(inner)
+    :binary(:plus, :int, :constant(_), inner) => base_of(inner)
     else => key
   }
 }
 
 pub spec fn offset_of(key: Term) -> Int {
   match key {
-    :constant(n) | :binary(:plus, :int, _, :constant(n)) | :binary(:plus, :int, :constant(n), _) =>
-      n
-    :binary(:minus, :int, _, :constant(n)) => -n
+    :constant(n) => n
+    :binary(:plus, :int, inner, :constant(n)) | :binary(:plus, :int, :constant(n), inner) =>
+      offset_of(inner) + n
+    :binary(:minus, :int, inner, :constant(n)) => offset_of(inner) - n
     else => 0
   }
 }
