@@ -1,5 +1,5 @@
 import reversible {
-  Fault, Procedure, Refusal, Tape, add, event, set, state, subtract, swap, toggle,
+  Fault, Procedure, Refusal, Tape, add, call, event, set, state, subtract, swap, toggle,
 }
 import ./helpers { Outcome, Pick, World, build, fault_of, round_trip }
 
@@ -50,6 +50,16 @@ test "a step is refused by the run in which it changes its own index" {
   expect fault_of([step], World { items: [1, 0] }) is none
   expect fault_of([step], World { items: [0, 1] })
     == Fault.changes_own_operand("state.items[state.items[0]]")
+}
+
+fn share(heads: [Int]) -> Int { 100 / heads[0] }
+
+test "a step that changes what it gave a function is refused, without calling that again" {
+  steps = [set(x, 9), subtract(item_i, call(share, [item_j]))]
+  start = World { items: [10, 10] }
+  expect round_trip(steps, start, Pick { i: 0, j: 1 }).world.items == [0, 10]
+  expect fault_of(steps, start, Pick { i: 0, j: 0 })
+    == Fault.changes_own_operand("state.items[event.i]")
 }
 
 test "an item can be swapped with itself" {
