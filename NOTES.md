@@ -1,7 +1,7 @@
 # Notes
 
 ## Open questions about the spec
-- **When is a step that changes its own operand refused?** In `add(balance[i], balance[j])` only a run can tell whether `i` is `j`. Refusing every such step would rule out transfers and running totals. So a step that names the same place twice is refused when the procedure is built, and any other is refused by the run in which an operand or an index really does change.
+- **When is a step that changes its own operand refused?** In `add(balance[i], balance[j])` only a run can tell whether `i` is `j`. Refusing every such step would rule out transfers and running totals. So a step that names the same place twice is refused when the procedure is built, and any other is refused by the run in which an operand, an index or an argument of a `call` in them really does change.
 - **What does "may change" mean for a branch?** It's decided once, when the procedure is built, from the places that are named. Two items of a list count as different only if their indexes always differ: two constants, or one expression plus two different constants. An expression with a `call` doesn't count, since equal functions can give different results.
 - **Is the event on the tape?** No. A simulation keeps its events anyway, so it passes the same event to `backward`.
 

@@ -37,6 +37,17 @@ pub fn reads_of_all(terms: [Term]) -> List<Place> {
   terms.flat_map(reads)
 }
 
+// The arguments of the calls in a term. Each comes after those of any call that's inside it.
+pub fn call_arguments(term: Term) -> List<Term> {
+  match term {
+    :constant(_) | :counter(_) => []
+    :load(place) => place.path.flat_map(call_arguments)
+    :binary(_, _, left, right) => call_arguments(left) + call_arguments(right)
+    :negation(value) | :to_float(value) => call_arguments(value)
+    :call(_, arguments) => arguments.flat_map(call_arguments) + arguments
+  }
+}
+
 // A path that's shorter than a cell's, and leads the same way, is a list's. Only its size is read,
 // and no step changes that.
 fn may_overlap(a: Place, b: Place) -> Bool {

@@ -2,7 +2,7 @@
 
 import ./cells { Cells, Kind }
 import ./changes { Change }
-import ./footprint { all_spare, are_apart, may_change, reads_of_all, spares }
+import ./footprint { all_spare, are_apart, call_arguments, may_change, reads_of_all, spares }
 import ./meaning { are_in_scope, is_in_scope }
 import ./problems { Refusal }
 import ./scope { Scope }
@@ -24,7 +24,14 @@ pub data Recalled { term: Term, is_saved: Bool }
 pub data Overwrite { target: Place, keys: List<Recalled>, kind: Kind, value: Term }
 
 // An invertible step. It needs a check if only a run can tell whether it changes an operand.
-pub data Update { change: Change, targets: List<Place>, operands: List<Term>, needs_check: Bool }
+// What it passes to a `call` is an operand too, and `arguments` has those that it may change.
+pub data Update {
+  change: Change,
+  targets: List<Place>,
+  operands: List<Term>,
+  arguments: List<Term>,
+  needs_check: Bool,
+}
 
 pub data Branch { condition: Recalled, then: List<Action>, otherwise: List<Action> }
 
@@ -98,7 +105,8 @@ fn plan_update(take change: Change, take targets: List<Place>, take operands: Li
     }
   }
 
-  Update { change, targets, operands, needs_check }
+  arguments = inputs.flat_map(call_arguments).filter(argument => may_change(targets, argument))
+  Update { change, targets, operands, arguments, needs_check }
 }
 
 fn plan_branch(condition: Term, take then: List<Action>, take otherwise: List<Action>) -> Branch {

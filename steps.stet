@@ -37,9 +37,9 @@ pub fn set(target: Expr, value: any Value) -> Step {
 }
 
 // The steps below destroy nothing, so they save nothing. That's only so if a step leaves its
-// operands alone, which include the indexes of its targets. One that doesn't is refused: when the
-// procedure is built if it names the same place twice, and otherwise by the run in which it
-// happens.
+// operands alone, which include the indexes of its targets and the arguments of any `call`. One
+// that doesn't is refused: when the procedure is built if it names the same place twice, and
+// otherwise by the run in which it happens.
 
 // These two are for Ints. Adding floats rounds, so write that with `set`.
 pub fn add(target: Expr, amount: any Value) -> Step { update(:add, [target], [amount.expr()]) }

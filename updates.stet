@@ -43,6 +43,7 @@ fn Machine.run_update(edit self, update: Update, edit state: S) {
     sparing.apart_targets_are_separate(update, before)
   }
 
+  given: List<Int> = if update.needs_check { @evaluate_all(update.arguments, state) } else { [] }
   @apply_forward(update, start)
   @store_forward(update, start, edit state)
   spec stored = frame_in(update, @stack, start)
@@ -68,7 +69,10 @@ fn Machine.run_update(edit self, update: Update, edit state: S) {
     frames.frame_follows_inputs(update, before, state, was, now)
   }
 
-  if update.needs_check and not @is_frame_current(update, start, state) {
+  // The arguments come first, since a user's function may panic on any that it wasn't given before.
+  if update.needs_check
+      and not (@still_have(update.arguments, given, state)
+        and @is_frame_current(update, start, state)) {
     @apply(update, :backward)
     @store_backward(update, start, edit state)
     fail Fault.changes_own_operand(names_of(update.targets))
@@ -270,6 +274,31 @@ fn Machine.store_backward(self, update: Update, _start: Int, edit state: S) {
     state.store(@stack[end - target.path.size..end], @stack[values + index])
     end -= target.path.size
   }
+}
+
+fn Machine.evaluate_all(edit self, terms: [Term], state: S) -> List<Int> {
+  claim if succeeds { @stack == old @stack } else { (old @stack).is_prefix_of(@stack) }
+
+  var values = List<Int>()
+  for term in terms { values.push(evaluate(term, state, @event, edit @stack)) }
+  values
+}
+
+// Whether the terms have kept their values. It works out none after the first that hasn't.
+fn Machine.still_have(edit self, terms: [Term], values: [Int], state: S) -> Bool {
+  claim @stack == old @stack
+
+  end = @stack.size
+  for index, term in terms {
+    value = evaluate(term, state, @event, edit @stack) catch _ {
+      @stack.truncate(end)
+      return false
+    }
+
+    if value != values[index] { return false }
+  }
+
+  true
 }
 
 // Whether the backward run would find the same frame as the one that begins at `start`.

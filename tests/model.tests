@@ -300,11 +300,32 @@ fn Model.holds(self, condition: Condition) -> Bool fails Stopped {
 
 // What an invertible line has to leave alone.
 fn Model.operands(self, line: Line) -> (List<Address>, List<Int>) {
-  match line {
-    :increase(spot, n) | :decrease(spot, n) => ([@address(spot)], [@value(n)])
-    :exchange(a, b) => ([@address(a), @address(b)], [])
-    :mix(a, b, n) => ([@address(a), @address(b)], [@value(n)])
+  (spots, numbers): (List<Spot>, List<Number>) = match line {
+    :increase(spot, n) | :decrease(spot, n) => ([spot], [n])
+    :exchange(a, b) => ([a, b], [])
+    :mix(a, b, n) => ([a, b], [n])
     else => ([], [])
+  }
+
+  arguments = (spots.flat_map(spot => spot.indexes()) + numbers).flat_map(n => n.arguments())
+  (spots.map(spot => @address(spot)), (numbers + arguments).map(n => @value(n)))
+}
+
+fn Spot.indexes(self) -> List<Number> {
+  match self {
+    :scalar(_) => []
+    :cell(index) | :low(index) | :high(index) => [index]
+    :slot(row, index) => [row, index]
+  }
+}
+
+// Everything that's passed to a function on the way to this number.
+fn Number.arguments(self) -> List<Number> {
+  match self {
+    :fixed(_) | :moved_at | :counter(_) => []
+    :target(inner) | :slot_count(inner) | :sum(inner, _) => inner.arguments()
+    :value(spot) => spot.indexes().flat_map(index => index.arguments())
+    :wrapped(inner, _) => [inner] + inner.arguments()
   }
 }
 
