@@ -93,6 +93,14 @@ test "going back with an event that finds no such item is a mismatch" {
   expect procedure.backward(edit world, Pick { i: 1 }, edit tape) fails Mismatch {}
 }
 
+test "undoing in the wrong order is a mismatch if no float fits what's on the tape" {
+  drain = Procedure<World, Pick>.new([set(state("level"), 0.0)])
+  var world = World { level: 1.0 }, tape = Tape.new()
+  drain.forward(edit world, Pick {}, edit tape)
+  Procedure<World, Pick>.new([set(x, 1)]).forward(edit world, Pick {}, edit tape)
+  expect drain.backward(edit world, Pick {}, edit tape) fails Mismatch {}
+}
+
 data Span { low: Int, high: Int } where low <= high
 
 test "undoing a run, or taking back one that fails, keeps a rule that the run kept" {
