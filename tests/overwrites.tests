@@ -101,6 +101,28 @@ test "undoing in the wrong order is a mismatch if no float fits what's on the ta
   expect drain.backward(edit world, Pick {}, edit tape) fails Mismatch {}
 }
 
+test "going back on any tape is a mismatch, or gives a state that would have left that tape" (
+  entries: [Int; 2],
+  number: Int,
+  is_on: Bool,
+  level: F64,
+) {
+  // Overwriting a number with zero puts that number on the tape.
+  var tape = Tape.new()
+  for entry in entries[..each(0..=2)] {
+    var other = World { x: entry }
+    Procedure<World, Pick>.new([set(x, 0)]).forward(edit other, Pick {}, edit tape)
+  }
+
+  step = each(set(x, number), set(state("is_on"), is_on), set(state("level"), level))
+  procedure = Procedure<World, Pick>.new([step])
+  given = copy tape
+  var world = World { x: number, is_on, level }
+  procedure.backward(edit world, Pick {}, edit tape) catch Mismatch(_) { return }
+  procedure.forward(edit world, Pick {}, edit tape)
+  expect tape == given
+}
+
 data Span { low: Int, high: Int } where low <= high
 
 test "undoing a run, or taking back one that fails, keeps a rule that the run kept" {
