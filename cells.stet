@@ -39,15 +39,18 @@ pub fn to_bool(word: Int) -> Bool { word != 0 }
 pub fn from_float(value: F64) -> Int { Int.wrap(value.bits()) }
 pub fn to_float(word: Int) -> F64 { F64.from_bits(u64.wrap(word)) }
 
-// These two are for a word that's to be kept, and so has to come back the same.
-pub fn to_exact_bool(word: Int) -> Bool {
-  value = to_bool(word)
-  if from_bool(value) == word { value } else { of_another_kind() }
+// Whether a cell of this kind can hold a word. An F64 has just one of the many patterns for NaN.
+pub fn Kind.holds(self, word: Int) -> Bool {
+  match self {
+    :int => true
+    :bool => from_bool(to_bool(word)) == word
+    :float => from_float(to_float(word)) == word
+  }
 }
 
-fn to_exact_float(word: Int) -> F64 {
-  value = to_float(word)
-  if from_float(value) == word { value } else { of_another_kind() }
+// This is for a word that's to be kept, and so has to come back the same.
+pub fn Kind.checked(self, word: Int) -> Int {
+  if @holds(word) { word } else { of_another_kind() }
 }
 
 Int is Cells {
@@ -65,7 +68,10 @@ Int is Cells {
 Bool is Cells {
   fn shape(_path: [Int]) -> Shape { :cell(:bool) }
   fn load(self, path: [Int]) -> Int? { at_end(path, from_bool(self)) }
-  fn store(edit self, path: [Int], word: Int) { self = to_exact_bool(at_end(path, word)) }
+
+  fn store(edit self, path: [Int], word: Int) {
+    self = to_bool(Kind.bool.checked(at_end(path, word)))
+  }
 
   spec fn word_at(self, path: [Int]) -> Int? {
     if path.is_empty() { from_bool(self) } else { none }
@@ -77,7 +83,10 @@ Bool is Cells {
 F64 is Cells {
   fn shape(_path: [Int]) -> Shape { :cell(:float) }
   fn load(self, path: [Int]) -> Int? { at_end(path, from_float(self)) }
-  fn store(edit self, path: [Int], word: Int) { self = to_exact_float(at_end(path, word)) }
+
+  fn store(edit self, path: [Int], word: Int) {
+    self = to_float(Kind.float.checked(at_end(path, word)))
+  }
 
   spec fn word_at(self, path: [Int]) -> Int? {
     if path.is_empty() { from_float(self) } else { none }

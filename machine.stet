@@ -2,7 +2,7 @@
 
 part updates
 
-import ./cells { Cells, Kind, from_bool, to_bool, to_exact_bool }
+import ./cells { Cells, Kind, from_bool, to_bool }
 import ./changes { Direction }
 import ./footprint
 import ./frames {
@@ -11,7 +11,7 @@ import ./frames {
 }
 import ./meaning { View, is_in_scope, value_of }
 import ./plan { Action, Branch, ForEach, Overwrite, Recalled, Update, While, are_sound, is_sound }
-import ./problems { Fault }
+import ./problems { Fault, Mismatch }
 import ./proofs/sparing {
   differs_only_at, every_spared_term_is_kept, kept_outside_the_loop, spared_inputs_are_kept,
 }
@@ -77,7 +77,7 @@ pub fn Machine.run(edit self, actions: [Action], edit state: S, edit tape: Tape)
 
 // Only fails if the state, the event or the tape isn't what a run of the actions left.
 pub fn Machine.undo(edit self, actions: [Action], edit state: S, edit tape: Tape)
-    fails Fault | RanOut {
+    fails Fault | RanOut | Mismatch {
   spec context = (old self).context()
   spec entry = Snapshot { state: old state, tape: old tape }
 
@@ -135,7 +135,7 @@ fn Machine.run_branch(edit self, branch: Branch, edit state: S, edit tape: Tape)
 }
 
 fn Machine.undo_branch(edit self, branch: Branch, edit state: S, edit tape: Tape)
-    fails Fault | RanOut {
+    fails Fault | RanOut | Mismatch {
   spec context = (old self).context()
   spec entry = Snapshot { state: old state, tape: old tape }
 
@@ -207,7 +207,7 @@ fn Machine.run_for_each(edit self, counted: ForEach, edit state: S, edit tape: T
 }
 
 fn Machine.undo_for_each(edit self, counted: ForEach, edit state: S, edit tape: Tape)
-    fails Fault | RanOut {
+    fails Fault | RanOut | Mismatch {
   spec context = (old self).context()
   spec entry = Snapshot { state: old state, tape: old tape }
 
@@ -290,7 +290,7 @@ fn Machine.run_while(edit self, repeated: While, edit state: S, edit tape: Tape)
 }
 
 fn Machine.undo_while(edit self, repeated: While, edit state: S, edit tape: Tape)
-    fails Fault | RanOut {
+    fails Fault | RanOut | Mismatch {
   spec context = (old self).context()
   spec entry = Snapshot { state: old state, tape: old tape }
 
@@ -334,7 +334,7 @@ fn Machine.run_overwrite(edit self, overwrite: Overwrite, edit state: S, edit ta
   new_word = evaluate(overwrite.value, state, @event, edit @stack)
   push_values(overwrite.target.path, state, @event, edit @stack)
   path = @stack[start..]
-  old_word = load(state, overwrite.target, path)
+  old_word = overwrite.kind.checked(load(state, overwrite.target, path))
   state.store(path, new_word)
   spec is_planned = is_sound(:overwrite(overwrite), start)
   spec view = context.view(state)
@@ -352,7 +352,7 @@ fn Machine.run_overwrite(edit self, overwrite: Overwrite, edit state: S, edit ta
 
   // A difference is meant to wrap, since undoing it wraps back.
   if overwrite.kind == :bool {
-    tape.push_bool(to_exact_bool(old_word))
+    tape.push_bool(to_bool(old_word))
   } else {
     tape.push_int(old_word -% new_word)
   }
@@ -410,6 +410,7 @@ fn Machine.undo_overwrite(edit self, overwrite: Overwrite, edit state: S, edit t
     new_word +% tape.pop_int()
   }
 
+  if not overwrite.kind.holds(old_word) { fail Mismatch {} }
   state.store(path, old_word)
   @stack.truncate(start)
 }

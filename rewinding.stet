@@ -154,7 +154,12 @@ pub spec fn before_overwrite<S: Cells, E: Cells>(
   }
 
   (difference, tape) = try rest.last_int()
-  Snapshot { state: now.state.with_word(path, Int.wrap(word + difference)), tape }
+  was = Int.wrap(word + difference)
+  if overwrite.kind.holds(was) {
+    Snapshot { state: now.state.with_word(path, was), tape }
+  } else {
+    none
+  }
 }
 
 // How many actions there are in a tree, which is why the recursion above ends.
