@@ -6,14 +6,19 @@ import ./terms { Place, Term }
 pub fn may_change(writes: [Place], term: Term) -> Bool {
   claim result == not all_spare(writes, term)
 
-  reads(term).any(read_place => writes.any(written => may_overlap(written, read_place)))
+  places = reads(term)
+  writes.any(written => may_overlap_any(written, places))
+}
+
+pub fn may_overlap_any(written: Place, places: [Place]) -> Bool {
+  claim result == not every place in places { are_apart(written, place) }
+
+  places.any(place => may_overlap(written, place))
 }
 
 // The places in the state that a term may read, including those in its indexes.
 pub fn reads(term: Term) -> List<Place> {
-  claim every written: Place {
-    spares(written, term) == every place in result { are_apart(written, place) }
-  }
+  claim are_reads_of(result, term)
 
   match term {
     :constant(_) | :counter(_) => []
@@ -133,6 +138,12 @@ fn base_and_offset(key: Term) -> (Term, i128) {
 
 pub spec fn all_spare(writes: [Place], term: Term) -> Bool {
   every written in writes { spares(written, term) }
+}
+
+pub inline spec fn are_reads_of(places: [Place], term: Term) -> Bool {
+  every written: Place {
+    spares(written, term) == every place in places { are_apart(written, place) }
+  }
 }
 
 // Whether a place is apart from all that a term reads of the state.

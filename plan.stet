@@ -2,7 +2,10 @@
 
 import ./cells { Cells, Kind }
 import ./changes { Change }
-import ./footprint { all_spare, are_apart, call_arguments, may_change, reads_of_all, spares }
+import ./footprint {
+  all_spare, are_apart, are_reads_of, call_arguments, may_change, may_overlap_any, reads,
+  reads_of_all, spares,
+}
 import ./meaning { are_in_scope, is_in_scope }
 import ./problems { Refusal }
 import ./scope { Scope }
@@ -47,7 +50,7 @@ pub fn compile<S: Cells, E: Cells>(statement: Statement, scope: Scope<S, E>) -> 
     :overwrite(target, value) => {
       (place, kind) = scope.target(target)
       writes = [place]
-      keys = place.path.map(key => recalled(key, writes))
+      keys = place.path.map(key => Recalled { term: key, is_saved: may_change(writes, key) })
       [:overwrite(Overwrite { target: place, keys, kind, value: scope.term(value, kind) })]
     }
     :update(change, targets, operands) => {
@@ -75,7 +78,7 @@ pub fn compile<S: Cells, E: Cells>(statement: Statement, scope: Scope<S, E>) -> 
     :repeat_while(condition, body) => {
       term = scope.term(condition, :bool)
       actions = compile(body, scope)
-      if not may_change(writes_of(actions), term) { fail Refusal.endless_loop("{condition}") }
+      if not may_write(actions, reads(term)) { fail Refusal.endless_loop("{condition}") }
       [:repeat_while(While { condition: term, body: actions })]
     }
   }
@@ -110,28 +113,32 @@ fn plan_update(take change: Change, take targets: List<Place>, take operands: Li
 }
 
 fn plan_branch(condition: Term, take then: List<Action>, take otherwise: List<Action>) -> Branch {
-  Branch { condition: recalled(condition, writes_of(then) + writes_of(otherwise)), then, otherwise }
+  places = reads(condition)
+  is_saved = may_write(then, places) or may_write(otherwise, places)
+  Branch { condition: Recalled { term: condition, is_saved }, then, otherwise }
 }
 
 fn plan_for_each(start: Term, end: Term, take body: List<Action>) -> ForEach {
-  writes = writes_of(body)
-  ForEach { start: recalled(start, writes), end: recalled(end, writes), body }
+  ForEach { start: recalled(start, body), end: recalled(end, body), body }
 }
 
-fn writes_of(actions: [Action]) -> List<Place> {
-  claim every term: Term { all_spare(result, term) == all_leave(actions, term) }
+fn recalled(term: Term, actions: [Action]) -> Recalled {
+  Recalled { term, is_saved: may_write(actions, reads(term)) }
+}
 
-  actions.flat_map(action => match action {
-    :overwrite(overwrite) => [overwrite.target]
-    :update(update) => update.targets
-    :branch(branch) => writes_of(branch.then) + writes_of(branch.otherwise)
-    :for_each(counted) => writes_of(counted.body)
-    :repeat_while(repeated) => writes_of(repeated.body)
+// This runs once for each level around an action, so it looks at the targets without copying them.
+fn may_write(actions: [Action], places: [Place]) -> Bool {
+  claim every term: Term {
+    if are_reads_of(places, term) { result == not all_leave(actions, term) }
+  }
+
+  actions.any(action => match action {
+    :overwrite(overwrite) => may_overlap_any(overwrite.target, places)
+    :update(update) => update.targets.any(target => may_overlap_any(target, places))
+    :branch(branch) => may_write(branch.then, places) or may_write(branch.otherwise, places)
+    :for_each(counted) => may_write(counted.body, places)
+    :repeat_while(repeated) => may_write(repeated.body, places)
   })
-}
-
-fn recalled(term: Term, writes: [Place]) -> Recalled {
-  Recalled { term, is_saved: may_change(writes, term) }
 }
 
 // The rest is for claims.

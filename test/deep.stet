@@ -22,7 +22,7 @@ type Nesting = by_event | by_state | in_then | in_while
 
 // Puts one more level around a step. A run on zeros reaches the handler of every level, or in an
 // else-if chain just that of the innermost.
-fn Nesting.around(self, inner: Step, level: Int) -> Step {
+fn Nesting.around(self, take inner: Step, level: Int) -> Step {
   seen = state("seen").at(level)
   handler = [add(seen, 1), add(state("total"), 1), add(state("sum"), level)]
   match self {
