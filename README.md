@@ -52,13 +52,14 @@ An expression has `plus`, `minus`, `times`, `divided_by`, `remainder`, `to_float
 ## Failures
 - `Procedure.new` fails with a `Refusal` for a wrong name or type, a write to the event, a while loop that can't end, or an invertible step that names its target as an operand, as `add(x, x)` does.
 - `forward` fails with a `Fault`, and changes nothing, for an index that's out of range, an overflow or a division by zero. So it does if an invertible step turns out to change its own operand, as `add(items.at(i), items.at(j))` can when `i` is `j`, if two targets of a custom step turn out to be one cell, or if your backward function doesn't undo your forward one.
-- `backward` fails with a `Mismatch` if it notices that the state, the event or the tape isn't what `forward` left. It can't always notice, and may have undone part of the run.
+- `backward` fails with a `Mismatch` if it notices that the state, the event or the tape isn't what `forward` left. It can't always notice, and may have undone part of the run. After such a mistake it may also loop for a very long time, or panic in your own function or `where`.
+- A panic in your own function, or from your record's `where`, isn't rolled back. A `where` is tested at each write of a cell, even halfway through a swap.
 
 ## What's proved, checked and tested
 **Proved,** for any steps, state, event and tape:
 - After a forward run that succeeds, `backward` finds no mismatch, and restores the state and the tape exactly. A forward run that fails has changed neither. Both are `run_is_undone`, in proved.stet.
 - Swaps, additions, toggles and custom steps put nothing on the tape.
-- A choice, a loop's bound or an overwrite's index is saved exactly when its step, at any depth, names a place to write that may be one that it reads. NOTES.md says which places count as different. Whatever isn't saved has kept its value.
+- A choice, a loop's bound or an overwrite's index is saved exactly when its step, at any depth, names a place to write that may be one that it reads. NOTES.md says which places count as different, and any index without a `call` differs from itself plus a constant other than zero. Whatever isn't saved has kept its value.
 - An invertible step that's accepted has changed none of its operands or its targets' indexes, and a custom step's targets were different cells.
 - A bit or a number that's put on the tape comes back the same, and leaves the tape exactly as it was. A bit or a zero takes 1 bit, and no number takes more than 70.
 - Once its values have been read, only an overflow stops the arithmetic of an addition, a subtraction, a swap or a toggle.
@@ -68,13 +69,16 @@ An expression has `plus`, `minus`, `times`, `divided_by`, `remainder`, `to_float
 - Each path leads to a cell, and each value that's stored or saved is of that cell's kind. If not, the run panics. That `Procedure.new` rules this out is only tested.
 
 **Where the proofs stop:**
+- They're about the steps that `Procedure.new` has compiled. That those are the steps that you wrote is only tested, so the proofs would still hold if it left one out, took a name for the wrong field, or took an addition for an overwrite and so saved something.
 - They say nothing of a call that panics or never ends, in either direction.
 - They rest on a law about your records: a store changes just its own cell, and storing the old value undoes it. That's proved for Ints, Bools, F64s, lists and arrays, but for records only one type at a time, here for nested ones with fields of each of those sorts. To have the round trip proved for your own types and functions, write a function like `run_is_undone` for them.
 - That can't be done for a record with a `where`, so those are only tested.
 
 **Only tested:**
-- Forward does what plain code would, and only fails when it should. The proofs would hold of a package that refused every run, or that took a name for the wrong field. Random handlers on nested Ints, Bools and floats are compared with a plain model, and a script undoes five million events on a million accounts.
-- The rule for which places differ isn't needlessly cautious for constants, or for an index plus a constant. What's saved and refused is compared with brute force, for pairs of nested places.
+- Forward does what plain code would, and only fails when it should. The proofs would hold of a package that refused every run. Random handlers on nested Ints, Bools and floats are compared with a plain model, and a script undoes five million events on a million accounts.
+- Your functions in a `call` only get the arguments that plain code would give them. A step that changes one of those is refused.
+- The rule for which places differ isn't needlessly cautious for constants, or for an index plus any number of constants. What's saved and refused is compared with brute force, for pairs of nested places.
 - Each `Refusal`, which `Fault` a run reports, and when `backward` reports a `Mismatch` after a mistake of yours.
+- `Procedure.new` checks steps that are nested 2,000 deep in a few seconds at most.
 
 meaning.stet, frames.stet and rewinding.stet define the words that the claims use, and proofs/sparing.stet shows why a term that isn't saved keeps its value.
