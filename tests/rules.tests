@@ -1,0 +1,72 @@
+// Steps with several targets, on records whose `where` would be false halfway through one.
+
+import reversible { Expr, Fault, Procedure, Tape, Value, add, event, invertible, state, swap }
+import ./helpers { Pick }
+
+data Tour { stops: List<Int>, x: Int = 0 } where stops.sum() == 6
+
+const first_tour = Tour { stops: [2, 0, 3, 1] }
+
+fn stop(index: any Value) -> Expr { state("stops").at(index) }
+
+test "items of a list with a fixed total can be swapped" {
+  (pick, expected) = each((Pick { i: 0, j: 3 }, [1, 0, 3, 2]), (Pick { i: 2, j: 2 }, [2, 0, 3, 1]))
+  procedure = Procedure<Tour, Pick>.new([swap(stop(event("i")), stop(event("j")))])
+  var tour = first_tour, tape = Tape.new()
+  procedure.forward(edit tour, pick, edit tape)
+  expect tour.stops == expected and tape.is_empty()
+  procedure.backward(edit tour, pick, edit tape)
+  expect tour == first_tour and tape.is_empty()
+}
+
+test "such a swap is taken back when a later step fails" {
+  steps = [swap(stop(0), stop(3)), add(state("x"), event("i").divided_by(event("j")))]
+  procedure = Procedure<Tour, Pick>.new(steps)
+  var tour = first_tour, tape = Tape.new()
+  expect procedure.forward(edit tour, Pick { i: 1, j: 0 }, edit tape) fails Fault.division_by_zero
+  expect tour == first_tour and tape.is_empty()
+}
+
+test "such a swap is taken back when it changes its own index" {
+  procedure = Procedure<Tour, Pick>.new([swap(stop(event("i")), stop(stop(0)))])
+  var tour = first_tour, tape = Tape.new()
+  expect procedure.forward(edit tour, Pick { i: 0 }, edit tape) fails Fault.changes_own_operand(_)
+  expect tour == first_tour and tape.is_empty()
+}
+
+data Shares { parts: [Int; 2] } where parts[0] + parts[1] == 100
+
+test "items of an array with a fixed total can be swapped" {
+  procedure = Procedure<Shares, Pick>.new([swap(state("parts").at(0), state("parts").at(1))])
+  var shares = Shares { parts: [30, 70] }, tape = Tape.new()
+  procedure.forward(edit shares, Pick {}, edit tape)
+  expect shares.parts == [70, 30] and tape.is_empty()
+  procedure.backward(edit shares, Pick {}, edit tape)
+  expect shares.parts == [30, 70] and tape.is_empty()
+}
+
+data Units { free: Int, busy: Int }
+data Pool { units: Units } where units.free + units.busy == 10
+data Depot { pools: List<Pool> }
+data Request { pool: Int, amount: Int }
+
+fn pool(free: Int, busy: Int) -> Pool { Pool { units: Units { free, busy } } }
+
+fn occupy(edit units: [Int], amounts: [Int]) {
+  units[0] -= amounts[0]
+  units[1] += amounts[0]
+}
+
+fn release(edit units: [Int], amounts: [Int]) { occupy(edit units, [-amounts[0]]) }
+
+test "a custom step can move units between two cells with a fixed total" {
+  units = state("pools").at(event("pool")).field("units")
+  step = invertible([units.field("free"), units.field("busy")], [event("amount")], occupy, release)
+  procedure = Procedure<Depot, Request>.new([step])
+  request = Request { pool: 1, amount: 3 }
+  var depot = Depot { pools: [pool(10, 0), pool(6, 4)] }, tape = Tape.new()
+  procedure.forward(edit depot, request, edit tape)
+  expect depot.pools == [pool(10, 0), pool(3, 7)] and tape.is_empty()
+  procedure.backward(edit depot, request, edit tape)
+  expect depot.pools == [pool(10, 0), pool(6, 4)] and tape.is_empty()
+}
