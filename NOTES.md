@@ -4,7 +4,6 @@
 - **When is a step that changes its own operand refused?** In `add(balance[i], balance[j])` only a run can tell whether `i` is `j`. Refusing every such step would rule out transfers and running totals. So a step that names the same place twice is refused when the procedure is built, and any other is refused by the run in which an operand, an index or an argument of a `call` in them really does change. So with `i` equal to `j`, `add(items[i], items[j] / 10)` is accepted at 15 and refused at 19, though `add(x, x / 10)` is always refused. The other choice is to refuse any run that changes a cell that the step reads.
 - **What does "may change" mean for a branch?** It's decided once, when the procedure is built, from the places that are named. Two items of a list count as different only if their indexes always differ: two constants, or one expression plus two different totals of constants. An expression with a `call` doesn't count, since equal functions can give different results.
 - **Is the event on the tape?** No. A simulation keeps its events anyway, so it passes the same event to `backward`.
-- **Should a record's `where` be tested halfway through a step?** It's tested at each write of a cell. So `swap(a, b)` can panic on a record that's valid before and after, as it does under `where a + b == 100`, though plain code can swap them. That's an exception to rule 6. Lifting it needs a store of several cells at once, and a new proof of the round trip.
 - **May counted loops be nested more than about 20 deep?** `for_each` calls its body twice to find an id for its counter, so each level doubles the time to build the steps: 5 s for 24 levels. Calling it once would need the programmer to name each counter. Until then, use `repeat_while` with a counter in the state.
 - **Should the tape be able to show every mistake?** It doesn't mark whose entries are whose. If runs are undone in the wrong order, a loop can take another step's entry for its count, and then undo nothing, or go on for years. A check word for each run would catch that, at several times the size of a small run's tape.
 
@@ -15,12 +14,14 @@
 4. A step that I declare invertible is refused if it changes its own operand.
 5. A forward run that fails changes neither my state nor the tape.
 6. Running forward does what the same handler would do if I wrote it as plain code.
+7. A swap or custom step whose targets all lie within one field of a record, at any depth, never shows that record's `where` a half-done step: going forward, going backward, or taking back a run that fails.
 
 ## Other rules
 - `add` and `subtract` refuse an F64, since rounding destroys information. Write `set(x, x.plus(y))`.
 - `set` always saves, even if its new value would give the old one, as in `set(x, x.plus(1))`.
 - A custom step's targets count as each other's operands, so naming one twice is refused when it's built, and so is any run in which two are one cell, even if the step would leave it as it is. A cell may be swapped with itself.
 - A step can't name a narrow integer such as `u8`, a type that narrows another by a `where`, such as `Size`, or the items of a slice, and a tuple's parts have no names.
-- Breaking a record's `where` panics. So does a panic in the user's own function. Neither is rolled back.
+- A step whose targets aren't all within one field of a record tests that record's `where` after each cell, in the order that they're listed, and in the opposite order going backward. So `swap(a, b)` panics under `where a + b == 100`, which is an accepted exception to rule 6. Generic code can't edit two fields in one write, and building the record anew would copy its other fields and ask more of the user's types.
+- A step whose finished result breaks a record's `where` panics. So does a panic in the user's own function. Neither is rolled back.
 - A while loop has no limit on its passes.
 - A step is copied once for each level that it's nested in, so an else-if chain of thousands takes seconds to build. A flat list of `when`s doesn't.

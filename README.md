@@ -53,7 +53,16 @@ An expression has `plus`, `minus`, `times`, `divided_by`, `remainder`, `to_float
 - `Procedure.new` fails with a `Refusal` for a wrong name or type, a write to the event, a while loop that can't end, or an invertible step that names its target as an operand, as `add(x, x)` does.
 - `forward` fails with a `Fault`, and changes nothing, for an index that's out of range, an overflow or a division by zero. So it does if an invertible step turns out to change its own operand, as `add(items.at(i), items.at(j))` can when `i` is `j`, if two targets of a custom step turn out to be one cell, or if your backward function doesn't undo your forward one.
 - `backward` fails with a `Mismatch` if it notices that the state, the event or the tape isn't what `forward` left. It can't always notice, and may have undone part of the run. After such a mistake it may also loop for a very long time, or panic in your own function or `where`.
-- A panic in your own function, or from your record's `where`, isn't rolled back. A `where` is tested at each write of a cell, even halfway through a swap.
+- A panic in your own function, or from your record's `where`, isn't rolled back.
+
+## Records with a `where`
+If all of a step's targets lie within one field of a record, at any depth, that record's `where` only sees the values before and after the whole step. So you can swap two stops of `data Tour { stops: List<Int> } where stops.sum() == 6`. A step whose finished result breaks a `where` panics.
+
+Any other record's `where` is tested after each of its cells is written. So `swap(a, b)` panics under `where a + b == 100`, though plain code can swap them. Keep such cells together in one field, and give the step no target outside it:
+```stet
+data Units { free: Int, busy: Int }
+data Pool { units: Units } where units.free + units.busy == 10
+```
 
 ## What's proved, checked and tested
 **Proved,** for any steps, state, event and tape:
@@ -71,14 +80,15 @@ An expression has `plus`, `minus`, `times`, `divided_by`, `remainder`, `to_float
 **Where the proofs stop:**
 - They're about the steps that `Procedure.new` has compiled. That those are the steps that you wrote is only tested, so the proofs would still hold if it left one out, took a name for the wrong field, or took an addition for an overwrite and so saved something.
 - They say nothing of a call that panics or never ends, in either direction.
-- They rest on a law about your records: a store changes just its own cell, and storing the old value undoes it. That's proved for Ints, Bools, F64s, lists and arrays, but for records only one type at a time, here for nested ones with fields of each of those sorts. To have the round trip proved for your own types and functions, write a function like `run_is_undone` for them.
+- They rest on a law about your records: a store changes just its own cells, and storing the old values undoes it. That's proved for Ints, Bools, F64s, lists and arrays, but for records only one type at a time, here for nested ones with fields of each of those sorts. To have the round trip proved for your own types and functions, write a function like `run_is_undone` for them.
 - That can't be done for a record with a `where`, so those are only tested.
 
 **Only tested:**
 - Forward does what plain code would, and only fails when it should. The proofs would hold of a package that refused every run. Random handlers on nested Ints, Bools and floats are compared with a plain model, and a script undoes five million events on a million accounts.
+- A `where` never sees a step half done within one field. Random swaps and custom steps are run, undone and taken back under rules that allow only the values before and after.
 - Your functions in a `call` only get the arguments that plain code would give them. A step that changes one of those is refused.
 - The rule for which places differ isn't needlessly cautious for constants, or for an index plus any number of constants. What's saved and refused is compared with brute force, for pairs of nested places.
 - Each `Refusal`, which `Fault` a run reports, and when `backward` reports a `Mismatch` after a mistake of yours.
 - `Procedure.new` checks steps that are nested 2,000 deep in a few seconds at most.
 
-meaning.stet, frames.stet and rewinding.stet define the words that the claims use, and proofs/sparing.stet shows why a term that isn't saved keeps its value.
+meaning.stet, frames.stet, batches.stet and rewinding.stet define the words that the claims use, and proofs/sparing.stet shows why a term that isn't saved keeps its value.

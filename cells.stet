@@ -2,6 +2,7 @@
 // and arrays. Its path has a number for each level: a field's position, or an item's index.
 
 import type_parts { Array }
+import ./batches { Batch, with_each }
 
 // Whatever its kind, a cell's value is handled as a word, which is an Int that holds all of it.
 pub type Kind = int | bool | float
@@ -26,9 +27,32 @@ pub trait Cells edits {
     // Storing the old word restores the whole value.
     claim (old self).word_at(path) is some(was) and identical(@with_word(path, was), old self)
 
-  // What `load` and `store` do, for claims. These have an answer for any path.
+  // Changes several cells, whose paths all begin with a prefix. The `where` of a record that the
+  // prefix goes through is only tested once they've all changed. This default is for a type with no
+  // parts.
+  internal store_all(edit self, prefix: [Int], batch: Batch) uses nothing {
+    claim batch.is_done(prefix, old self, self)
+
+    if not prefix.is_empty() { off_the_shape() }
+    batch.store_each(edit self)
+  }
+
+  // What `load`, `store` and a backward `store_all` do, for claims. These have an answer for any
+  // path.
   internal spec word_at(self, path: [Int]) -> Int?
   internal spec with_word(self, path: [Int], word: Int) -> Self
+
+  internal spec with_words(
+    self,
+    prefix: [Int],
+    tails: [List<Int>],
+    words: [Int],
+    count: Int,
+  ) -> Self {
+    claim if prefix.is_empty() { identical(result, with_each(tails, words, count, self)) }
+
+    with_each(tails, words, count, self)
+  }
 }
 
 pub fn from_bool(value: Bool) -> Int {
@@ -100,11 +124,22 @@ List<T: Cells> is Cells {
   fn load(self, path: [Int]) -> Int? { load_from_items(self, path) }
   fn store(edit self, path: [Int], word: Int) { self[path[0]].store(path[1..], word) }
 
+  fn store_all(edit self, prefix: [Int], batch: Batch) {
+    if prefix.is_empty() { return batch.store_each(edit self) }
+    self[prefix[0]].store_all(prefix[1..], batch)
+  }
+
   spec fn word_at(self, path: [Int]) -> Int? { word_in_items(self, path) }
 
   spec fn with_word(self, path: [Int], word: Int) -> List<T> {
     if path.is_empty() or not 0 <= path[0] < @size { return self }
     @with_item_at(path[0], self[path[0]].with_word(path[1..], word))
+  }
+
+  spec fn with_words(self, prefix: [Int], tails: [List<Int>], words: [Int], count: Int) -> List<T> {
+    if prefix.is_empty() { return with_each(tails, words, count, self) }
+    if not 0 <= prefix[0] < @size { return self }
+    @with_item_at(prefix[0], self[prefix[0]].with_words(prefix[1..], tails, words, count))
   }
 }
 
@@ -113,12 +148,31 @@ Array<T: Cells, n> is Cells {
   fn load(self, path: [Int]) -> Int? { load_from_items(self, path) }
   fn store(edit self, path: [Int], word: Int) { self[..][path[0]].store(path[1..], word) }
 
+  fn store_all(edit self, prefix: [Int], batch: Batch) {
+    if prefix.is_empty() { return batch.store_each(edit self) }
+    self[..][prefix[0]].store_all(prefix[1..], batch)
+  }
+
   spec fn word_at(self, path: [Int]) -> Int? { word_in_items(self, path) }
 
   spec fn with_word(self, path: [Int], word: Int) -> Array<T, n> {
     if path.is_empty() or not 0 <= path[0] < n { return self }
     var items = self
     items[path[0]] = self[path[0]].with_word(path[1..], word)
+    items
+  }
+
+  spec fn with_words(
+    self,
+    prefix: [Int],
+    tails: [List<Int>],
+    words: [Int],
+    count: Int,
+  ) -> Array<T, n> {
+    if prefix.is_empty() { return with_each(tails, words, count, self) }
+    if not 0 <= prefix[0] < n { return self }
+    var items = self
+    items[prefix[0]] = self[prefix[0]].with_words(prefix[1..], tails, words, count)
     items
   }
 }
@@ -165,6 +219,14 @@ every record of Cells is Cells {
     }
   }
 
+  fn store_all(edit self, prefix: [Int], batch: Batch) {
+    if prefix.is_empty() { return batch.store_each(edit self) }
+    match prefix[0] {
+      for part in Self => self[part].store_all(prefix[1..], batch)
+      else => off_the_shape()
+    }
+  }
+
   spec fn word_at(self, path: [Int]) -> Int? {
     if path.is_empty() { return none }
     for part in Self {
@@ -179,6 +241,18 @@ every record of Cells is Cells {
     var changed = self
     for part in Self {
       if part.index == path[0] { changed[part] = self[part].with_word(path[1..], word) }
+    }
+
+    changed
+  }
+
+  spec fn with_words(self, prefix: [Int], tails: [List<Int>], words: [Int], count: Int) -> Self {
+    if prefix.is_empty() { return with_each(tails, words, count, self) }
+    var changed = self
+    for part in Self {
+      if part.index == prefix[0] {
+        changed[part] = self[part].with_words(prefix[1..], tails, words, count)
+      }
     }
 
     changed

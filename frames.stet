@@ -1,5 +1,6 @@
 // What an update works from, for claims. The machine keeps these three lists on its stack.
 
+import ./batches { stored_back }
 import ./cells { Cells }
 import ./changes { Change, Direction }
 import ./meaning { View, all_of, are_words, values_of }
@@ -28,7 +29,7 @@ pub spec fn state_before<S: Cells, E: Cells>(update: Update, view: View<S, E>) -
   frame = try frame_of(update, view)
   values = try changed(update.change, :backward, frame.values, frame.operands)
   if values.size != update.targets.size { return none }
-  stored_back(update.targets, frame.paths, values, values.size, view.state)
+  stored_back(update.targets, frame.paths, values, view.state)
 }
 
 // Whether `after` is a change of `before` that can be stored, and then undone.
@@ -96,46 +97,6 @@ pub spec fn words_at<S: Cells>(targets: [Place], paths: [Int], state: S) -> List
   }
 
   all_of(range_list(0, targets.size).map(i => state.word_at(path_in(targets, paths, i))))
-}
-
-// The state once the first `count` values have been stored, last first.
-pub spec fn stored_back<S: Cells>(
-  targets: [Place],
-  paths: [Int],
-  values: [Int],
-  count: Int,
-  state: S,
-) -> S {
-  require 0 <= count <= targets.size, count <= values.size
-
-  if count == 0 { return state }
-  stored = state.with_word(path_in(targets, paths, count - 1), values[count - 1])
-  stored_back(targets, paths, values, count - 1, stored)
-}
-
-// What storing a frame's first `count` values does. It changes no other cell. If no two values
-// compete for a cell, each is then in its place, and storing back the old ones undoes it.
-pub spec fn is_stored<S: Cells>(
-  targets: [Place],
-  frame: Frame,
-  count: Int,
-  before: S,
-  after: S,
-) -> Bool {
-  require 0 <= count <= targets.size
-
-  is_confined = every path: List<Int> {
-    after.word_at(path) == before.word_at(path)
-      or any i in 0..count { path_in(targets, frame.paths, i) == path }
-  }
-
-  olds = words_at(targets, frame.paths, before) else return is_confined
-  if not keeps_shared_cells(targets, frame.paths, olds, frame.values) { return is_confined }
-  is_confined
-    and identical(stored_back(targets, frame.paths, olds, count, after), before)
-    and every i in 0..count {
-      after.word_at(path_in(targets, frame.paths, i)) == frame.values[i]
-    }
 }
 
 // Whether an update's operands and indexes are the same in a state as they are in a view.

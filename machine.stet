@@ -2,12 +2,13 @@
 
 part updates
 
+import ./batches { is_stored, stored_back }
 import ./cells { Cells, Kind, from_bool, to_bool }
 import ./changes { Direction }
 import ./footprint
 import ./frames {
   are_separate, changed, frame_in, frame_of, is_reversible, state_before, keeps_shared_cells,
-  path_in, path_start, paths_of, stored_back, words_at,
+  path_in, path_start, paths_of, words_at,
 }
 import ./meaning { View, is_in_scope, value_of }
 import ./plan { Action, Branch, ForEach, Overwrite, Recalled, Update, While, are_sound, is_sound }

@@ -45,7 +45,7 @@ fn Machine.run_update(edit self, update: Update, edit state: S) {
 
   given: List<Int> = if update.needs_check { @evaluate_all(update.arguments, state) } else { [] }
   @apply_forward(update, start)
-  @store_forward(update, start, edit state)
+  @store_frame(update, start, :forward, edit state)
   spec stored = frame_in(update, @stack, start)
 
   // Only the targets' cells have changed, so a term that reads none of them hasn't.
@@ -59,10 +59,7 @@ fn Machine.run_update(edit self, update: Update, edit state: S) {
     found is some(was)
       and stored is some(now)
       and words_at(update.targets, was.paths, state) == now.values
-      and identical(
-        stored_back(update.targets, was.paths, was.values, update.targets.size, state),
-        old state,
-      )
+      and identical(stored_back(update.targets, was.paths, was.values, state), old state)
   }
 
   proof if is_planned and found is some(was) and stored is some(now) {
@@ -74,7 +71,7 @@ fn Machine.run_update(edit self, update: Update, edit state: S) {
       and not (@still_have(update.arguments, given, state)
         and @is_frame_current(update, start, state)) {
     @apply(update, :backward)
-    @store_backward(update, start, edit state)
+    @store_frame(update, start, :backward, edit state)
     fail Fault.changes_own_operand(names_of(update.targets))
   }
 
@@ -92,7 +89,7 @@ fn Machine.undo_update(edit self, update: Update, edit state: S) {
   start = @stack.size
   @push_frame(update, state)
   @apply(update, :backward)
-  @store_backward(update, start, edit state)
+  @store_frame(update, start, :backward, edit state)
   @stack.truncate(start)
 }
 
@@ -229,51 +226,24 @@ fn Machine.push_copy(edit self, start: Int, end: Int) {
 }
 
 // Stores the values of the frame that begins at `start`.
-fn Machine.store_forward(self, update: Update, start: Int, edit state: S) {
+inline fn Machine.store_frame(
+  self,
+  update: Update,
+  start: Int,
+  direction: Direction,
+  edit state: S,
+) {
   claim if frame_in(update, @stack, start) is some(frame) {
-    frames.is_stored(update.targets, frame, update.targets.size, old state, state)
+    match direction {
+      :forward => is_stored(update.targets, frame.paths, frame.values, old state, state)
+      :backward =>
+        identical(state, stored_back(update.targets, frame.paths, frame.values, old state))
+    }
   }
 
   values = @stack.size - update.targets.size
-  var at = start
-  for index, target in update.targets {
-    invariant if frame_in(update, @stack, start) is some(frame) {
-      frames.is_stored(update.targets, frame, index, old state, state)
-    }
-
-    prove if frame_in(update, @stack, start) is some(frame) {
-      @stack[at..at + target.path.size] == path_in(update.targets, frame.paths, index)
-    }
-
-    state.store(@stack[at..at + target.path.size], @stack[values + index])
-    at += target.path.size
-  }
-}
-
-// Stores them in the opposite order, so that a record's `where` only meets values that it has met
-// before. Only the claim needs to know where the frame starts.
-fn Machine.store_backward(self, update: Update, _start: Int, edit state: S) {
-  claim if frame_in(update, @stack, _start) is some(frame) {
-    identical(
-      state,
-      stored_back(update.targets, frame.paths, frame.values, update.targets.size, old state),
-    )
-  }
-
-  values = @stack.size - update.targets.size
-  var end = values - update.operands.size
-  for index, target in reverse update.targets {
-    invariant if frame_in(update, @stack, _start) is some(frame) {
-      end == _start + path_start(update.targets, index)
-        and identical(
-          stored_back(update.targets, frame.paths, frame.values, index, state),
-          stored_back(update.targets, frame.paths, frame.values, update.targets.size, old state),
-        )
-    }
-
-    state.store(@stack[end - target.path.size..end], @stack[values + index])
-    end -= target.path.size
-  }
+  paths = @stack[start..values - update.operands.size]
+  batches.store(edit state, update.targets, paths, @stack[values..], direction)
 }
 
 fn Machine.evaluate_all(edit self, terms: [Term], state: S) -> List<Int> {

@@ -1,6 +1,8 @@
 // Steps with several targets, on records whose `where` would be false halfway through one.
 
 import reversible { Expr, Fault, Procedure, Tape, Value, add, event, invertible, state, swap }
+import sim
+import tasks
 import ./helpers { Pick }
 
 data Tour { stops: List<Int>, x: Int = 0 } where stops.sum() == 6
@@ -32,6 +34,20 @@ test "such a swap is taken back when it changes its own index" {
   var tour = first_tour, tape = Tape.new()
   expect procedure.forward(edit tour, Pick { i: 0 }, edit tape) fails Fault.changes_own_operand(_)
   expect tour == first_tour and tape.is_empty()
+}
+
+test "a step whose finished result breaks the rule still panics" {
+  sim.allow_panics(1)
+  step = each(swap(stop(0), state("x")), invertible([stop(0), stop(3)], [], negate, negate))
+  procedure = Procedure<Tour, Pick>.new([step])
+  expect tasks.isolated(() => {
+    var tour = first_tour, tape = Tape.new()
+    procedure.forward(edit tour, Pick {}, edit tape)
+  }) fails tasks.StopReport { reason: :panic, .. }
+}
+
+fn negate(edit values: [Int], _operands: [Int]) {
+  for edit value in values { value = -value }
 }
 
 data Shares { parts: [Int; 2] } where parts[0] + parts[1] == 100
