@@ -1,7 +1,8 @@
 import reversible {
-  Expr, Fault, Refusal, Step, add, for_each, repeat_while, set, state, subtract, when,
+  Expr, Fault, Mismatch, Procedure, Refusal, Step, Tape, add, for_each, repeat_while, set, state,
+  subtract, when,
 }
-import ./helpers { Outcome, World, build, fault_of, round_trip }
+import ./helpers { Outcome, Pick, World, build, fault_of, round_trip }
 
 const x = state("x")
 const y = state("y")
@@ -59,4 +60,19 @@ test "a fault in a later pass takes back the earlier ones" {
   )
 
   expect fault_of([step], World { items: [1, 2, 3] }) is some(:out_of_range(_))
+}
+
+test "undoing a loop before a later run is a mismatch if that run saved a negative number" {
+  climb = Procedure<World, Pick>.new([repeat_while(x.is_below(3), [add(x, 1)])])
+  raise = Procedure<World, Pick>.new([set(y, 500)])
+  var world = World {}, tape = Tape.new()
+  climb.forward(edit world, Pick {}, edit tape)
+  raise.forward(edit world, Pick {}, edit tape)
+  if each(true, false) {
+    expect climb.backward(edit world, Pick {}, edit tape) fails Mismatch {}
+  }
+
+  raise.backward(edit world, Pick {}, edit tape)
+  climb.backward(edit world, Pick {}, edit tape)
+  expect world == World {} and tape.is_empty()
 }
