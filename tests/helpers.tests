@@ -1,6 +1,6 @@
 // A state and an event for the tests in this folder, which see only what a user does.
 
-import reversible { Fault, Procedure, Step, Tape }
+import reversible { Fault, Procedure, Step, Tape, set, state }
 
 pub data World {
   x: Int = 0,
@@ -40,3 +40,14 @@ pub fn fault_of(steps: [Step], start: World, pick: Pick = Pick {}) -> Fault? {
 }
 
 pub fn build(step: Step) { _ = Procedure<World, Pick>.new([step]) }
+
+// Overwriting a number with zero puts that number on the tape.
+pub fn tape_of(entries: [Int]) -> Tape {
+  var tape = Tape.new()
+  for entry in entries {
+    var world = World { x: entry }
+    Procedure<World, Pick>.new([set(state("x"), 0)]).forward(edit world, Pick {}, edit tape)
+  }
+
+  tape
+}

@@ -1,8 +1,8 @@
 import reversible {
-  Expr, Fault, Mismatch, Procedure, Refusal, Step, Tape, add, for_each, repeat_while, set, state,
-  subtract, when,
+  Expr, Fault, Mismatch, Procedure, Refusal, Step, Tape, add, for_each, repeat_while, sequence, set,
+  state, subtract, when,
 }
-import ./helpers { Outcome, Pick, World, build, fault_of, round_trip }
+import ./helpers { Outcome, Pick, World, build, fault_of, round_trip, tape_of }
 
 const x = state("x")
 const y = state("y")
@@ -76,3 +76,23 @@ test "undoing a loop before a later run is a mismatch if that run saved a negati
   climb.backward(edit world, Pick {}, edit tape)
   expect world == World {} and tape.is_empty()
 }
+
+// An entry is an i8 because a loop really does undo as many passes as it's told to.
+test "a while loop only accepts a tape that a run of it could have left" (entries: [i8; 2]) {
+  var tape = tape_of(entries[..each(0..=2)].map(entry => Int(entry)))
+  step = each(
+    count_down(x),
+    sequence([count_down(x), count_down(y)]),
+    when(y.equals(each(0, 1)), [count_down(x)], otherwise: [count_down(items.at(0))]),
+    for_each(0, 2, i => [count_down(items.at(i))]),
+  )
+
+  procedure = Procedure<World, Pick>.new([step])
+  given = copy tape
+  var world = World { items: [0, 0] }
+  procedure.backward(edit world, Pick {}, edit tape) catch Mismatch(_) { return }
+  procedure.forward(edit world, Pick {}, edit tape)
+  expect tape == given and world == World { items: [0, 0] }
+}
+
+fn count_down(number: Expr) -> Step { repeat_while(number.is_above(0), [subtract(number, 1)]) }

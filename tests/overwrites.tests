@@ -1,5 +1,5 @@
 import reversible { Cells, Fault, Mismatch, Procedure, Refusal, Tape, event, sequence, set, state }
-import ./helpers { Outcome, Pick, World, build, fault_of, round_trip }
+import ./helpers { Outcome, Pick, World, build, fault_of, round_trip, tape_of }
 
 const x = state("x")
 const y = state("y")
@@ -107,13 +107,7 @@ test "going back on any tape is a mismatch, or gives a state that would have lef
   is_on: Bool,
   level: F64,
 ) {
-  // Overwriting a number with zero puts that number on the tape.
-  var tape = Tape.new()
-  for entry in entries[..each(0..=2)] {
-    var other = World { x: entry }
-    Procedure<World, Pick>.new([set(x, 0)]).forward(edit other, Pick {}, edit tape)
-  }
-
+  var tape = tape_of(entries[..each(0..=2)])
   step = each(set(x, number), set(state("is_on"), is_on), set(state("level"), level))
   procedure = Procedure<World, Pick>.new([step])
   given = copy tape
