@@ -5,7 +5,6 @@
 - **What does "may change" mean for a branch?** It's decided once, when the procedure is built, from the places that are named. Two items of a list count as different only if their indexes always differ: two constants, or one expression plus two different totals of constants. An expression with a `call` doesn't count, since equal functions can give different results.
 - **Is the event on the tape?** No. A simulation keeps its events anyway, so it passes the same event to `backward`.
 - **May counted loops be nested more than about 20 deep?** `for_each` calls its body twice to find an id for its counter, so each level doubles the time to build the steps: 5 s for 24 levels. Calling it once would need the programmer to name each counter. Until then, use `repeat_while` with a counter in the state.
-- **Should the tape be able to show every mistake?** It doesn't mark whose entries are whose. If runs are undone in the wrong order, a loop can take another step's entry for its count, and then undo nothing, or go on for years. A check word for each run would catch that, at several times the size of a small run's tape.
 
 ## Rules that must always hold
 1. Running forward and then backward restores my state exactly, and leaves the tape as it was, so a tape that began empty ends empty.
@@ -23,5 +22,6 @@
 - A step can't name a narrow integer such as `u8`, a type that narrows another by a `where`, such as `Size`, or the items of a slice, and a tuple's parts have no names.
 - A step whose targets aren't all within one field of a record tests that record's `where` after each cell, in the order that they're listed, and in the opposite order going backward. So `swap(a, b)` panics under `where a + b == 100`, which is an accepted exception to rule 6. Generic code can't edit two fields in one write, and building the record anew would copy its other fields and ask more of the user's types.
 - A step whose finished result breaks a record's `where` panics. So does a panic in the user's own function. Neither is rolled back.
-- A while loop has no limit on its passes.
+- A while loop has no limit on its passes. Going backward, a negative count of passes is a Mismatch, and that entry stays on the tape.
+- The tape has no check word, so other mistakes may go unnoticed. If runs are undone in the wrong order, a loop can take another step's entry for its count or its bound, and then undo too little, or go on for years.
 - A step is copied once for each level that it's nested in, so an else-if chain of thousands takes seconds to build. A flat list of `when`s doesn't.

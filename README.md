@@ -52,7 +52,7 @@ An expression has `plus`, `minus`, `times`, `divided_by`, `remainder`, `to_float
 ## Failures
 - `Procedure.new` fails with a `Refusal` for a wrong name or type, a write to the event, a while loop that can't end, or an invertible step that names its target as an operand, as `add(x, x)` does.
 - `forward` fails with a `Fault`, and changes nothing, for an index that's out of range, an overflow or a division by zero. So it does if an invertible step turns out to change its own operand, as `add(items.at(i), items.at(j))` can when `i` is `j`, if two targets of a custom step turn out to be one cell, or if your backward function doesn't undo your forward one.
-- `backward` fails with a `Mismatch` if it notices that the state, the event or the tape isn't what `forward` left. It can't always notice, and may have undone part of the run. After such a mistake it may also loop for a very long time, or panic in your own function or `where`.
+- `backward` fails with a `Mismatch` if it notices that the state, the event or the tape isn't what `forward` left, as when a while loop finds a negative count of passes. It can't always notice, and may have undone part of the run. After such a mistake it may also loop for a very long time, or panic in your own function or `where`.
 - A panic in your own function, or from your record's `where`, isn't rolled back.
 
 ## Records with a `where`

@@ -302,6 +302,11 @@ fn Machine.undo_while(edit self, repeated: While, edit state: S, edit tape: Tape
   }
 
   passes = tape.pop_int()
+  if passes < 0 {
+    tape.push_int(passes)  // No loop saved this, so it's left for the step that did.
+    fail Mismatch {}
+  }
+
   spec recalled = Snapshot { state, tape }
   for _left in reverse 0..passes {
     invariant @stack == old @stack

@@ -107,6 +107,7 @@ pub spec fn before_action<S: Cells, E: Cells>(
     }
     :repeat_while(repeated) => {
       (passes, tape) = try now.tape.last_int()
+      if passes < 0 { return none }
       before_passes(repeated.body, passes, context, Snapshot { ..now, tape })
     }
   }
