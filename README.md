@@ -67,6 +67,7 @@ data Pool { units: Units } where units.free + units.busy == 10
 ## What's proved, checked and tested
 **Proved,** for any steps, state, event and tape:
 - After a forward run that succeeds, `backward` finds no mismatch, and restores the state and the tape exactly. A forward run that fails has changed neither. Both are `run_is_undone`, in proved.stet.
+- Compiling loses no step and adds none, in a list of any length, at any depth. Each place in a list still has the same sort of step: an overwrite, an invertible step, a branch, a counted loop or a while loop.
 - Swaps, additions, toggles and custom steps put nothing on the tape.
 - A choice, a loop's bound or an overwrite's index is saved exactly when its step, at any depth, names a place to write that may be one that it reads. NOTES.md says which places count as different, and any index without a `call` differs from itself plus a constant other than zero. Whatever isn't saved has kept its value.
 - An invertible step that's accepted has changed none of its operands or its targets' indexes, and a custom step's targets were different cells.
@@ -78,17 +79,17 @@ data Pool { units: Units } where units.free + units.busy == 10
 - Each path leads to a cell, and each value that's stored or saved is of that cell's kind. If not, the run panics. That `Procedure.new` rules this out is only tested.
 
 **Where the proofs stop:**
-- They're about the steps that `Procedure.new` has compiled. That those are the steps that you wrote is only tested, so the proofs would still hold if it left one out, took a name for the wrong field, or took an addition for an overwrite and so saved something.
+- They're about the steps that `Procedure.new` has compiled. Beyond their number and their sorts, that those are the steps that you wrote is only tested, and so is gathering them to be compiled. So the proofs would still hold if it took a name for the wrong field or exchanged two additions, or if `sequence` left a step out.
 - They say nothing of a call that panics or never ends, in either direction.
 - They rest on a law about your records: a store changes just its own cells, and storing the old values undoes it. That's proved for Ints, Bools, F64s, lists and arrays, but for records only one type at a time, here for nested ones with fields of each of those sorts. To have the round trip proved for your own types and functions, write a function like `run_is_undone` for them.
 - That can't be done for a record with a `where`, so those are only tested.
 
 **Only tested:**
-- Forward does what plain code would, and only fails when it should. The proofs would hold of a package that refused every run. Random handlers on nested Ints, Bools and floats are compared with a plain model, and a script undoes five million events on a million accounts.
+- Forward does what plain code would, and only fails when it should. The proofs would hold of a package that refused every run. Random handlers on nested Ints, Bools and floats are compared with a plain model, lists of 1,000 steps are run in each kind of branch and loop, and a script undoes five million events on a million accounts.
 - A `where` never sees a step half done within one field. Random swaps and custom steps are run, undone and taken back under rules that allow only the values before and after.
 - Your functions in a `call` only get the arguments that plain code would give them. A step that changes one of those is refused.
 - The rule for which places differ isn't needlessly cautious for constants, or for an index plus any number of constants. What's saved and refused is compared with brute force, for pairs of nested places.
 - Each `Refusal`, which `Fault` a run reports, and when `backward` reports a `Mismatch` after a mistake of yours.
 - `Procedure.new` checks steps that are nested 2,000 deep in a few seconds at most.
 
-meaning.stet, frames.stet, batches.stet and rewinding.stet define the words that the claims use, and proofs/sparing.stet shows why a term that isn't saved keeps its value.
+meaning.stet, frames.stet, batches.stet, outline.stet and rewinding.stet define the words that the claims use, and proofs/sparing.stet shows why a term that isn't saved keeps its value.

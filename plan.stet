@@ -7,6 +7,7 @@ import ./footprint {
   reads_of_all, spares,
 }
 import ./meaning { are_in_scope, is_in_scope }
+import ./outline
 import ./problems { Refusal }
 import ./scope { Scope }
 import ./syntax { Node, Statement }
@@ -44,6 +45,11 @@ pub data While { condition: Term, body: List<Action> }
 pub fn compile<S: Cells, E: Cells>(statement: Statement, scope: Scope<S, E>) -> List<Action>
     fails Refusal {
   claim if succeeds { are_sound(result, scope.counters.size) }
+
+  // No step is lost, added or made into another sort, however long its list and however deep.
+  claim if succeeds {
+    outline.of_actions(result) == outline.of_statement(statement)
+  }
 
   match statement {
     :sequence(statements) => statements.flat_map(inner => compile(inner, scope))
