@@ -1,10 +1,7 @@
 # Notes
 
 ## Open questions about the spec
-- **When is a step that changes its own operand refused?** In `add(balance[i], balance[j])` only a run can tell whether `i` is `j`. Refusing every such step would rule out transfers and running totals. So a step that names the same place twice is refused when the procedure is built, and any other is refused by the run in which an operand, an index or an argument of a `call` in them really does change. So with `i` equal to `j`, `add(items[i], items[j] / 10)` is accepted at 15 and refused at 19, though `add(x, x / 10)` is always refused. The other choice is to refuse any run that changes a cell that the step reads.
-- **What does "may change" mean for a branch?** It's decided once, when the procedure is built, from the places that are named. Two items of a list count as different only if their indexes always differ: two constants, or one expression plus two different totals of constants. An expression with a `call` doesn't count, since equal functions can give different results.
-- **Is the event on the tape?** No. A simulation keeps its events anyway, so it passes the same event to `backward`.
-- **May counted loops be nested more than about 20 deep?** `for_each` calls its body twice to find an id for its counter, so each level doubles the time to build the steps: 5 s for 24 levels. Calling it once would need the programmer to name each counter. Until then, use `repeat_while` with a counter in the state.
+None.
 
 ## Rules that must always hold
 1. Running forward and then backward restores my state exactly, and leaves the tape as it was, so a tape that began empty ends empty.
@@ -16,6 +13,9 @@
 7. A swap or custom step whose targets all lie within one field of a record, at any depth, never shows that record's `where` a half-done step: going forward, going backward, or taking back a run that fails.
 
 ## Other rules
+- An invertible step that names one of its targets in an operand or an index is refused when the procedure is built. Any other is refused by the run in which the value of an operand, an index or an argument of a `call` in them really does change. So with `i` equal to `j`, `add(items[i], items[j] / 10)` is accepted at 15 and refused at 19, though `add(x, x / 10)` is always refused.
+- What a step "may change" is decided once, when the procedure is built, from the places that are named. Two items of a list count as different only if their indexes always differ: two constants, or one expression plus two different totals of constants. An expression with a `call` doesn't count, since equal functions can give different results.
+- The event isn't on the tape, so `backward` has to be given the same one.
 - `add` and `subtract` refuse an F64, since rounding destroys information. Write `set(x, x.plus(y))`.
 - `set` always saves, even if its new value would give the old one, as in `set(x, x.plus(1))`.
 - A custom step's targets count as each other's operands, so naming one twice is refused when it's built, and so is any run in which two are one cell, even if the step would leave it as it is. A cell may be swapped with itself.
@@ -25,3 +25,4 @@
 - A while loop has no limit on its passes. Going backward, a negative count of passes is a Mismatch, and that entry stays on the tape.
 - The tape has no check word, so other mistakes may go unnoticed. If runs are undone in the wrong order, a loop can take another step's entry for its count or its bound, and then undo too little, or go on for years.
 - A step is copied once for each level that it's nested in, so an else-if chain of thousands takes seconds to build. A flat list of `when`s doesn't.
+- `for_each` calls its body twice to find an id for its counter, so each level of nested counted loops doubles the time to build the steps: 5 s for 24 levels. `repeat_while` with a counter in the state has no such cost.

@@ -18,7 +18,7 @@ pub fn when(condition: Expr, then: [Step], otherwise: [Step] = []) -> Step {
 pub fn for_each(start: any Value, end: any Value, body: pure fn(Expr) -> List<Step>) -> Step {
   // The counter's id has to differ from that of each loop inside, even one that a helper has built.
   // So the body is built twice, the first time just to see how deep those go. That doubles with
-  // each level of these loops, which NOTES.md has as an open question.
+  // each level of these loops, which NOTES.md accepts as a limit.
   id = statement_of(body(counter(0))).counter_depth() + 1
   Step { statement: :for_each(id, node_of(start), node_of(end), statement_of(body(counter(id)))) }
 }
