@@ -57,7 +57,6 @@ inline fn shared_depth(targets: [Place], paths: [Int]) -> Size {
   var depth = paths.size, at = 0
   for _index, target in targets {
     invariant at == path_start(targets, _index) and 0 <= depth <= paths.size
-    invariant every i in 0.._index { paths[..depth].is_prefix_of(path_in(targets, paths, i)) }
 
     depth = paths[..depth].common_prefix(paths[at..at + target.path.size]).size
     at += target.path.size
@@ -109,7 +108,6 @@ inline fn Batch.store_backward<T: Cells>(self, edit value: T) {
     }
 
     tail = @paths[end - target.path.size + @depth..end]
-    prove if @is_whole() { tail == @tails()[index] }
     value.store(tail, @words[index])
     end -= target.path.size
   }

@@ -62,6 +62,7 @@ fn Machine.run_update(edit self, update: Update, edit state: S) {
       and identical(stored_back(update.targets, was.paths, was.values, state), old state)
   }
 
+  // This is why finding the same frame again shows that no operand or index has changed.
   proof if is_planned and found is some(was) and stored is some(now) {
     frames.frame_follows_inputs(update, before, state, was, now)
   }
