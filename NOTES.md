@@ -1,7 +1,8 @@
 # Notes
 
 ## Open questions about the spec
-None.
+- A move's second list may lie inside an item of its first, as in a tree. Which item does its index name? I took it to be the one that had that index before the step, so moving `nodes[0]` into `nodes[1].children` puts it in what was the second node. Moving an item into itself would lose it, so that's an `out_of_range` Fault.
+- A new record that breaks its own rule needs a Fault, and none of the old ones fits, so I added `breaks_rule`. A program that matches on every case of `Fault` with no `else` needs one more arm. Is that an acceptable exception to "today's programs work unchanged"?
 
 ## Rules that must always hold
 1. Running forward and then backward restores my state exactly, and leaves the tape as it was, so a tape that began empty ends empty.
@@ -10,17 +11,26 @@ None.
 4. A step that I declare invertible is refused if it changes its own operand.
 5. A forward run that fails changes neither my state nor the tape.
 6. Running forward does what the same handler would do if I wrote it as plain code.
-7. A swap or custom step whose targets all lie within one field of a record, at any depth, never shows that record's `where` a half-done step: going forward, going backward, or taking back a run that fails.
+7. A swap, a custom step or a move whose targets all lie within one field of a record, at any depth, never shows that record's `where` a half-done step: going forward, going backward, or taking back a run that fails.
+8. A move never loses, duplicates or alters an item, and keeps the others in order.
+9. Neither a move nor an insertion ever puts its item on the tape.
+10. No step copies the list that it changes, and work at a list's end doesn't get slower as the list grows.
 
 ## Other rules
 - An invertible step that names one of its targets in an operand or an index is refused when the procedure is built. Any other is refused by the run in which the value of an operand, an index or an argument of a `call` in them really does change. So with `i` equal to `j`, `add(items[i], items[j] / 10)` is accepted at 15 and refused at 19, though `add(x, x / 10)` is always refused.
 - What a step "may change" is decided once, when the procedure is built, from the places that are named. Two items of a list count as different only if their indexes always differ: two constants, or one expression plus two different totals of constants. An expression with a `call` doesn't count, since equal functions can give different results.
+- An insertion, a removal or a move may change its lists' sizes and everything inside their items, and nothing else. Writing a cell changes no list's size.
 - The event isn't on the tape, so `backward` has to be given the same one.
 - `add` and `subtract` refuse an F64, since rounding destroys information. Write `set(x, x.plus(y))`.
 - `set` always saves, even if its new value would give the old one, as in `set(x, x.plus(1))`.
 - A custom step's targets count as each other's operands, so naming one twice is refused when it's built, and so is any run in which two are one cell, even if the step would leave it as it is. A cell may be swapped with itself.
 - A step can't name a narrow integer such as `u8`, a type that narrows another by a `where`, such as `Size`, or the items of a slice, and a tuple's parts have no names.
 - A step whose targets aren't all within one field of a record tests that record's `where` after each cell, in the order that they're listed, and in the opposite order going backward. So `swap(a, b)` panics under `where a + b == 100`, which is an accepted exception to rule 6. Generic code can't edit two fields in one write, and building the record anew would copy its other fields and ask more of the user's types.
+- A move whose lists aren't both within one field of a record is like that swap. The record's `where` is tested once the item is out, and again once it's in.
+- Two types of item are the same only if they're one type in Stet. Records that only have the same fields differ, and so do a list and an array.
+- A list can't be changed if its items hold a tuple, a field that's skipped, or anything else that steps can't name, at any depth. A list inside one of those items still can.
+- The fields of a new record are worked out in the order that its type declares them, after the position.
+- Inserting, removing or moving an item goes through every value in it, so it takes time in proportion to the item's own size. An item that's nested tens of thousands deep can run out of stack, which is a panic.
 - A step whose finished result breaks a record's `where` panics. So does a panic in the user's own function. Neither is rolled back.
 - A while loop has no limit on its passes. Going backward, a negative count of passes is a Mismatch, and that entry stays on the tape.
 - The tape has no check word, so other mistakes may go unnoticed. If runs are undone in the wrong order, a loop can take another step's entry for its count or its bound, and then undo too little, or go on for years.
