@@ -17,8 +17,8 @@ import ./proofs/sparing {
   differs_only_at, every_spared_term_is_kept, kept_outside_the_loop, spared_inputs_are_kept,
 }
 import ./rewinding {
-  Context, Snapshot, before_action, before_actions, before_passes, before_range, has_run, have_run,
-  keeps_terms, recalled_int, recalled_path,
+  Context, Snapshot, before_action, before_actions, before_passes, before_range, gives_unsaved_keys,
+  has_run, have_run, keeps_terms, recalled_int, recalled_path,
 }
 import ./tape { RanOut, Tape }
 import ./terms { Place, Term, evaluate, push_values }
@@ -363,19 +363,7 @@ fn Machine.run_overwrite(edit self, overwrite: Overwrite, edit state: S, edit ta
     tape.push_int(old_word -% new_word)
   }
 
-  spec below_keys = tape
-  for level, key in reverse overwrite.keys {
-    invariant if is_planned {
-      every full: Tape {
-        if recalled_path(overwrite.keys, level, view, full) == (path[..level], tape) {
-          recalled_path(overwrite.keys, overwrite.keys.size, view, full) == (path, below_keys)
-        }
-      }
-    }
-
-    if key.is_saved { tape.push_int(path[level]) }
-  }
-
+  save_keys<S, E>(overwrite.keys, path, edit tape)
   @stack.truncate(start)
 }
 
@@ -390,24 +378,7 @@ fn Machine.undo_overwrite(edit self, overwrite: Overwrite, edit state: S, edit t
   }
 
   start = @stack.size
-  for _level, key in overwrite.keys {
-    invariant (old @stack).is_prefix_of(@stack)
-    invariant if is_sound(:overwrite(overwrite), start) {
-      recalled_path(overwrite.keys, _level, context.view(state), old tape)
-        == (@stack[start..], tape)
-    }
-
-    proof rewinding.path_needs_each_key(
-      overwrite.keys,
-      _level + 1,
-      overwrite.keys.size,
-      context.view(state),
-      old tape,
-    )
-    word = @recall_int(key, state, edit tape)
-    @stack.push(word)
-  }
-
+  @recall_keys(overwrite.keys, state, edit tape)
   path = @stack[start..]
   new_word = load(state, overwrite.target, path)
   old_word = if overwrite.kind == :bool {
@@ -419,6 +390,52 @@ fn Machine.undo_overwrite(edit self, overwrite: Overwrite, edit state: S, edit t
   if not overwrite.kind.holds(old_word) { fail Mismatch {} }
   state.store(path, old_word)
   @stack.truncate(start)
+}
+
+// Saves those words of a path that can't be worked out again.
+inline fn save_keys<S: Cells, E: Cells>(keys: [Recalled], path: [Int], edit tape: Tape) {
+  claim every view: View<S, E> {
+    if gives_unsaved_keys(view, keys, path) {
+      recalled_path(keys, keys.size, view, tape) == (path, old tape)
+    }
+  }
+
+  for level, key in reverse keys {
+    invariant every view: View<S, E> {
+      every full: Tape {
+        if gives_unsaved_keys(view, keys, path)
+            and recalled_path(keys, level, view, full) == (path[..level], tape) {
+          recalled_path(keys, keys.size, view, full) == (path, old tape)
+        }
+      }
+    }
+
+    if key.is_saved { tape.push_int(path[level]) }
+  }
+}
+
+// Pushes that path onto the stack.
+inline fn Machine.recall_keys(edit self, keys: [Recalled], state: S, edit tape: Tape) {
+  spec start = old @stack.size
+  spec view = (old self).context().view(state)
+  spec are_in_scope = every key in keys { is_in_scope(key.term, start) }
+
+  claim if succeeds { (old @stack).is_prefix_of(@stack) }
+  claim if are_in_scope {
+    recalled = recalled_path(keys, keys.size, view, old tape)
+    if succeeds { recalled == (@stack[start..], tape) } else { recalled is none }
+  }
+
+  for _level, key in keys {
+    invariant (old @stack).is_prefix_of(@stack)
+    invariant if are_in_scope {
+      recalled_path(keys, _level, view, old tape) == (@stack[start..], tape)
+    }
+
+    proof rewinding.path_needs_each_key(keys, _level + 1, keys.size, view, old tape)
+    word = @recall_int(key, state, edit tape)
+    @stack.push(word)
+  }
 }
 
 fn Machine.holds(edit self, condition: Term, state: S) -> Bool {

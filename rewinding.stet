@@ -181,6 +181,15 @@ spec fn weight_of_all(actions: [Action]) -> Int {
   actions.sum(action => weight(action))
 }
 
+pub spec fn gives_unsaved_keys<S: Cells, E: Cells>(
+  view: View<S, E>,
+  keys: [Recalled],
+  path: [Int],
+) -> Bool {
+  keys.size == path.size
+    and every level, key in keys { key.is_saved or value_of(key.term, view) == path[level] }
+}
+
 // These give a value, and what's left of the tape.
 
 pub spec fn recalled_path<S: Cells, E: Cells>(
