@@ -3,13 +3,15 @@
 
 import type_parts { Array }
 import ./batches { Batch, with_each }
+import ./packing { ListItem }
 
 // Whatever its kind, a cell's value is handled as a word, which is an Int that holds all of it.
 pub type Kind = int | bool | float
 
-pub type Shape = cell(Kind) | record(List<Text>) | list | other
+// A record only has a name here if it can be part of an item that's inserted, removed or moved.
+pub type Shape = cell(Kind) | record(fields: List<Text>, name: Text?) | list | array(Int) | other
 
-pub trait Cells edits {
+pub trait Cells: ListItem edits {
   // What's at a path. It only depends on the type, so any number will do for an index.
   internal shape(path: [Int]) -> Shape uses nothing
 
@@ -77,6 +79,30 @@ pub fn Kind.checked(self, word: Int) -> Int {
   if @holds(word) { word } else { of_another_kind() }
 }
 
+// Names the type at a path. It's none if that holds anything which steps can't name or build.
+pub fn type_name<T: Cells>(path: [Int]) -> Text? {
+  var seen = Set<Text>()
+  name_unless_opaque<T>(path, edit seen)
+}
+
+// A record may hold a list of its own type, so each record's fields are only looked at once.
+fn name_unless_opaque<T: Cells>(path: [Int], edit seen: Set<Text>) -> Text? {
+  match T.shape(path) {
+    :cell(:int) => "Int"
+    :cell(:bool) => "Bool"
+    :cell(:float) => "F64"
+    :list => "List<{try name_unless_opaque<T>(path + [0], edit seen)}>"
+    :array(size) => "[{try name_unless_opaque<T>(path + [0], edit seen)}; {size}]"
+    :record(fields, some(name)) => {
+      if seen.has(name) { return name }
+      seen.add(name)
+      for position in 0..fields.size { _ = try name_unless_opaque<T>(path + [position], edit seen) }
+      name
+    }
+    :record(_, none) | :other => none
+  }
+}
+
 Int is Cells {
   fn shape(_path: [Int]) -> Shape { :cell(:int) }
   fn load(self, path: [Int]) -> Int? { at_end(path, self) }
@@ -120,7 +146,7 @@ F64 is Cells {
 }
 
 List<T: Cells> is Cells {
-  fn shape(path: [Int]) -> Shape { shape_of_items<T>(path) }
+  fn shape(path: [Int]) -> Shape { shape_of_items<T>(path, :list) }
   fn load(self, path: [Int]) -> Int? { load_from_items(self, path) }
   fn store(edit self, path: [Int], word: Int) { self[path[0]].store(path[1..], word) }
 
@@ -144,7 +170,7 @@ List<T: Cells> is Cells {
 }
 
 Array<T: Cells, n> is Cells {
-  fn shape(path: [Int]) -> Shape { shape_of_items<T>(path) }
+  fn shape(path: [Int]) -> Shape { shape_of_items<T>(path, :array(n)) }
   fn load(self, path: [Int]) -> Int? { load_from_items(self, path) }
   fn store(edit self, path: [Int], word: Int) { self[..][path[0]].store(path[1..], word) }
 
@@ -177,8 +203,8 @@ Array<T: Cells, n> is Cells {
   }
 }
 
-fn shape_of_items<T: Cells>(path: [Int]) -> Shape {
-  if path.is_empty() { :list } else { T.shape(path[1..]) }
+fn shape_of_items<T: Cells>(path: [Int], take whole: Shape) -> Shape {
+  if path.is_empty() { whole } else { T.shape(path[1..]) }
 }
 
 fn load_from_items<T: Cells>(items: [T], path: [Int]) -> Int? {
@@ -196,7 +222,7 @@ every record of Cells is Cells {
     if path.is_empty() {
       var names = List<Text>()
       for part in Self { names.push(part.name) }
-      return :record(names)
+      return :record(names, if Self.facts.skipped.is_empty() { Self.record_name() } else { none })
     }
 
     match path[0] {

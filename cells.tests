@@ -10,12 +10,33 @@ fn shape_at<T: Cells>(path: [Int]) -> Shape { T.shape(path) }
 fn load(path: [Int]) -> Int? { Cells.load(house(), path) }
 
 test "a type's shape is known at every depth" {
-  expect shape_at<House>([]) == :record(["name", "visits", "rooms", "locks"])
+  expect shape_at<House>([]) is :record(["name", "visits", "rooms", "locks"], _)
   expect shape_at<House>([0]) == :other
   expect shape_at<House>([1]) == :cell(:int)
-  expect shape_at<House>([2]) == :list and shape_at<House>([3]) == :list
+  expect shape_at<House>([2]) == :list and shape_at<House>([3]) == :array(2)
   expect shape_at<House>([2, 0, 0]) == :cell(:bool)
   expect shape_at<House>([2, 0, 1]) == :cell(:float)
+}
+
+data Tree { value: Int, children: List<Tree> }
+data Pair<T> { left: T, right: T }
+data Cached { value: Int, cache: Int = 0 }
+
+Cached is Cells { skip cache }
+Cached is ListItem
+
+test "types have the same name only if they're the same" {
+  expect type_name<House>([3]) == "[Int; 2]" and type_name<List<F64>>([]) == "List<F64>"
+  expect type_name<House>([2, 0]) is some(name) and name == type_name<Room>([])
+  expect type_name<Tree>([1, 0]) is some(tree) and tree == type_name<Tree>([])
+  expect type_name<Pair<Int>>([]) != type_name<Pair<F64>>([])
+  expect type_name<Pair<[Int; 2]>>([]) != type_name<Pair<[Int; 3]>>([])
+}
+
+test "a type has no name if it holds anything that steps can't name" {
+  expect type_name<List<House>>([]) is none and type_name<Pair<[u8; 2]>>([]) is none
+  expect type_name<(Int, Int)>([]) is none and type_name<Cached>([]) is none
+  expect type_name<List<Size>>([]) is none and type_name<List<Int?>>([]) is none
 }
 
 test "a path finds a cell's word, or a list's size" {

@@ -88,7 +88,7 @@ fn Scope.list(self, node: Node) -> Place fails Refusal {
   claim if succeeds { are_in_scope(result.path, @counters.size) }
 
   place = @place(node)
-  if @shape(place) != :list { fail wrong_type(node, "a list") }
+  if @shape(place) is not :list | :array(_) { fail wrong_type(node, "a list") }
   place
 }
 
@@ -99,7 +99,8 @@ fn Scope.place(self, node: Node) -> Place fails Refusal {
     :root(root) => Place { root, path: [], name: "{node}" }
     :field(record, name) => {
       parent = @place(record)
-      :record(names) = @shape(parent) else fail wrong_type(record, "a record that lends its fields")
+      :record(names, _) =
+        @shape(parent) else fail wrong_type(record, "a record that lends its fields")
       position = names.find(name) else fail Refusal.no_such_field("{node}")
       inside(parent, :constant(position), node)
     }
