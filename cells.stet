@@ -4,12 +4,16 @@
 import type_parts { Array }
 import ./batches { Batch, with_each }
 import ./packing { ListItem }
+import ./tape { Tape }
 
 // Whatever its kind, a cell's value is handled as a word, which is an Int that holds all of it.
 pub type Kind = int | bool | float
 
 // A record only has a name here if it can be part of an item that's inserted, removed or moved.
 pub type Shape = cell(Kind) | record(fields: List<Text>, name: Text?) | list | array(Int) | other
+
+// Which way an item goes between a list and a tape.
+pub type Splice = take_out | put_in
 
 pub trait Cells: ListItem edits {
   // What's at a path. It only depends on the type, so any number will do for an index.
@@ -37,6 +41,18 @@ pub trait Cells: ListItem edits {
 
     if not prefix.is_empty() { off_the_shape() }
     batch.store_each(edit self)
+  }
+
+  // Takes the item at a path out of its list and packs it onto a tape, or unpacks one and puts it
+  // there. The path has to be in range. If the tape gives no item, this is false and changes no
+  // list.
+  internal splice_item(
+    edit self,
+    _path: [Int],
+    _splice: Splice,
+    edit _tape: Tape,
+  ) -> Bool uses nothing {
+    off_the_shape()
   }
 
   // What `load`, `store` and a backward `store_all` do, for claims. These have an answer for any
@@ -155,6 +171,19 @@ List<T: Cells> is Cells {
     self[prefix[0]].store_all(prefix[1..], batch)
   }
 
+  fn splice_item(edit self, path: [Int], splice: Splice, edit tape: Tape) -> Bool {
+    if path.size > 1 {
+      return self[path[0]].splice_item(path[1..], splice, edit tape)
+    }
+
+    match splice {
+      :take_out => @remove(path[0]).pack(edit tape)
+      :put_in => @insert(path[0], T.unpack(edit tape) else return false)
+    }
+
+    true
+  }
+
   spec fn word_at(self, path: [Int]) -> Int? { word_in_items(self, path) }
 
   spec fn with_word(self, path: [Int], word: Int) -> List<T> {
@@ -177,6 +206,10 @@ Array<T: Cells, n> is Cells {
   fn store_all(edit self, prefix: [Int], batch: Batch) {
     if prefix.is_empty() { return batch.store_each(edit self) }
     self[..][prefix[0]].store_all(prefix[1..], batch)
+  }
+
+  fn splice_item(edit self, path: [Int], splice: Splice, edit tape: Tape) -> Bool {
+    self[..][path[0]].splice_item(path[1..], splice, edit tape)
   }
 
   spec fn word_at(self, path: [Int]) -> Int? { word_in_items(self, path) }
@@ -249,6 +282,13 @@ every record of Cells is Cells {
     if prefix.is_empty() { return batch.store_each(edit self) }
     match prefix[0] {
       for part in Self => self[part].store_all(prefix[1..], batch)
+      else => off_the_shape()
+    }
+  }
+
+  fn splice_item(edit self, path: [Int], splice: Splice, edit tape: Tape) -> Bool {
+    match path[0] {
+      for part in Self => self[part].splice_item(path[1..], splice, edit tape)
       else => off_the_shape()
     }
   }

@@ -42,6 +42,9 @@ pub fn call(take function: fn([Int]) -> Int, arguments: [Expr]) -> Expr {
   Expr { node: :call(function, nodes(arguments)) }
 }
 
+// A position for a step on a list. It's the last item when taking, and after the last when putting.
+pub const the_end: Expr = Expr { node: :the_end }
+
 pub fn Expr.field(self, name: Str) -> Expr { Expr { node: :field(@node, name) } }
 
 // An item of a list or an array.

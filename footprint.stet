@@ -53,14 +53,14 @@ pub fn call_arguments(term: Term) -> List<Term> {
   }
 }
 
-// A path that's shorter than a cell's, and leads the same way, is a list's. Only its size is read,
-// and no step changes that.
-fn may_overlap(a: Place, b: Place) -> Bool {
-  claim result == not are_apart(a, b)
+// Writing a place changes it and whatever is inside it, which for a cell is nothing. A shorter path
+// that leads the same way is that of a list around it, whose size stays the same.
+fn may_overlap(written: Place, other: Place) -> Bool {
+  claim result == not are_apart(written, other)
 
-  if a.path.size != b.path.size { return false }
-  for level, key in a.path {
-    if always_differ(key, b.path[level]) { return false }
+  if other.path.size < written.path.size { return false }
+  for level, key in written.path {
+    if always_differ(key, other.path[level]) { return false }
   }
 
   true
@@ -158,11 +158,12 @@ pub spec fn spares(written: Place, term: Term) -> Bool {
   }
 }
 
-pub spec fn are_apart(a: Place, b: Place) -> Bool {
+// Whether the other place is never the one that's written, nor inside it.
+pub spec fn are_apart(written: Place, other: Place) -> Bool {
   opaque
 
-  a.path.size != b.path.size
-    or any level in 0..a.path.size { are_distinct(a.path[level], b.path[level]) }
+  other.path.size < written.path.size
+    or any level in 0..written.path.size { are_distinct(written.path[level], other.path[level]) }
 }
 
 // Two different constants, or one term with no call in it plus two different constants.

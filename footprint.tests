@@ -23,7 +23,7 @@ test "a write changes a term that reads it, however deep" {
   expect not may_change([field(1)], term) and not may_change([], term)
 }
 
-test "no write changes the event or a list's size" {
+test "no write changes the event, and writing an item doesn't change its list's size" {
   expect not may_change([field(0)], :load(Place { ..field(0), root: :event }))
   expect not may_change([item(:constant(0))], :load(field(9)))
 }

@@ -1,6 +1,6 @@
 // Runs actions forward and backward. An action that fails on its way forward has changed nothing.
 
-part updates
+part lists, updates
 
 import ./batches { is_stored, stored_back }
 import ./cells { Cells, Kind, from_bool, to_bool }
@@ -11,7 +11,9 @@ import ./frames {
   path_in, path_start, paths_of, words_at,
 }
 import ./meaning { View, is_in_scope, value_of }
-import ./plan { Action, Branch, ForEach, Overwrite, Recalled, Update, While, are_sound, is_sound }
+import ./plan {
+  Action, Branch, ForEach, Overwrite, Recalled, Slot, Update, While, are_sound, is_sound,
+}
 import ./problems { Fault, Mismatch }
 import ./proofs/sparing {
   differs_only_at, every_spared_term_is_kept, kept_outside_the_loop, spared_inputs_are_kept,
@@ -20,6 +22,7 @@ import ./rewinding {
   Context, Snapshot, before_action, before_actions, before_passes, before_range, gives_unsaved_keys,
   has_run, have_run, keeps_terms, recalled_int, recalled_path,
 }
+import ./sites { Site }
 import ./tape { RanOut, Tape }
 import ./terms { Place, Term, evaluate, push_values }
 
@@ -60,6 +63,7 @@ pub fn Machine.run(edit self, actions: [Action], edit state: S, edit tape: Tape)
     match action {
       :overwrite(overwrite) => @run_overwrite(overwrite, edit state, edit tape)
       :update(update) => @run_update(update, edit state)
+      :remove(slot) => @run_remove(slot, edit state, edit tape)
       :branch(branch) => @run_branch(branch, edit state, edit tape)
       :for_each(counted) => @run_for_each(counted, edit state, edit tape)
       :repeat_while(repeated) => @run_while(repeated, edit state, edit tape)
@@ -98,6 +102,7 @@ pub fn Machine.undo(edit self, actions: [Action], edit state: S, edit tape: Tape
     match action {
       :overwrite(overwrite) => @undo_overwrite(overwrite, edit state, edit tape)
       :update(update) => @undo_update(update, edit state)
+      :remove(slot) => @undo_remove(slot, edit state, edit tape)
       :branch(branch) => @undo_branch(branch, edit state, edit tape)
       :for_each(counted) => @undo_for_each(counted, edit state, edit tape)
       :repeat_while(repeated) => @undo_while(repeated, edit state, edit tape)

@@ -10,12 +10,14 @@ import ./meaning { are_in_scope, is_in_scope }
 import ./outline
 import ./problems { Refusal }
 import ./scope { Scope }
+import ./sites { Site }
 import ./syntax { Node, Statement }
 import ./terms { Place, Term }
 
 pub type Action =
   | overwrite(Overwrite)
   | update(Update)
+  | remove(Slot)
   | branch(Branch)
   | for_each(ForEach)
   | repeat_while(While)
@@ -35,6 +37,14 @@ pub data Update {
   operands: List<Term>,
   arguments: List<Term>,
   needs_check: Bool,
+}
+
+// Where an item is taken or put. `keys` is the list's path, and then the position unless that's the
+// end.
+pub data Slot { list: Place, keys: List<Recalled> }
+
+pub fn Slot.site(self, keys: [Int]) -> Site {
+  Site { list: keys.first_items(@list.path.size), position: keys.get(@list.path.size) }
 }
 
 pub data Branch { condition: Recalled, then: List<Action>, otherwise: List<Action> }
@@ -72,6 +82,10 @@ pub fn compile<S: Cells, E: Cells>(statement: Statement, scope: Scope<S, E>) -> 
       }
 
       [:update(plan_update(change, places, terms))]
+    }
+    :remove(list, position) => {
+      place = scope.target_list(list)
+      [:remove(plan_slot(place, position, [place], scope))]
     }
     :branch(condition, then, otherwise) => {
       term = scope.term(condition, :bool)
@@ -118,6 +132,16 @@ fn plan_update(take change: Change, take targets: List<Place>, take operands: Li
   Update { change, targets, operands, arguments, needs_check }
 }
 
+fn plan_slot<S: Cells, E: Cells>(
+  list: Place,
+  position: Node,
+  writes: [Place],
+  scope: Scope<S, E>,
+) -> Slot fails Refusal {
+  terms = if position is :the_end { list.path } else { list.path + [scope.term(position, :int)] }
+  Slot { list, keys: terms.map(term => Recalled { term, is_saved: may_change(writes, term) }) }
+}
+
 fn plan_branch(condition: Term, take then: List<Action>, take otherwise: List<Action>) -> Branch {
   places = reads(condition)
   is_saved = may_write(then, places) or may_write(otherwise, places)
@@ -141,6 +165,7 @@ fn may_write(actions: [Action], places: [Place]) -> Bool {
   actions.any(action => match action {
     :overwrite(overwrite) => may_overlap_any(overwrite.target, places)
     :update(update) => update.targets.any(target => may_overlap_any(target, places))
+    :remove(slot) => may_overlap_any(slot.list, places)
     :branch(branch) => may_write(branch.then, places) or may_write(branch.otherwise, places)
     :for_each(counted) => may_write(counted.body, places)
     :repeat_while(repeated) => may_write(repeated.body, places)
@@ -154,6 +179,7 @@ pub spec fn leaves(action: Action, term: Term) -> Bool {
   match action {
     :overwrite(overwrite) => spares(overwrite.target, term)
     :update(update) => all_spare(update.targets, term)
+    :remove(slot) => spares(slot.list, term)
     :branch(branch) => all_leave(branch.then, term) and all_leave(branch.otherwise, term)
     :for_each(counted) => all_leave(counted.body, term)
     :repeat_while(repeated) => all_leave(repeated.body, term)
@@ -173,6 +199,7 @@ pub spec fn is_sound(action: Action, depth: Int) -> Bool {
         identical(key.term, overwrite.target.path[level]) and key.suits(action, depth)
       }
     :update(update) => update.is_safe() and update.is_in_scope(depth)
+    :remove(slot) => slot.suits(action, depth)
     :branch(branch) => branch.condition.suits(action, depth)
       and are_sound(branch.then, depth)
       and are_sound(branch.otherwise, depth)
@@ -189,6 +216,12 @@ pub spec fn are_sound(actions: [Action], depth: Int) -> Bool {
 
 spec fn Recalled.suits(self, action: Action, depth: Int) -> Bool {
   is_in_scope(@term, depth) and @is_saved == not leaves(action, @term)
+}
+
+pub spec fn Slot.suits(self, action: Action, depth: Int) -> Bool {
+  @keys.size >= @list.path.size
+    and (every level, term in @list.path { identical(@keys[level].term, term) })
+    and every key in @keys { key.suits(action, depth) }
 }
 
 pub spec fn Update.is_in_scope(self, depth: Int) -> Bool {

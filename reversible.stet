@@ -7,6 +7,7 @@ part expressions, steps
 import ./cells
 import ./changes { Change }
 import ./machine { Machine }
+import ./packing
 import ./plan { Action }
 import ./problems
 import ./scope { Scope }
@@ -24,6 +25,10 @@ pub type Tape = tape.Tape
 // What a state or an event has to be. Any `data` record is. A record with private fields lends them
 // with the line `pub Shop is Cells { may read, edit }`.
 pub trait Cells = cells.Cells
+
+// What each record in an item has to be, if steps insert, remove or move that item. Any `data`
+// record is. One with private fields also needs the line `pub Job is ListItem { may read, build }`.
+pub trait ListItem = packing.ListItem
 
 // Steps that have been checked against a type of state and a type of event. It holds nothing from
 // any run, so it can be built once and shared.

@@ -42,6 +42,23 @@ pub fn Scope.target_of_kind(self, node: Node, expected: Kind) -> Place fails Ref
   place
 }
 
+// Returns a list whose size a step is to change.
+pub fn Scope.target_list(self, node: Node) -> Place fails Refusal {
+  claim if succeeds { are_in_scope(result.path, @counters.size) }
+
+  list = @list(node)
+  if list.root == :event { fail Refusal.writes_event(list.name) }
+  if @shape(list) != :list {
+    fail wrong_type(node, "a list, since an array's size is fixed")
+  }
+
+  if @type_name(list) is none {
+    fail wrong_type(node, "a list whose items hold only what steps can name and build")
+  }
+
+  list
+}
+
 fn Scope.any_term(self, node: Node) -> (Term, Kind) fails Refusal {
   claim if succeeds { is_in_scope(result.0, @counters.size) }
 
@@ -64,6 +81,7 @@ fn Scope.any_term(self, node: Node) -> (Term, Kind) fails Refusal {
     :negation(value) => (:negation(@term(value, :bool)), :bool)
     :to_float(value) => (:to_float(@term(value, :int)), :float)
     :call(function, arguments) => (:call(function, arguments.map(each => @term(each, :int))), :int)
+    :the_end => fail wrong_type(node, "the whole position of a step on a list")
   }
 }
 
@@ -116,12 +134,22 @@ fn inside(parent: Place, take key: Term, node: Node) -> Place {
 }
 
 fn Scope.shape(self, place: Place) -> Shape {
-  // Every item of a list has the same shape, so item 0 stands for one that isn't known yet.
-  path = place.path.map(key => if key is :constant(known) { known } else { 0 })
   match place.root {
-    :state => S.shape(path)
-    :event => E.shape(path)
+    :state => S.shape(path_in_type(place))
+    :event => E.shape(path_in_type(place))
   }
+}
+
+fn Scope.type_name(self, place: Place) -> Text? {
+  match place.root {
+    :state => cells.type_name<S>(path_in_type(place))
+    :event => cells.type_name<E>(path_in_type(place))
+  }
+}
+
+// Every item of a list has the same shape, so item 0 stands for one that isn't known yet.
+fn path_in_type(place: Place) -> List<Int> {
+  place.path.map(key => if key is :constant(known) { known } else { 0 })
 }
 
 table described(kind: Kind) -> Str {

@@ -69,6 +69,15 @@ pub fn invertible(
   update(:custom(forward, backward), targets, operands)
 }
 
+// The steps below change a list's size, and count as changing everything inside its items. They
+// work out every position, index and value before they change anything. Like `set`, they save a
+// position or a list's index only if they may change what it reads, and `the_end` is never saved.
+
+// Takes out an item, and saves each value in it and the size of each list in it.
+pub fn remove(list: Expr, position: any Value) -> Step {
+  Step { statement: :remove(list.node, node_of(position)) }
+}
+
 fn update(take change: Change, targets: [Expr], operands: [Expr]) -> Step {
   Step { statement: :update(change, nodes(targets), nodes(operands)) }
 }
