@@ -43,6 +43,9 @@ pub trait Cells: ListItem edits {
     batch.store_each(edit self)
   }
 
+  // Packs a copy of the record, list or array at a path. It's false if an index is out of range.
+  internal pack_part(self, _path: [Int], edit _tape: Tape) -> Bool uses nothing { off_the_shape() }
+
   // Takes the item at a path out of its list and packs it onto a tape, or unpacks one and puts it
   // there. The path has to be in range. If the tape gives no item, this is false and changes no
   // list.
@@ -171,6 +174,14 @@ List<T: Cells> is Cells {
     self[prefix[0]].store_all(prefix[1..], batch)
   }
 
+  fn pack_part(self, path: [Int], edit tape: Tape) -> Bool {
+    if path.is_empty() {
+      pack_whole(self, edit tape)
+    } else {
+      pack_from_items(self, path, edit tape)
+    }
+  }
+
   fn splice_item(edit self, path: [Int], splice: Splice, edit tape: Tape) -> Bool {
     if path.size > 1 {
       return self[path[0]].splice_item(path[1..], splice, edit tape)
@@ -206,6 +217,14 @@ Array<T: Cells, n> is Cells {
   fn store_all(edit self, prefix: [Int], batch: Batch) {
     if prefix.is_empty() { return batch.store_each(edit self) }
     self[..][prefix[0]].store_all(prefix[1..], batch)
+  }
+
+  fn pack_part(self, path: [Int], edit tape: Tape) -> Bool {
+    if path.is_empty() {
+      pack_whole(self, edit tape)
+    } else {
+      pack_from_items(self, path, edit tape)
+    }
   }
 
   fn splice_item(edit self, path: [Int], splice: Splice, edit tape: Tape) -> Bool {
@@ -245,6 +264,15 @@ fn load_from_items<T: Cells>(items: [T], path: [Int]) -> Int? {
   (try items.get(index)).load(path[1..])
 }
 
+fn pack_from_items<T: Cells>(items: [T], path: [Int], edit tape: Tape) -> Bool {
+  items.get(path[0]) is some(item) and item.pack_part(path[1..], edit tape)
+}
+
+fn pack_whole<T: Cells>(value: T, edit tape: Tape) -> Bool {
+  value.pack(edit tape)
+  true
+}
+
 spec fn word_in_items<T: Cells>(items: [T], path: [Int]) -> Int? {
   if path.is_empty() { return items.size }
   (try items.get(path[0])).word_at(path[1..])
@@ -282,6 +310,14 @@ every record of Cells is Cells {
     if prefix.is_empty() { return batch.store_each(edit self) }
     match prefix[0] {
       for part in Self => self[part].store_all(prefix[1..], batch)
+      else => off_the_shape()
+    }
+  }
+
+  fn pack_part(self, path: [Int], edit tape: Tape) -> Bool {
+    if path.is_empty() { return pack_whole(self, edit tape) }
+    match path[0] {
+      for part in Self => self[part].pack_part(path[1..], edit tape)
       else => off_the_shape()
     }
   }

@@ -42,6 +42,12 @@ pub fn call(take function: fn([Int]) -> Int, arguments: [Expr]) -> Expr {
   Expr { node: :call(function, nodes(arguments)) }
 }
 
+// A new record for `insert`, with a value for each field by name. Its type is that of where it
+// goes.
+pub fn record(fields: [(Text, Expr)]) -> Expr {
+  Expr { node: :record(fields.map(((name, value)) => (name, value.node))) }
+}
+
 // A position for a step on a list. It's the last item when taking, and after the last when putting.
 pub const the_end: Expr = Expr { node: :the_end }
 

@@ -2,6 +2,20 @@
 
 part of machine
 
+fn Machine.run_insert(edit self, slot: Slot, pieces: [Piece], edit state: S, edit tape: Tape) {
+  keys = @evaluate_keys(slot.keys, state)
+  var item = @pack_pieces(pieces, state)
+  path = slot.site(keys).locate(:put_in, state) else fail Fault.out_of_range(slot.list.name)
+  if not state.splice_item(path, :put_in, edit item) { fail Fault.breaks_rule(slot.list.name) }
+  save_keys<S, E>(slot.keys, keys, edit tape)
+}
+
+fn Machine.undo_insert(edit self, slot: Slot, edit state: S, edit tape: Tape) {
+  path = @recall_site(slot, state, edit tape).locate(:take_out, state) else fail Mismatch {}
+  var discarded = Tape.new()
+  _ = state.splice_item(path, :take_out, edit discarded)
+}
+
 fn Machine.run_remove(edit self, slot: Slot, edit state: S, edit tape: Tape) {
   keys = @evaluate_keys(slot.keys, state)
   path = slot.site(keys).locate(:take_out, state) else fail Fault.out_of_range(slot.list.name)
@@ -12,6 +26,48 @@ fn Machine.run_remove(edit self, slot: Slot, edit state: S, edit tape: Tape) {
 fn Machine.undo_remove(edit self, slot: Slot, edit state: S, edit tape: Tape) {
   path = @recall_site(slot, state, edit tape).locate(:put_in, state) else fail Mismatch {}
   if not state.splice_item(path, :put_in, edit tape) { fail Mismatch {} }
+}
+
+// Returns a spare tape that holds a new item. Its terms are worked out first to last, and then its
+// pieces are packed last to first.
+fn Machine.pack_pieces(edit self, pieces: [Piece], state: S) -> Tape {
+  start = @stack.size
+  for piece in pieces {
+    match piece {
+      :value(_, term) => {
+        word = evaluate(term, state, @event, edit @stack)
+        @stack.push(word)
+      }
+      :copy_of(place) => push_values(place.path, state, @event, edit @stack)
+    }
+  }
+
+  var item = Tape.new(), end = @stack.size
+  for piece in reverse pieces {
+    match piece {
+      :value(kind, _) => {
+        end -= 1
+        if kind == :bool {
+          item.push_bool(to_bool(@stack[end]))
+        } else {
+          item.push_int(@stack[end])
+        }
+      }
+      :copy_of(place) => {
+        path = @stack[end - place.path.size..end]
+        end -= path.size
+        is_found = match place.root {
+          :state => state.pack_part(path, edit item)
+          :event => @event.pack_part(path, edit item)
+        }
+
+        if not is_found { fail Fault.out_of_range(place.name) }
+      }
+    }
+  }
+
+  @stack.truncate(start)
+  item
 }
 
 fn Machine.evaluate_keys(edit self, keys: [Recalled], state: S) -> List<Int> {

@@ -24,7 +24,7 @@ import ./rewinding {
 }
 import ./sites { Site }
 import ./tape { RanOut, Tape }
-import ./terms { Place, Term, evaluate, push_values }
+import ./terms { Piece, Place, Term, evaluate, push_values }
 
 // Enough for most procedures, so that a run allocates once.
 const usual_stack_size = 32
@@ -63,6 +63,7 @@ pub fn Machine.run(edit self, actions: [Action], edit state: S, edit tape: Tape)
     match action {
       :overwrite(overwrite) => @run_overwrite(overwrite, edit state, edit tape)
       :update(update) => @run_update(update, edit state)
+      :insert(slot, pieces) => @run_insert(slot, pieces, edit state, edit tape)
       :remove(slot) => @run_remove(slot, edit state, edit tape)
       :branch(branch) => @run_branch(branch, edit state, edit tape)
       :for_each(counted) => @run_for_each(counted, edit state, edit tape)
@@ -102,6 +103,7 @@ pub fn Machine.undo(edit self, actions: [Action], edit state: S, edit tape: Tape
     match action {
       :overwrite(overwrite) => @undo_overwrite(overwrite, edit state, edit tape)
       :update(update) => @undo_update(update, edit state)
+      :insert(slot, _) => @undo_insert(slot, edit state, edit tape)
       :remove(slot) => @undo_remove(slot, edit state, edit tape)
       :branch(branch) => @undo_branch(branch, edit state, edit tape)
       :for_each(counted) => @undo_for_each(counted, edit state, edit tape)

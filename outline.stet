@@ -5,13 +5,14 @@ import ./plan { Action }
 import ./syntax { Statement }
 
 // `end` closes a loop's body, or one side of a branch.
-pub spec type Mark = overwrite | update | remove | branch | for_each | repeat_while | end
+pub spec type Mark = overwrite | update | insert | remove | branch | for_each | repeat_while | end
 
 pub spec fn of_statement(statement: Statement) -> List<Mark> {
   match statement {
     :sequence(statements) => statements.flat_map(inner => of_statement(inner))
     :overwrite(_, _) => [:overwrite]
     :update(_, _, _) => [:update]
+    :insert(_, _, _) => [:insert]
     :remove(_, _) => [:remove]
     :branch(_, then, otherwise) =>
       [Mark.branch] + of_statement(then) + [:end] + of_statement(otherwise) + [:end]
@@ -28,6 +29,7 @@ spec fn of_action(action: Action) -> List<Mark> {
   match action {
     :overwrite(_) => [:overwrite]
     :update(_) => [:update]
+    :insert(_, _) => [:insert]
     :remove(_) => [:remove]
     :branch(branch) =>
       [Mark.branch] + of_actions(branch.then) + [:end] + of_actions(branch.otherwise) + [:end]

@@ -12,11 +12,12 @@ import ./problems { Refusal }
 import ./scope { Scope }
 import ./sites { Site }
 import ./syntax { Node, Statement }
-import ./terms { Place, Term }
+import ./terms { Piece, Place, Term }
 
 pub type Action =
   | overwrite(Overwrite)
   | update(Update)
+  | insert(Slot, List<Piece>)
   | remove(Slot)
   | branch(Branch)
   | for_each(ForEach)
@@ -82,6 +83,10 @@ pub fn compile<S: Cells, E: Cells>(statement: Statement, scope: Scope<S, E>) -> 
       }
 
       [:update(plan_update(change, places, terms))]
+    }
+    :insert(list, position, item) => {
+      place = scope.target_list(list)
+      [:insert(plan_slot(place, position, [place], scope), scope.new_item(item, place))]
     }
     :remove(list, position) => {
       place = scope.target_list(list)
@@ -165,7 +170,7 @@ fn may_write(actions: [Action], places: [Place]) -> Bool {
   actions.any(action => match action {
     :overwrite(overwrite) => may_overlap_any(overwrite.target, places)
     :update(update) => update.targets.any(target => may_overlap_any(target, places))
-    :remove(slot) => may_overlap_any(slot.list, places)
+    :insert(slot, _) | :remove(slot) => may_overlap_any(slot.list, places)
     :branch(branch) => may_write(branch.then, places) or may_write(branch.otherwise, places)
     :for_each(counted) => may_write(counted.body, places)
     :repeat_while(repeated) => may_write(repeated.body, places)
@@ -179,7 +184,7 @@ pub spec fn leaves(action: Action, term: Term) -> Bool {
   match action {
     :overwrite(overwrite) => spares(overwrite.target, term)
     :update(update) => all_spare(update.targets, term)
-    :remove(slot) => spares(slot.list, term)
+    :insert(slot, _) | :remove(slot) => spares(slot.list, term)
     :branch(branch) => all_leave(branch.then, term) and all_leave(branch.otherwise, term)
     :for_each(counted) => all_leave(counted.body, term)
     :repeat_while(repeated) => all_leave(repeated.body, term)
@@ -199,7 +204,7 @@ pub spec fn is_sound(action: Action, depth: Int) -> Bool {
         identical(key.term, overwrite.target.path[level]) and key.suits(action, depth)
       }
     :update(update) => update.is_safe() and update.is_in_scope(depth)
-    :remove(slot) => slot.suits(action, depth)
+    :insert(slot, _) | :remove(slot) => slot.suits(action, depth)
     :branch(branch) => branch.condition.suits(action, depth)
       and are_sound(branch.then, depth)
       and are_sound(branch.otherwise, depth)

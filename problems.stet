@@ -27,6 +27,7 @@ pub type Fault =
   | division_by_zero
   | changes_own_operand(Text)
   | not_inverse(Text)
+  | breaks_rule(Text)
 
 Fault is Shown {
   fn text(self) -> Text {
@@ -34,6 +35,7 @@ Fault is Shown {
       :out_of_range(place) => "an index is out of range in {place}"
       :overflow => "a result doesn't fit in an Int"
       :division_by_zero => "an Int is divided by zero"
+      :breaks_rule(list) => "a new record for {list} breaks its own rule"
       :not_inverse(place) =>
         "the backward function of a step on {place} doesn't undo its forward one"
       :changes_own_operand(place) => own_operand_message(place)

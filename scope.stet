@@ -5,7 +5,7 @@ import ./cells { Cells, Kind, Shape }
 import ./meaning { are_in_scope, is_in_scope }
 import ./problems { Refusal }
 import ./syntax { Node, Operator, Root }
-import ./terms { Place, Term }
+import ./terms { Piece, Place, Term }
 
 // What an expression can name. The counters are those of the loops around it, outermost first.
 pub data Scope<S: Cells, E: Cells> { counters: List<Int> = [] }
@@ -59,6 +59,41 @@ pub fn Scope.target_list(self, node: Node) -> Place fails Refusal {
   list
 }
 
+// Returns what a new item of a list is made from.
+pub fn Scope.new_item(self, node: Node, list: Place) -> List<Piece> fails Refusal {
+  @pieces(node, path_in_type(list) + [0])
+}
+
+// The node has to be of the type that's at a path in the state.
+fn Scope.pieces(self, node: Node, path: [Int]) -> List<Piece> fails Refusal {
+  match (S.shape(path), node) {
+    (:cell(kind), _) => [:value(kind, @term(node, kind))]
+    (:record(names, _), :record(fields)) => {
+      for (name, _) in fields {
+        if not names.has(name) { fail Refusal.no_such_field("{node}.{name}") }
+      }
+
+      var pieces = List<Piece>()
+      for position, name in names {
+        [(_, value)] = fields.filter(field => field.0 == name)
+          else fail wrong_type(node, "a record that gives `{name}` exactly once")
+        pieces += @pieces(value, path + [position])
+      }
+
+      pieces
+    }
+    else => {
+      expected = cells.type_name<S>(path) else panic("each part of a target list has a name")
+      if node is :field(_, _) | :item(_, _) {
+        place = @place(node)
+        if @type_name(place) == expected { return [:copy_of(place)] }
+      }
+
+      fail wrong_type(node, "of type {expected}")
+    }
+  }
+}
+
 fn Scope.any_term(self, node: Node) -> (Term, Kind) fails Refusal {
   claim if succeeds { is_in_scope(result.0, @counters.size) }
 
@@ -81,6 +116,7 @@ fn Scope.any_term(self, node: Node) -> (Term, Kind) fails Refusal {
     :negation(value) => (:negation(@term(value, :bool)), :bool)
     :to_float(value) => (:to_float(@term(value, :int)), :float)
     :call(function, arguments) => (:call(function, arguments.map(each => @term(each, :int))), :int)
+    :record(_) => fail wrong_type(node, "an Int, a Bool or an F64")
     :the_end => fail wrong_type(node, "the whole position of a step on a list")
   }
 }

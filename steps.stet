@@ -73,6 +73,12 @@ pub fn invertible(
 // work out every position, index and value before they change anything. Like `set`, they save a
 // position or a list's index only if they may change what it reads, and `the_end` is never saved.
 
+// Puts in a new item, which isn't saved. It's a value, a `record`, or a copy of a record, a list or
+// an array in the state or the event.
+pub fn insert(list: Expr, position: any Value, item: any Value) -> Step {
+  Step { statement: :insert(list.node, node_of(position), node_of(item)) }
+}
+
 // Takes out an item, and saves each value in it and the size of each list in it.
 pub fn remove(list: Expr, position: any Value) -> Step {
   Step { statement: :remove(list.node, node_of(position)) }

@@ -16,6 +16,7 @@ pub type Node =
   | negation(Node)
   | to_float(Node)
   | call(fn([Int]) -> Int, List<Node>)
+  | record(List<(Text, Node)>)
   | the_end
 
 pub table Operator | symbol: Str {
@@ -49,6 +50,7 @@ Node is Shown {
       :negation(value) => "(not {value})"
       :to_float(value) => "F64({value})"
       :call(_, arguments) => "call({arguments.map(argument => "{argument}").join(", ")})"
+      :record(fields) => "record({fields.map(((name, value)) => "{name}: {value}").join(", ")})"
       :the_end => "the_end"
     }
   }
@@ -58,6 +60,7 @@ pub type Statement =
   | sequence(List<Statement>)
   | overwrite(target: Node, value: Node)
   | update(Change, targets: List<Node>, operands: List<Node>)
+  | insert(list: Node, position: Node, item: Node)
   | remove(list: Node, position: Node)
   | branch(condition: Node, then: Statement, otherwise: Statement)
   | for_each(counter: Int, start: Node, end: Node, body: Statement)
@@ -67,7 +70,7 @@ pub type Statement =
 pub fn Statement.counter_depth(self) -> Int {
   match self {
     :sequence(statements) => statements.map(inner => inner.counter_depth()).max() else 0
-    :overwrite(_, _) | :update(_, _, _) | :remove(_, _) => 0
+    :overwrite(_, _) | :update(_, _, _) | :insert(_, _, _) | :remove(_, _) => 0
     :branch(_, then, otherwise) => max(then.counter_depth(), otherwise.counter_depth())
     :for_each(_, _, _, body) => body.counter_depth() + 1
     :repeat_while(_, body) => body.counter_depth()

@@ -17,6 +17,10 @@ pub type Term =
 // A field's position is a constant in the path. The name is only for messages.
 pub data Place { root: Root, path: List<Term>, name: Text }
 
+// A new item is a list of these, in the order of its fields. A record adds nothing of its own when
+// it's packed, so the list needn't say how they're nested.
+pub type Piece = value(Kind, Term) | copy_of(Place)
+
 // Returns a term's value as a word. The stack begins with the loops' counters. The rest is room
 // for paths and arguments, and is as it was afterward, unless the call fails.
 pub fn evaluate<S: Cells, E: Cells>(term: Term, state: S, event: E, edit stack: List<Int>) -> Int
