@@ -58,6 +58,10 @@ pub trait Cells: ListItem edits {
     off_the_shape()
   }
 
+  // Takes out the item at one path, and then puts it in at another. Like `store_all`, it goes just
+  // once down the way that they share, so that no `where` there sees the item missing.
+  internal carry_item(edit self, _from: [Int], _to: [Int]) uses nothing { off_the_shape() }
+
   // What `load`, `store` and a backward `store_all` do, for claims. These have an answer for any
   // path.
   internal spec word_at(self, path: [Int]) -> Int?
@@ -195,6 +199,11 @@ List<T: Cells> is Cells {
     true
   }
 
+  fn carry_item(edit self, from: [Int], to: [Int]) {
+    if not are_in_one_part(from, to) { return carry_across(edit self, from, to) }
+    self[from[0]].carry_item(from[1..], to[1..])
+  }
+
   spec fn word_at(self, path: [Int]) -> Int? { word_in_items(self, path) }
 
   spec fn with_word(self, path: [Int], word: Int) -> List<T> {
@@ -229,6 +238,11 @@ Array<T: Cells, n> is Cells {
 
   fn splice_item(edit self, path: [Int], splice: Splice, edit tape: Tape) -> Bool {
     self[..][path[0]].splice_item(path[1..], splice, edit tape)
+  }
+
+  fn carry_item(edit self, from: [Int], to: [Int]) {
+    if not are_in_one_part(from, to) { return carry_across(edit self, from, to) }
+    self[..][from[0]].carry_item(from[1..], to[1..])
   }
 
   spec fn word_at(self, path: [Int]) -> Int? { word_in_items(self, path) }
@@ -271,6 +285,21 @@ fn pack_from_items<T: Cells>(items: [T], path: [Int], edit tape: Tape) -> Bool {
 fn pack_whole<T: Cells>(value: T, edit tape: Tape) -> Bool {
   value.pack(edit tape)
   true
+}
+
+// Whether the lists of two items are both within one field, or one item.
+fn are_in_one_part(from: [Int], to: [Int]) -> Bool {
+  from.size > 1 and to.size > 1 and from[0] == to[0]
+}
+
+fn carry_across<T: Cells>(edit value: T, from: [Int], to: [Int]) {
+  var item = Tape.new()
+  is_carried = value.splice_item(from, :take_out, edit item)
+    and value.splice_item(to, :put_in, edit item)
+    and item.is_empty()
+  if not is_carried {
+    panic("a move's lists are checked to have one type when it's compiled")
+  }
 }
 
 spec fn word_in_items<T: Cells>(items: [T], path: [Int]) -> Int? {
@@ -325,6 +354,14 @@ every record of Cells is Cells {
   fn splice_item(edit self, path: [Int], splice: Splice, edit tape: Tape) -> Bool {
     match path[0] {
       for part in Self => self[part].splice_item(path[1..], splice, edit tape)
+      else => off_the_shape()
+    }
+  }
+
+  fn carry_item(edit self, from: [Int], to: [Int]) {
+    if not are_in_one_part(from, to) { return carry_across(edit self, from, to) }
+    match from[0] {
+      for part in Self => self[part].carry_item(from[1..], to[1..])
       else => off_the_shape()
     }
   }

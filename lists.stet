@@ -28,6 +28,27 @@ fn Machine.undo_remove(edit self, slot: Slot, edit state: S, edit tape: Tape) {
   if not state.splice_item(path, :put_in, edit tape) { fail Mismatch {} }
 }
 
+fn Machine.run_move(edit self, from: Slot, to: Slot, edit state: S, edit tape: Tape) {
+  from_keys = @evaluate_keys(from.keys, state)
+  to_keys = @evaluate_keys(to.keys, state)
+  source = from.site(from_keys)
+  taken = source.locate(:take_out, state) else fail Fault.out_of_range(from.list.name)
+  destination = to.site(to_keys).after_taking(source) else fail Fault.out_of_range(to.list.name)
+  put = destination.locate_after(taken, state) else fail Fault.out_of_range(to.list.name)
+  state.carry_item(taken, put)
+  save_keys<S, E>(from.keys, from_keys, edit tape)
+  save_keys<S, E>(to.keys, to_keys, edit tape)
+}
+
+fn Machine.undo_move(edit self, from: Slot, to: Slot, edit state: S, edit tape: Tape) {
+  named = @recall_site(to, state, edit tape)
+  source = @recall_site(from, state, edit tape)
+  destination = named.after_taking(source) else fail Mismatch {}
+  taken = destination.locate(:take_out, state) else fail Mismatch {}
+  put = source.locate_after(taken, state) else fail Mismatch {}
+  state.carry_item(taken, put)
+}
+
 // Returns a spare tape that holds a new item. Its terms are worked out first to last, and then its
 // pieces are packed last to first.
 fn Machine.pack_pieces(edit self, pieces: [Piece], state: S) -> Tape {

@@ -65,6 +65,7 @@ pub fn Machine.run(edit self, actions: [Action], edit state: S, edit tape: Tape)
       :update(update) => @run_update(update, edit state)
       :insert(slot, pieces) => @run_insert(slot, pieces, edit state, edit tape)
       :remove(slot) => @run_remove(slot, edit state, edit tape)
+      :move(from, to) => @run_move(from, to, edit state, edit tape)
       :branch(branch) => @run_branch(branch, edit state, edit tape)
       :for_each(counted) => @run_for_each(counted, edit state, edit tape)
       :repeat_while(repeated) => @run_while(repeated, edit state, edit tape)
@@ -105,6 +106,7 @@ pub fn Machine.undo(edit self, actions: [Action], edit state: S, edit tape: Tape
       :update(update) => @undo_update(update, edit state)
       :insert(slot, _) => @undo_insert(slot, edit state, edit tape)
       :remove(slot) => @undo_remove(slot, edit state, edit tape)
+      :move(from, to) => @undo_move(from, to, edit state, edit tape)
       :branch(branch) => @undo_branch(branch, edit state, edit tape)
       :for_each(counted) => @undo_for_each(counted, edit state, edit tape)
       :repeat_while(repeated) => @undo_while(repeated, edit state, edit tape)

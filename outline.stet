@@ -5,7 +5,16 @@ import ./plan { Action }
 import ./syntax { Statement }
 
 // `end` closes a loop's body, or one side of a branch.
-pub spec type Mark = overwrite | update | insert | remove | branch | for_each | repeat_while | end
+pub spec type Mark =
+  | overwrite
+  | update
+  | insert
+  | remove
+  | move
+  | branch
+  | for_each
+  | repeat_while
+  | end
 
 pub spec fn of_statement(statement: Statement) -> List<Mark> {
   match statement {
@@ -14,6 +23,7 @@ pub spec fn of_statement(statement: Statement) -> List<Mark> {
     :update(_, _, _) => [:update]
     :insert(_, _, _) => [:insert]
     :remove(_, _) => [:remove]
+    :move(_, _, _, _) => [:move]
     :branch(_, then, otherwise) =>
       [Mark.branch] + of_statement(then) + [:end] + of_statement(otherwise) + [:end]
     :for_each(_, _, _, body) => [Mark.for_each] + of_statement(body) + [:end]
@@ -31,6 +41,7 @@ spec fn of_action(action: Action) -> List<Mark> {
     :update(_) => [:update]
     :insert(_, _) => [:insert]
     :remove(_) => [:remove]
+    :move(_, _) => [:move]
     :branch(branch) =>
       [Mark.branch] + of_actions(branch.then) + [:end] + of_actions(branch.otherwise) + [:end]
     :for_each(counted) => [Mark.for_each] + of_actions(counted.body) + [:end]

@@ -19,6 +19,7 @@ pub type Action =
   | update(Update)
   | insert(Slot, List<Piece>)
   | remove(Slot)
+  | move(from: Slot, to: Slot)
   | branch(Branch)
   | for_each(ForEach)
   | repeat_while(While)
@@ -91,6 +92,13 @@ pub fn compile<S: Cells, E: Cells>(statement: Statement, scope: Scope<S, E>) -> 
     :remove(list, position) => {
       place = scope.target_list(list)
       [:remove(plan_slot(place, position, [place], scope))]
+    }
+    :move(from, from_position, to, to_position) => {
+      source = scope.target_list(from)
+      destination = scope.target_list_like(to, source)
+      writes = [source, destination]
+      taken = plan_slot(source, from_position, writes, scope)
+      [:move(taken, plan_slot(destination, to_position, writes, scope))]
     }
     :branch(condition, then, otherwise) => {
       term = scope.term(condition, :bool)
@@ -171,6 +179,7 @@ fn may_write(actions: [Action], places: [Place]) -> Bool {
     :overwrite(overwrite) => may_overlap_any(overwrite.target, places)
     :update(update) => update.targets.any(target => may_overlap_any(target, places))
     :insert(slot, _) | :remove(slot) => may_overlap_any(slot.list, places)
+    :move(from, to) => may_overlap_any(from.list, places) or may_overlap_any(to.list, places)
     :branch(branch) => may_write(branch.then, places) or may_write(branch.otherwise, places)
     :for_each(counted) => may_write(counted.body, places)
     :repeat_while(repeated) => may_write(repeated.body, places)
@@ -185,6 +194,7 @@ pub spec fn leaves(action: Action, term: Term) -> Bool {
     :overwrite(overwrite) => spares(overwrite.target, term)
     :update(update) => all_spare(update.targets, term)
     :insert(slot, _) | :remove(slot) => spares(slot.list, term)
+    :move(from, to) => spares(from.list, term) and spares(to.list, term)
     :branch(branch) => all_leave(branch.then, term) and all_leave(branch.otherwise, term)
     :for_each(counted) => all_leave(counted.body, term)
     :repeat_while(repeated) => all_leave(repeated.body, term)
@@ -205,6 +215,7 @@ pub spec fn is_sound(action: Action, depth: Int) -> Bool {
       }
     :update(update) => update.is_safe() and update.is_in_scope(depth)
     :insert(slot, _) | :remove(slot) => slot.suits(action, depth)
+    :move(from, to) => from.suits(action, depth) and to.suits(action, depth)
     :branch(branch) => branch.condition.suits(action, depth)
       and are_sound(branch.then, depth)
       and are_sound(branch.otherwise, depth)

@@ -92,7 +92,8 @@ pub spec fn before_action<S: Cells, E: Cells>(
   match action {
     :overwrite(overwrite) => before_overwrite(overwrite, context, now)
     :update(update) => Snapshot { ..now, state: try state_before(update, context.view(now.state)) }
-    :insert(_, _) | :remove(_) => none  // This is described once the list steps all work.
+    // This is described once the list steps all work.
+    :insert(_, _) | :remove(_) | :move(_, _) => none
     :branch(branch) => {
       (choice, tape) = try recalled_choice(branch.condition, context.view(now.state), now.tape)
       if choice {
@@ -169,7 +170,7 @@ spec fn weight(action: Action) -> Int {
   claim result > 0
 
   match action {
-    :overwrite(_) | :update(_) | :insert(_, _) | :remove(_) => 1
+    :overwrite(_) | :update(_) | :insert(_, _) | :remove(_) | :move(_, _) => 1
     :branch(branch) => 1 + weight_of_all(branch.then) + weight_of_all(branch.otherwise)
     :for_each(counted) => 1 + weight_of_all(counted.body)
     :repeat_while(repeated) => 1 + weight_of_all(repeated.body)

@@ -59,6 +59,17 @@ pub fn Scope.target_list(self, node: Node) -> Place fails Refusal {
   list
 }
 
+pub fn Scope.target_list_like(self, node: Node, other: Place) -> Place fails Refusal {
+  claim if succeeds { are_in_scope(result.path, @counters.size) }
+
+  list = @target_list(node)
+  if @type_name(list) != @type_name(other) {
+    fail wrong_type(node, "of the same type as {other.name}")
+  }
+
+  list
+}
+
 // Returns what a new item of a list is made from.
 pub fn Scope.new_item(self, node: Node, list: Place) -> List<Piece> fails Refusal {
   @pieces(node, path_in_type(list) + [0])

@@ -2,13 +2,42 @@
 
 import ./cells { Cells, Splice }
 
-// A list's path and a position in it, as they are before the step. The end is none.
+// A list's path, and a position in it, which is none for the end.
 pub data Site { list: List<Int>, position: Int? }
 
 // The path of the item that's to be taken or put. It's none if that's out of range.
 pub fn Site.locate<S: Cells>(self, splice: Splice, state: S) -> List<Int>? {
   size = try state.load(@list)
   @path_up_to(if splice == :take_out { size - 1 } else { size })
+}
+
+// The path that a move's item will have, when it's put at this site after it has been taken from
+// another. The state still has that item, but this site has to be named as if it didn't.
+pub fn Site.locate_after<S: Cells>(self, taken: [Int], state: S) -> List<Int>? {
+  depth = taken.size - 1
+  var list = copy @list
+  if index_within(list, taken[..depth]) is some(index) and index >= taken[depth] {
+    list[depth] = try index.checked_add(1)
+  }
+
+  size = try state.load(list)
+  @path_up_to(if list == taken[..depth] { size - 1 } else { size })
+}
+
+// How this site is named once an item has been taken. It shifts down if it's inside a later item of
+// that list, and it's none if it's inside the item itself. No item is later than the end.
+pub fn Site.after_taking(self, source: Site) -> Site? {
+  taken = source.position else return self
+  index = index_within(@list, source.list) else return self
+  if index == taken { return none }
+  var list = copy @list
+  if index > taken { list[source.list.size] = index - 1 }
+  Site { list, position: @position }
+}
+
+// Which item of a list a path leads to or through, if any.
+fn index_within(path: [Int], list: [Int]) -> Int? {
+  if path.size > list.size and path[..list.size] == list { path[list.size] } else { none }
 }
 
 fn Site.path_up_to(self, last: Int) -> List<Int>? {

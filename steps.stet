@@ -84,6 +84,12 @@ pub fn remove(list: Expr, position: any Value) -> Step {
   Step { statement: :remove(list.node, node_of(position)) }
 }
 
+// Takes an item out of one list, and puts it into another with the same type of item, or into the
+// same list. It ends up at `to_position`, and isn't saved.
+pub fn move(from: Expr, from_position: any Value, to: Expr, to_position: any Value) -> Step {
+  Step { statement: :move(from.node, node_of(from_position), to.node, node_of(to_position)) }
+}
+
 fn update(take change: Change, targets: [Expr], operands: [Expr]) -> Step {
   Step { statement: :update(change, nodes(targets), nodes(operands)) }
 }

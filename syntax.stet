@@ -62,6 +62,7 @@ pub type Statement =
   | update(Change, targets: List<Node>, operands: List<Node>)
   | insert(list: Node, position: Node, item: Node)
   | remove(list: Node, position: Node)
+  | move(from: Node, from_position: Node, to: Node, to_position: Node)
   | branch(condition: Node, then: Statement, otherwise: Statement)
   | for_each(counter: Int, start: Node, end: Node, body: Statement)
   | repeat_while(condition: Node, body: Statement)
@@ -70,7 +71,7 @@ pub type Statement =
 pub fn Statement.counter_depth(self) -> Int {
   match self {
     :sequence(statements) => statements.map(inner => inner.counter_depth()).max() else 0
-    :overwrite(_, _) | :update(_, _, _) | :insert(_, _, _) | :remove(_, _) => 0
+    :overwrite(_, _) | :update(_, _, _) | :insert(_, _, _) | :remove(_, _) | :move(_, _, _, _) => 0
     :branch(_, then, otherwise) => max(then.counter_depth(), otherwise.counter_depth())
     :for_each(_, _, _, body) => body.counter_depth() + 1
     :repeat_while(_, body) => body.counter_depth()

@@ -1,6 +1,9 @@
 // Steps with several targets, on records whose `where` would be false halfway through one.
 
-import reversible { Expr, Fault, Procedure, Tape, Value, add, event, invertible, state, swap }
+import reversible {
+  Expr, Fault, Mismatch, Procedure, Tape, Value, add, event, insert, invertible, move, remove,
+  state, swap, the_end,
+}
 import sim
 import tasks
 import ./helpers { Pick }
@@ -38,7 +41,12 @@ test "such a swap is taken back when it changes its own index" {
 
 test "a step whose finished result breaks the rule still panics" {
   sim.allow_panics(1)
-  step = each(swap(stop(0), state("x")), invertible([stop(0), stop(3)], [], negate, negate))
+  step = each(
+    swap(stop(0), state("x")),
+    invertible([stop(0), stop(3)], [], negate, negate),
+    insert(state("stops"), 0, 1),
+    remove(state("stops"), 0),
+  )
   procedure = Procedure<Tour, Pick>.new([step])
   expect tasks.isolated(() => {
     var tour = first_tour, tape = Tape.new()
@@ -85,4 +93,62 @@ test "a custom step can move units between two cells with a fixed total" {
   expect depot.pools == [pool(10, 0), pool(3, 7)] and tape.is_empty()
   procedure.backward(edit depot, request, edit tape)
   expect depot.pools == [pool(10, 0), pool(6, 4)] and tape.is_empty()
+}
+
+test "an item of a list with a fixed total can be moved" {
+  procedure =
+    Procedure<Tour, Pick>.new([move(state("stops"), event("i"), state("stops"), event("j"))])
+  var tour = first_tour, tape = Tape.new()
+  procedure.forward(edit tour, Pick { i: 0, j: 2 }, edit tape)
+  expect tour.stops == [0, 3, 2, 1] and tape.is_empty()
+  procedure.backward(edit tour, Pick { i: 0, j: 2 }, edit tape)
+  expect tour == first_tour and tape.is_empty()
+
+  expect procedure.forward(edit tour, Pick { i: 0, j: 4 }, edit tape) fails Fault.out_of_range(_)
+  expect procedure.backward(edit tour, Pick { i: 4, j: 0 }, edit tape) fails Mismatch {}
+  expect tour == first_tour and tape.is_empty()
+}
+
+data Lanes { main: List<Int>, sides: [List<Int>; 2], spares: List<List<Int>> }
+data Yard { lanes: Lanes } where lanes.all().join([]).sorted() == [0, 1, 2, 3, 4]
+data Harbor { yards: List<[Yard; 1]> }
+
+fn Lanes.all(self) -> List<List<Int>> { [@main, @sides[0], @sides[1], @spares[0], @spares[1]] }
+
+fn lane(yard: Expr, number: Int) -> Expr {
+  lanes = state("yards").at(yard).at(0).field("lanes")
+  match number {
+    0 => lanes.field("main")
+    1 | 2 => lanes.field("sides").at(number - 1)
+    else => lanes.field("spares").at(number - 3)
+  }
+}
+
+test "no record sees a move half done, if one of its fields holds both lists" {
+  (from, to) = (each(0..5), each(0..5))
+  start = Harbor {
+    yards: [[Yard { lanes: Lanes { main: [0], sides: [[1], [2]], spares: [[3], [4]] } }]],
+  }
+
+  // Only a run can tell that they're in the same yard.
+  step = move(lane(event("i"), from), 0, lane(event("j"), to), the_end)
+  procedure = Procedure<Harbor, Pick>.new([step])
+  var harbor = copy start, tape = Tape.new()
+  procedure.forward(edit harbor, Pick {}, edit tape)
+  expect harbor.yards[0][0].lanes.all()[to].last() == from
+  procedure.backward(edit harbor, Pick {}, edit tape)
+  expect harbor == start
+
+  failing = Procedure<Harbor, Pick>.new([step, remove(state("yards"), 1)])
+  expect failing.forward(edit harbor, Pick {}, edit tape) fails Fault.out_of_range(_)
+  expect harbor == start and tape.is_empty()
+}
+
+data Crew { on_duty: List<Int>, resting: List<Int> } where not on_duty.is_empty()
+
+test "a move to a bad position is a fault, even if taking its item would break a rule" {
+  procedure = Procedure<Crew, Pick>.new([move(state("on_duty"), 0, state("resting"), 1)])
+  var crew = Crew { on_duty: [1], resting: [] }, tape = Tape.new()
+  expect procedure.forward(edit crew, Pick {}, edit tape) fails Fault.out_of_range("state.resting")
+  expect crew == Crew { on_duty: [1], resting: [] }
 }
