@@ -3,8 +3,8 @@
 
 import random { Rng }
 import reversible {
-  Expr, Procedure, Step, Tape, add, call, constant, event, for_each, invertible, repeat_while, set,
-  state, subtract, swap, toggle, when,
+  Expr, Procedure, Step, Tape, add, call, constant, event, for_each, insert, invertible, move,
+  record, remove, repeat_while, set, state, subtract, swap, the_end, toggle, when,
 }
 
 const cell_count = 4
@@ -43,6 +43,11 @@ type Condition =
   | both(Condition, Condition)
   | either(Condition, Condition)
 
+type Series = cells | slots(row: Number) | rows
+
+// With no position, it's the end.
+data Seat { series: Series, position: Number? }
+
 type Line =
   | assign(Spot, Number)
   | increase(Spot, Number)
@@ -54,6 +59,11 @@ type Line =
   | exchange_lights(Number, Number)
   | pour(row: Number, Number)
   | exchange_levels(Number, Number)
+  | insert_number(Seat, Number)
+  | insert_copy(Seat, row: Number)
+  | insert_row(Seat, Number)
+  | remove(Seat)
+  | move(Seat, Seat)
   | choose(Condition, List<Line>, List<Line>)
   | count(Number, Number, List<Line>)
   | repeat(Condition, List<Line>)
@@ -137,6 +147,43 @@ fn random_line(edit rng: Rng, loops: Int, depth: Int) -> Line {
   }
 }
 
+// Changes about a third of the simple lines into ones on lists.
+fn with_list_lines(edit rng: Rng, lines: [Line], loops: Int) -> List<Line> {
+  lines.map(line => match line {
+    :choose(condition, then, otherwise) => {
+      new_then = with_list_lines(edit rng, then, loops)
+      Line.choose(condition, new_then, with_list_lines(edit rng, otherwise, loops))
+    }
+    :count(a, b, body) => :count(a, b, with_list_lines(edit rng, body, loops + 1))
+    :repeat(condition, body) => :repeat(condition, with_list_lines(edit rng, body, loops))
+    else => if rng.chance(0.35) { random_list_line(edit rng, loops) } else { line }
+  })
+}
+
+fn random_list_line(edit rng: Rng, loops: Int) -> Line {
+  is_row = rng.chance(0.3)
+  (seat, other) = (random_seat(edit rng, loops, is_row), random_seat(edit rng, loops, is_row))
+  match rng.below(9) {
+    0..=3 if not is_row => :insert_number(seat, random_number(edit rng, loops))
+    0 | 1 => :insert_copy(seat, random_row(edit rng, loops))
+    2 | 3 => :insert_row(seat, random_number(edit rng, loops))
+    4 | 5 => :remove(seat)
+    else => :move(seat, other)
+  }
+}
+
+fn random_seat(edit rng: Rng, loops: Int, is_row: Bool) -> Seat {
+  series: Series = if is_row {
+    :rows
+  } else if rng.chance(0.4) {
+    :cells
+  } else {
+    :slots(random_row(edit rng, loops))
+  }
+
+  Seat { series, position: if rng.chance(0.3) { none } else { random_index(edit rng, loops, 2) } }
+}
+
 fn random_ints(edit rng: Rng, count: Int) -> List<Int> { List.filled_by(count, _ => rng.below(4)) }
 
 fn random_board(edit rng: Rng) -> Board {
@@ -199,6 +246,30 @@ fn Condition.expr(self, counters: [Expr]) -> Expr {
   }
 }
 
+fn Seat.list_expr(self, counters: [Expr]) -> Expr {
+  match @series {
+    :cells => state("cells")
+    :slots(row) => row_field(row, "slots", counters)
+    :rows => state("rows")
+  }
+}
+
+fn Seat.position_expr(self, counters: [Expr]) -> Expr { @position?.expr(counters) else the_end }
+
+fn Seat.insertion(self, item: Expr, counters: [Expr]) -> Step {
+  insert(@list_expr(counters), @position_expr(counters), item)
+}
+
+fn new_row(number: Expr) -> Expr {
+  record([
+    ("slots", state("cells")),
+    ("high", number),
+    ("low", constant(1)),
+    ("is_lit", number.is_above(1)),
+    ("level", number.to_float()),
+  ])
+}
+
 fn steps_of(lines: [Line], counters: [Expr]) -> List<Step> {
   lines.map(line => match line {
     :assign(spot, n) => set(spot.expr(counters), n.expr(counters))
@@ -216,6 +287,16 @@ fn steps_of(lines: [Line], counters: [Expr]) -> List<Step> {
       set(level, level.divided_by(3.0).plus(n.expr(counters).to_float()))
     }
     :exchange_levels(a, b) => swap(row_field(a, "level", counters), row_field(b, "level", counters))
+    :insert_number(seat, n) => seat.insertion(n.expr(counters), counters)
+    :insert_copy(seat, row) => seat.insertion(state("rows").at(row.expr(counters)), counters)
+    :insert_row(seat, n) => seat.insertion(new_row(n.expr(counters)), counters)
+    :remove(seat) => remove(seat.list_expr(counters), seat.position_expr(counters))
+    :move(a, b) => move(
+      a.list_expr(counters),
+      a.position_expr(counters),
+      b.list_expr(counters),
+      b.position_expr(counters),
+    )
     :choose(condition, then, otherwise) =>
       when(condition.expr(counters), steps_of(then, counters), steps_of(otherwise, counters))
     :count(a, b, body) =>
@@ -242,13 +323,13 @@ fn Model.index(self, number: Number, size: Int) -> Int fails Stopped {
   index
 }
 
-fn Model.row(self, number: Number) -> Int fails Stopped { @index(number, row_count) }
+fn Model.row(self, number: Number) -> Int fails Stopped { @index(number, @board.rows.size) }
 
 fn Model.address(self, spot: Spot) -> Address fails Stopped {
   match spot {
     :scalar(index) => :scalar(index)
-    :cell(index) => :cell(@index(index, cell_count))
-    :slot(row, index) => :slot(@row(row), @index(index, row_size))
+    :cell(index) => :cell(@index(index, @board.cells.size))
+    :slot(row, index) => :slot(@row(row), @index(index, @value(:slot_count(row))))
     :low(row) => :low(@row(row))
     :high(row) => :high(@row(row))
   }
@@ -371,6 +452,35 @@ fn Model.run_line(edit self, line: Line) fails Stopped {
       edit rows = @board.rows
       (rows[i].level, rows[j].level) = (rows[j].level, rows[i].level)
     }
+    :insert_number(seat, n) => @put_number(@row_of(seat), @position(seat, 1), @value(n))
+    :insert_copy(seat, row) => {
+      (at, item) = (@position(seat, 1), @board.rows[@row(row)])
+      @board.rows.insert(at, item)
+    }
+    :insert_row(seat, n) => {
+      (at, high) = (@position(seat, 1), @value(n))
+      item = Row { slots: @board.cells, low: 1, high, is_lit: high > 1, level: F64(high) }
+      @board.rows.insert(at, item)
+    }
+    :remove(seat) => {
+      at = @position(seat, 0)
+      if seat.series is :rows {
+        @board.rows.remove(at)
+      } else {
+        _ = @take_number(@row_of(seat), at)
+      }
+    }
+    :move(a, b) => {
+      (from_row, to_row) = (@row_of(a), @row_of(b))
+      (from, to) = (@position(a, 0), @position(b, if from_row == to_row { 0 } else { 1 }))
+      if a.series is :rows {
+        item = @board.rows.remove(from)
+        @board.rows.insert(to, item)
+      } else {
+        number = @take_number(from_row, from)
+        @put_number(to_row, to, number)
+      }
+    }
     :choose(condition, then, otherwise) => @run(if @holds(condition) { then } else { otherwise })
     :count(a, b, body) => {
       (start, end) = (@value(a), @value(b))
@@ -384,6 +494,34 @@ fn Model.run_line(edit self, line: Line) fails Stopped {
       @board.passes += 1
       @run(body)
     }
+  }
+}
+
+// The row whose slots a seat is in, if any.
+fn Model.row_of(self, seat: Seat) -> Int? fails Stopped {
+  if seat.series is :slots(row) { @row(row) } else { none }
+}
+
+// A position in a list, as it would be with some items added.
+fn Model.position(self, seat: Seat, added: Int) -> Int fails Stopped {
+  size = added + match seat.series {
+    :cells => @board.cells.size
+    :slots(row) => @value(:slot_count(row))
+    :rows => @board.rows.size
+  }
+
+  if seat.position is some(number) { @index(number, size) } else { @index(:fixed(size - 1), size) }
+}
+
+fn Model.take_number(edit self, row: Int?, at: Int) -> Int {
+  if row is some(i) { @board.rows[i].slots.remove(at) } else { @board.cells.remove(at) }
+}
+
+fn Model.put_number(edit self, row: Int?, at: Int, number: Int) {
+  if row is some(i) {
+    @board.rows[i].slots.insert(at, number)
+  } else {
+    @board.cells.insert(at, number)
   }
 }
 
@@ -405,11 +543,12 @@ data Run { procedure: Procedure<Board, Move>, move: Move, board: Board, tape: Ta
 
 // Runs random handlers on one board and one tape, and now and then undoes a few. Returns how many
 // of them succeeded.
-fn simulate_handlers(seed: Int, count: Int) -> Int {
+fn simulate_handlers(seed: Int, count: Int, changes_lists: Bool) -> Int {
   var rng = random.new(seed), tape = Tape.new(), history = List<Run>(), successes = 0
   var board = random_board(edit rng)
   for _ in 0..count {
-    lines = random_lines(edit rng, 0, rng.below(4))
+    var lines = random_lines(edit rng, 0, rng.below(4))
+    if changes_lists { lines = with_list_lines(edit rng, lines, 0) }
     procedure = Procedure<Board, Move>.new(steps_of(lines, [])) catch :changes_own_operand(_) {
       continue
     }
@@ -443,11 +582,12 @@ fn roll_back(edit history: List<Run>, count: Int, edit board: Board, edit tape: 
 }
 
 test "random handlers do what plain code does, and are undone exactly" (seed: Int) {
-  _ = simulate_handlers(seed, 20)
+  _ = simulate_handlers(seed, 20, each(false, true))
 }
 
 test "enough random handlers are accepted and succeed for that to mean something" {
+  changes_lists = each(false, true)
   var successes = 0
-  for seed in 0..200 { successes += simulate_handlers(seed, 20) }
+  for seed in 0..200 { successes += simulate_handlers(seed, 20, changes_lists) }
   expect successes > 1000
 }
