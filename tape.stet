@@ -35,12 +35,14 @@ pub fn Tape.is_empty(self) -> Bool {
 internal fn Tape.push_bool(edit self, value: Bool) {
   claim @size_in_bits() == (old self).size_in_bits() + 1
   claim @last_bool() == (value, old self)
+  claim self == (old self).with_bool(value)
 
   @push_bits(if value { 1 } else { 0 }, 1)
 }
 
 internal fn Tape.pop_bool(edit self) -> Bool {
   claim (old self).last_bool() == if succeeds { some((result, self)) } else { none }
+  claim if succeeds { @with_bool(result) == old self }
 
   @pop_bits(1) == 1
 }
@@ -51,6 +53,7 @@ internal fn Tape.push_int(edit self, value: Int) {
   claim if value == 0 { @size_in_bits() == (old self).size_in_bits() + 1 }
   claim @size_in_bits() <= (old self).size_in_bits() + 70
   claim @last_int() == (value, old self)
+  claim self == (old self).with_int(value)
 
   code = leb128.zigzag(value)
   if code != 0 {
@@ -65,10 +68,13 @@ internal fn Tape.push_int(edit self, value: Int) {
 
 internal fn Tape.pop_int(edit self) -> Int {
   claim (old self).last_int() == if succeeds { some((result, self)) } else { none }
+  claim if succeeds { @with_int(result) == old self }
 
   if not @pop_bool() { return 0 }
   width = Int(@pop_bits(width_bits))
-  leb128.from_zigzag(with_leading_one(@pop_bits(width), width))
+  digits = @pop_bits(width)
+  proof digits_are_the_only_form(digits, width)
+  leb128.from_zigzag(with_leading_one(digits, width))
 }
 
 fn Tape.push_bits(edit self, bits: u64, width: Width) {
@@ -76,6 +82,7 @@ fn Tape.push_bits(edit self, bits: u64, width: Width) {
 
   claim @size_in_bits() == (old self).size_in_bits() + width
   claim @newest(width) == bits and @without(width) == old self
+  claim self == (old self).with_bits(bits, width)
 
   room = 64 - @used
   if width < room {
@@ -94,10 +101,14 @@ fn Tape.pop_bits(edit self, width: Width) -> u64 {
     result == (old self).newest(width) and self == (old self).without(width)
   }
 
+  claim if succeeds { (result >> width) == 0 and @with_bits(result, width) == old self }
+
   if width <= @used {
     @used -= width
     bits = @top >> @used
     @top = low_bits(@top, @used)
+    prove (bits >> width) == 0
+    prove (@top | (bits <<% @used)) == old @top
     return bits
   }
 
@@ -106,6 +117,9 @@ fn Tape.pop_bits(edit self, width: Width) -> u64 {
   @used = 64 - from_word
   bits = (word >> @used) | (@top <<% from_word)
   @top = low_bits(word, @used)
+  prove (bits >> width) == 0
+  prove (@top | (bits <<% @used)) == word
+  prove (bits >> from_word) == old @top
   bits
 }
 
@@ -137,6 +151,32 @@ spec fn Tape.without(self, width: Width) -> Tape {
   Tape { full: @full[..@full.size - 1], top: low_bits(word, used), used }
 }
 
+spec fn Tape.with_bits(self, bits: u64, width: Width) -> Tape {
+  opaque
+
+  if (bits >> width) != 0 { return self }
+  (word, room) = (@top | (bits <<% @used), 64 - @used)
+  if width < room { return Tape { full: @full, top: word, used: @used + width } }
+  if @full.size >= 1 << 48 { return self }
+  Tape { full: @full + [word], top: bits >> room, used: width - room }
+}
+
+// The tape with one more entry.
+internal spec fn Tape.with_bool(self, value: Bool) -> Tape {
+  opaque
+
+  @with_bits(if value { 1 } else { 0 }, 1)
+}
+
+internal spec fn Tape.with_int(self, value: Int) -> Tape {
+  opaque
+
+  code = leb128.zigzag(Int.wrap(value))
+  if code == 0 { return @with_bool(false) }
+  width = code.bit_width() - 1
+  @with_bits(low_bits(code, width), width).with_bits(u64(width), width_bits).with_bool(true)
+}
+
 // The newest entry, read as a Bool, and the tape without it.
 internal spec fn Tape.last_bool(self) -> (Bool, Tape)? {
   opaque
@@ -159,4 +199,15 @@ internal spec fn Tape.last_int(self) -> (Int, Tape)? {
 
 spec fn Tape.last_bits(self, width: Width) -> (u64, Tape)? {
   if @size_in_bits() < width { none } else { (@newest(width), @without(width)) }
+}
+
+// A number that's popped would be pushed again with the very same digits.
+proof fn digits_are_the_only_form(digits: u64, width: Width) {
+  require (digits >> width) == 0
+
+  code = with_leading_one(digits, width)
+
+  claim leb128.zigzag(leb128.from_zigzag(code)) == code
+  claim code != 0 and code.bit_width() - 1 == width
+  claim low_bits(code, width) == digits
 }
