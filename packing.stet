@@ -18,9 +18,34 @@ pub trait ListItem reads, builds {
 
   // Pushes each value, and each list's size. The first part goes on last, so it comes off first.
   internal pack(self, edit tape: Tape) uses nothing
+    claim is_packed(self, old tape, tape)
 
   // It's none if the tape runs out, or gives what no value of this type could hold.
   internal unpack(edit tape: Tape) -> Self? uses nothing
+    claim if result is some(item) {
+      is_packed(item, tape, old tape)
+    } else {
+      Self.last_on(old tape) is none
+    }
+
+  // What those two do, for claims.
+  internal spec packed_on(self, tape: Tape) -> Tape
+  internal spec last_on(tape: Tape) -> (Self, Tape)?
+
+  // More than that of any part, unless this is a list, whose size uses up some tape. That's why
+  // `last_on` ends even for a record that holds a list of its own type.
+  internal spec rank() -> Int {
+    claim result >= 0
+
+    0
+  }
+}
+
+// Whether one tape is another with an item on top, which comes off it the same.
+pub inline spec fn is_packed<T: ListItem>(item: T, below: Tape, above: Tape) -> Bool {
+  item.packed_on(below) == above
+    and identical(T.last_on(above), some((item, below)))
+    and below.size_in_bits() <= above.size_in_bits()
 }
 
 Int is ListItem {
@@ -29,6 +54,9 @@ Int is ListItem {
   fn unpack(edit tape: Tape) -> Int? {
     tape.pop_int() catch _ { return none }
   }
+
+  spec fn packed_on(self, tape: Tape) -> Tape { tape.with_int(self) }
+  spec fn last_on(tape: Tape) -> (Int, Tape)? { tape.last_int() }
 }
 
 Bool is ListItem {
@@ -37,6 +65,9 @@ Bool is ListItem {
   fn unpack(edit tape: Tape) -> Bool? {
     tape.pop_bool() catch _ { return none }
   }
+
+  spec fn packed_on(self, tape: Tape) -> Tape { tape.with_bool(self) }
+  spec fn last_on(tape: Tape) -> (Bool, Tape)? { tape.last_bool() }
 }
 
 F64 is ListItem {
@@ -45,6 +76,13 @@ F64 is ListItem {
   fn unpack(edit tape: Tape) -> F64? {
     word = tape.pop_int() catch _ { return none }
     if Kind.float.holds(word) { to_float(word) } else { none }
+  }
+
+  spec fn packed_on(self, tape: Tape) -> Tape { tape.with_int(from_float(self)) }
+
+  spec fn last_on(tape: Tape) -> (F64, Tape)? {
+    (word, rest) = try tape.last_int()
+    if Kind.float.holds(word) { (to_float(word), rest) } else { none }
   }
 }
 
@@ -58,22 +96,92 @@ List<T: ListItem> is ListItem {
     size = tape.pop_int() catch _ { return none }
     if 0 <= size <= max_list_size { unpack_items<T>(size, edit tape) } else { none }
   }
+
+  spec fn packed_on(self, tape: Tape) -> Tape { items_on(self, tape).with_int(@size) }
+
+  spec fn last_on(tape: Tape) -> (List<T>, Tape)? {
+    decreases (tape.size_in_bits(), 0, 0)
+
+    (size, rest) = try tape.last_int()
+    if 0 <= size <= max_list_size { with_last_items(List<T>(), size, rest) } else { none }
+  }
 }
 
 Array<T: ListItem, n> is ListItem {
   fn pack(self, edit tape: Tape) { pack_items(self, edit tape) }
   fn unpack(edit tape: Tape) -> Array<T, n>? { arrays.from_list(try unpack_items<T>(n, edit tape)) }
+
+  spec fn packed_on(self, tape: Tape) -> Tape { items_on(self, tape) }
+
+  spec fn last_on(tape: Tape) -> (Array<T, n>, Tape)? {
+    decreases (tape.size_in_bits(), T.rank() + 2, 0)
+
+    (items, rest) = try with_last_items(List<T>(), n, tape)
+    (items, rest)
+  }
+
+  spec fn rank() -> Int { T.rank() + 2 }
 }
 
 fn pack_items<T: ListItem>(items: [T], edit tape: Tape) {
-  for item in reverse items { item.pack(edit tape) }
+  claim tape == items_on(items, old tape) and tape.size_in_bits() >= (old tape).size_in_bits()
+  claim identical(with_last_items(List<T>(), items.size, tape), some((items, old tape)))
+
+  for _left, item in reverse items {
+    invariant tape.size_in_bits() >= (old tape).size_in_bits()
+    invariant items_on(items[.._left], tape) == items_on(items, old tape)
+    invariant identical(
+      with_last_items(items[.._left], items.size - _left, tape),
+      some((items, old tape)),
+    )
+
+    item.pack(edit tape)
+  }
 }
 
 // The count may be from the wrong tape, so no room is reserved for it.
 fn unpack_items<T: ListItem>(count: Int, edit tape: Tape) -> List<T>? {
+  spec expected = with_last_items(List<T>(), count, old tape)
+
+  claim if result is some(items) {
+    identical(expected, some((items, tape)))
+      and items_on(items, tape) == old tape
+      and tape.size_in_bits() <= (old tape).size_in_bits()
+  } else {
+    expected is none
+  }
+
   var items = List<T>()
-  for _ in 0..count { items.push(try T.unpack(edit tape)) }
+  for _done in 0..count {
+    invariant identical(with_last_items(items, count - _done, tape), expected)
+    invariant tape.size_in_bits() <= (old tape).size_in_bits()
+    invariant items_on(items, tape) == old tape
+
+    items.push(try T.unpack(edit tape))
+  }
+
   items
+}
+
+spec fn items_on<T: ListItem>(items: [T], tape: Tape) -> Tape {
+  if items.is_empty() { return tape }
+  items_on(items[..items.size - 1], items[items.size - 1].packed_on(tape))
+}
+
+// Some items followed by the newest `count` on a tape, and the tape without those.
+spec fn with_last_items<T: ListItem>(items: [T], count: Int, tape: Tape) -> (List<T>, Tape)? {
+  decreases (tape.size_in_bits(), T.rank() + 1, max(count, 0))
+
+  claim if result is some((all, _)) { all.size == items.size + max(count, 0) }
+
+  if count <= 0 { return (items, tape) }
+  (item, rest) = try T.last_on(tape)
+  with_last_items(items + [item], count - 1, try no_longer(rest, tape))
+}
+
+// What's left of a tape is never longer. But the proof that `last_on` ends has to see that tested.
+spec fn no_longer(rest: Tape, tape: Tape) -> Tape? {
+  if rest.size_in_bits() <= tape.size_in_bits() { rest } else { none }
 }
 
 every record of ListItem is ListItem {
@@ -94,9 +202,53 @@ every record of ListItem is ListItem {
   fn unpack(edit tape: Tape) -> Self? {
     Self { for part<F> => try F.unpack(edit tape) } catch _ { return none }
   }
+
+  spec fn packed_on(self, tape: Tape) -> Tape {
+    var above = tape
+    for turn in Self {
+      for part in Self {
+        if part.index == Self.facts.size - 1 - turn.index { above = self[part].packed_on(above) }
+      }
+    }
+
+    above
+  }
+
+  spec fn last_on(tape: Tape) -> (Self, Tape)? {
+    decreases (tape.size_in_bits(), Self.rank(), 0)
+
+    record = Self {
+      for part<F> => (try F.last_on(try no_longer(try below_fields(part.index, tape), tape))).0
+    } catch _ {
+      return none
+    }
+
+    (record, try below_fields(Self.facts.size, tape))
+  }
+
+  // The tape without the first `count` fields.
+  spec fn below_fields(count: Int, tape: Tape) -> Tape? {
+    decreases (tape.size_in_bits(), Self.rank() - 1, 0)
+
+    var rest = tape
+    for part<F> in Self {
+      if part.index < count { rest = (try F.last_on(try no_longer(rest, tape))).1 }
+    }
+
+    rest
+  }
+
+  spec fn rank() -> Int {
+    var total = 2
+    for _part<F> in Self { total += F.rank() }
+    total
+  }
 }
 
 every other type is ListItem {
   fn pack(self, edit _tape: Tape) { panic("an item's type is checked when it's compiled") }
   fn unpack(edit _tape: Tape) -> Self? { none }
+
+  spec fn packed_on(self, tape: Tape) -> Tape { tape }
+  spec fn last_on(_tape: Tape) -> (Self, Tape)? { none }
 }

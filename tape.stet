@@ -101,7 +101,9 @@ fn Tape.pop_bits(edit self, width: Width) -> u64 {
     result == (old self).newest(width) and self == (old self).without(width)
   }
 
-  claim if succeeds { (result >> width) == 0 and @with_bits(result, width) == old self }
+  claim if succeeds {
+    (result >> width) == 0 and @with_bits(result, width) == old self
+  }
 
   if width <= @used {
     @used -= width
@@ -181,6 +183,8 @@ internal spec fn Tape.with_int(self, value: Int) -> Tape {
 internal spec fn Tape.last_bool(self) -> (Bool, Tape)? {
   opaque
 
+  claim if result is some((_, below)) { below.size_in_bits() < @size_in_bits() }
+
   (bit, rest) = try @last_bits(1)
   (bit == 1, rest)
 }
@@ -188,6 +192,8 @@ internal spec fn Tape.last_bool(self) -> (Bool, Tape)? {
 // The newest entry, read as a number, and the tape without it.
 internal spec fn Tape.last_int(self) -> (Int, Tape)? {
   opaque
+
+  claim if result is some((_, below)) { below.size_in_bits() < @size_in_bits() }
 
   (has_digits, after_flag) = try @last_bool()
   if not has_digits { return (0, after_flag) }
@@ -198,6 +204,8 @@ internal spec fn Tape.last_int(self) -> (Int, Tape)? {
 }
 
 spec fn Tape.last_bits(self, width: Width) -> (u64, Tape)? {
+  claim if result is some((_, below)) { below.size_in_bits() == @size_in_bits() - width }
+
   if @size_in_bits() < width { none } else { (@newest(width), @without(width)) }
 }
 
