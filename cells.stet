@@ -3,7 +3,8 @@
 
 import type_parts { Array }
 import ./batches { Batch, with_each }
-import ./packing { ListItem }
+import ./packing { ListItem, max_list_size }
+import ./splices { is_carried, is_split }
 import ./tape { Tape }
 
 // Whatever its kind, a cell's value is handled as a word, which is an Int that holds all of it.
@@ -55,15 +56,25 @@ pub trait Cells: ListItem edits {
     _splice: Splice,
     edit _tape: Tape,
   ) -> Bool uses nothing {
+    claim match (_splice, result) {
+      (:take_out, _) => result and is_split(old self, _path, self, old _tape, _tape)
+      (:put_in, true) => is_split(self, _path, old self, _tape, old _tape)
+      (:put_in, false) => identical(self, old self) and @spliced(_path, :put_in, old _tape) is none
+    }
+
     off_the_shape()
   }
 
   // Takes out the item at one path, and then puts it in at another. Like `store_all`, it goes just
   // once down the way that they share, so that no `where` there sees the item missing.
-  internal carry_item(edit self, _from: [Int], _to: [Int]) uses nothing { off_the_shape() }
+  internal carry_item(edit self, _from: [Int], _to: [Int]) uses nothing {
+    claim is_carried(old self, _from, _to, self)
 
-  // What `load`, `store` and a backward `store_all` do, for claims. These have an answer for any
-  // path.
+    off_the_shape()
+  }
+
+  // What `load`, `store`, a backward `store_all` and `splice_item` do, for claims. These have an
+  // answer for any path.
   internal spec word_at(self, path: [Int]) -> Int?
   internal spec with_word(self, path: [Int], word: Int) -> Self
 
@@ -78,6 +89,8 @@ pub trait Cells: ListItem edits {
 
     with_each(tails, words, count, self)
   }
+
+  internal spec spliced(self, _path: [Int], _splice: Splice, _tape: Tape) -> (Self, Tape)? { none }
 }
 
 pub fn from_bool(value: Bool) -> Int {
@@ -216,6 +229,23 @@ List<T: Cells> is Cells {
     if not 0 <= prefix[0] < @size { return self }
     @with_item_at(prefix[0], self[prefix[0]].with_words(prefix[1..], tails, words, count))
   }
+
+  spec fn spliced(self, path: [Int], splice: Splice, tape: Tape) -> (List<T>, Tape)? {
+    at = try path.first()
+    if path.size > 1 {
+      (item, left) = try (try @get(at)).spliced(path[1..], splice, tape)
+      return (@with_item_at(at, item), left)
+    }
+
+    match splice {
+      :take_out if 0 <= at < @size => (@without(at), self[at].packed_on(tape))
+      :put_in if 0 <= at <= @size < max_list_size => {
+        (item, left) = try T.last_on(tape)
+        (self[..at] + [item] + self[at..], left)
+      }
+      else => none
+    }
+  }
 }
 
 Array<T: Cells, n> is Cells {
@@ -266,6 +296,14 @@ Array<T: Cells, n> is Cells {
     var items = self
     items[prefix[0]] = self[prefix[0]].with_words(prefix[1..], tails, words, count)
     items
+  }
+
+  spec fn spliced(self, path: [Int], splice: Splice, tape: Tape) -> (Array<T, n>, Tape)? {
+    if path.is_empty() or not 0 <= path[0] < n { return none }
+    (item, left) = try self[path[0]].spliced(path[1..], splice, tape)
+    var items = self
+    items[path[0]] = item
+    (items, left)
   }
 }
 
@@ -395,6 +433,20 @@ every record of Cells is Cells {
     }
 
     changed
+  }
+
+  spec fn spliced(self, path: [Int], splice: Splice, tape: Tape) -> (Self, Tape)? {
+    if path.is_empty() { return none }
+    for part in Self {
+      if part.index == path[0] {
+        (field, left) = try self[part].spliced(path[1..], splice, tape)
+        var changed = self
+        changed[part] = field
+        return (changed, left)
+      }
+    }
+
+    none
   }
 }
 
