@@ -4,7 +4,7 @@
 import type_parts { Array }
 import ./batches { Batch, with_each }
 import ./packing { ListItem, max_list_size }
-import ./splices { is_carried, is_split }
+import ./splices { is_carried, is_split, keeps_the_others }
 import ./tape { Tape }
 
 // Whatever its kind, a cell's value is handled as a word, which is an Int that holds all of it.
@@ -90,7 +90,13 @@ pub trait Cells: ListItem edits {
     with_each(tails, words, count, self)
   }
 
-  internal spec spliced(self, _path: [Int], _splice: Splice, _tape: Tape) -> (Self, Tape)? { none }
+  internal spec spliced(self, _path: [Int], _splice: Splice, _tape: Tape) -> (Self, Tape)? {
+    claim if _splice == :take_out and result is some((rest, _)) {
+      keeps_the_others(self, _path, rest)
+    }
+
+    none
+  }
 }
 
 pub fn from_bool(value: Bool) -> Int {
@@ -123,6 +129,7 @@ pub fn type_name<T: Cells>(path: [Int]) -> Text? {
 
 // A record may hold a list of its own type, so each record's fields are only looked at once.
 fn name_unless_opaque<T: Cells>(path: [Int], edit seen: Set<Text>) -> Text? {
+  // allow(may-not-terminate): a type only leads back to itself through a record, which is in `seen`
   match T.shape(path) {
     :cell(:int) => "Int"
     :cell(:bool) => "Bool"
@@ -331,11 +338,13 @@ fn are_in_one_part(from: [Int], to: [Int]) -> Bool {
 }
 
 fn carry_across<T: Cells>(edit value: T, from: [Int], to: [Int]) {
+  claim is_carried(old value, from, to, value)
+
   var item = Tape.new()
-  is_carried = value.splice_item(from, :take_out, edit item)
+  fits = value.splice_item(from, :take_out, edit item)
     and value.splice_item(to, :put_in, edit item)
     and item.is_empty()
-  if not is_carried {
+  if not fits {
     panic("a move's lists are checked to have one type when it's compiled")
   }
 }

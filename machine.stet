@@ -12,15 +12,17 @@ import ./frames {
 }
 import ./meaning { View, is_in_scope, value_of }
 import ./plan {
-  Action, Branch, ForEach, Overwrite, Recalled, Slot, Update, While, are_sound, is_sound,
+  Action, Branch, ForEach, Insertion, Overwrite, Recalled, Slot, Update, While, are_sound, is_sound,
 }
 import ./problems { Fault, Mismatch }
 import ./proofs/sparing {
   differs_only_at, every_spared_term_is_kept, kept_outside_the_loop, spared_inputs_are_kept,
 }
+import ./proofs/splicing { gives_keys, move_is_found_again, move_keeps_terms, splice_keeps_terms }
 import ./rewinding {
-  Context, Snapshot, before_action, before_actions, before_passes, before_range, gives_unsaved_keys,
-  has_run, have_run, keeps_terms, recalled_int, recalled_path,
+  Context, Snapshot, before_action, before_actions, before_insert, before_move, before_passes,
+  before_range, before_remove, gives_unsaved_keys, has_run, have_run, keeps_terms, recalled_int,
+  recalled_path, recalled_site,
 }
 import ./sites { Site }
 import ./tape { RanOut, Tape }
@@ -63,7 +65,7 @@ pub fn Machine.run(edit self, actions: [Action], edit state: S, edit tape: Tape)
     match action {
       :overwrite(overwrite) => @run_overwrite(overwrite, edit state, edit tape)
       :update(update) => @run_update(update, edit state)
-      :insert(slot, pieces) => @run_insert(slot, pieces, edit state, edit tape)
+      :insert(insertion) => @run_insert(insertion, edit state, edit tape)
       :remove(slot) => @run_remove(slot, edit state, edit tape)
       :move(from, to) => @run_move(from, to, edit state, edit tape)
       :branch(branch) => @run_branch(branch, edit state, edit tape)
@@ -101,15 +103,22 @@ pub fn Machine.undo(edit self, actions: [Action], edit state: S, edit tape: Tape
       identical(before_actions(actions, _left, context, Snapshot { state, tape }), some(earlier))
     }
 
+    spec later = Snapshot { state, tape }
     match action {
       :overwrite(overwrite) => @undo_overwrite(overwrite, edit state, edit tape)
       :update(update) => @undo_update(update, edit state)
-      :insert(slot, _) => @undo_insert(slot, edit state, edit tape)
+      :insert(insertion) => @undo_insert(insertion, edit state, edit tape)
       :remove(slot) => @undo_remove(slot, edit state, edit tape)
       :move(from, to) => @undo_move(from, to, edit state, edit tape)
       :branch(branch) => @undo_branch(branch, edit state, edit tape)
       :for_each(counted) => @undo_for_each(counted, edit state, edit tape)
       :repeat_while(repeated) => @undo_while(repeated, edit state, edit tape)
+    }
+
+    // Saying this once keeps the search from going through the invariant for each sort of action.
+    prove if is_sound(action, old @stack.size)
+        and before_action(action, context, later) is some(earlier) {
+      identical(Snapshot { state, tape }, earlier)
     }
   }
 }

@@ -39,7 +39,7 @@ spec fn of_action(action: Action) -> List<Mark> {
   match action {
     :overwrite(_) => [:overwrite]
     :update(_) => [:update]
-    :insert(_, _) => [:insert]
+    :insert(_) => [:insert]
     :remove(_) => [:remove]
     :move(_, _) => [:move]
     :branch(branch) =>

@@ -17,7 +17,7 @@ import ./terms { Piece, Place, Term }
 pub type Action =
   | overwrite(Overwrite)
   | update(Update)
-  | insert(Slot, List<Piece>)
+  | insert(Insertion)
   | remove(Slot)
   | move(from: Slot, to: Slot)
   | branch(Branch)
@@ -48,6 +48,8 @@ pub data Slot { list: Place, keys: List<Recalled> }
 pub fn Slot.site(self, keys: [Int]) -> Site {
   Site { list: keys.first_items(@list.path.size), position: keys.get(@list.path.size) }
 }
+
+pub data Insertion { slot: Slot, item: List<Piece> }
 
 pub data Branch { condition: Recalled, then: List<Action>, otherwise: List<Action> }
 
@@ -87,7 +89,8 @@ pub fn compile<S: Cells, E: Cells>(statement: Statement, scope: Scope<S, E>) -> 
     }
     :insert(list, position, item) => {
       place = scope.target_list(list)
-      [:insert(plan_slot(place, position, [place], scope), scope.new_item(item, place))]
+      slot = plan_slot(place, position, [place], scope)
+      [:insert(Insertion { slot, item: scope.new_item(item, place) })]
     }
     :remove(list, position) => {
       place = scope.target_list(list)
@@ -151,6 +154,13 @@ fn plan_slot<S: Cells, E: Cells>(
   writes: [Place],
   scope: Scope<S, E>,
 ) -> Slot fails Refusal {
+  claim if succeeds and are_in_scope(list.path, scope.counters.size) {
+    identical(result.list, list)
+      and result.begins_with_its_list()
+      and result.is_in_scope(scope.counters.size)
+      and every key in result.keys { key.is_saved == not all_spare(writes, key.term) }
+  }
+
   terms = if position is :the_end { list.path } else { list.path + [scope.term(position, :int)] }
   Slot { list, keys: terms.map(term => Recalled { term, is_saved: may_change(writes, term) }) }
 }
@@ -178,7 +188,7 @@ fn may_write(actions: [Action], places: [Place]) -> Bool {
   actions.any(action => match action {
     :overwrite(overwrite) => may_overlap_any(overwrite.target, places)
     :update(update) => update.targets.any(target => may_overlap_any(target, places))
-    :insert(slot, _) | :remove(slot) => may_overlap_any(slot.list, places)
+    :insert(Insertion { slot, .. }) | :remove(slot) => may_overlap_any(slot.list, places)
     :move(from, to) => may_overlap_any(from.list, places) or may_overlap_any(to.list, places)
     :branch(branch) => may_write(branch.then, places) or may_write(branch.otherwise, places)
     :for_each(counted) => may_write(counted.body, places)
@@ -193,7 +203,7 @@ pub spec fn leaves(action: Action, term: Term) -> Bool {
   match action {
     :overwrite(overwrite) => spares(overwrite.target, term)
     :update(update) => all_spare(update.targets, term)
-    :insert(slot, _) | :remove(slot) => spares(slot.list, term)
+    :insert(Insertion { slot, .. }) | :remove(slot) => spares(slot.list, term)
     :move(from, to) => spares(from.list, term) and spares(to.list, term)
     :branch(branch) => all_leave(branch.then, term) and all_leave(branch.otherwise, term)
     :for_each(counted) => all_leave(counted.body, term)
@@ -214,7 +224,7 @@ pub spec fn is_sound(action: Action, depth: Int) -> Bool {
         identical(key.term, overwrite.target.path[level]) and key.suits(action, depth)
       }
     :update(update) => update.is_safe() and update.is_in_scope(depth)
-    :insert(slot, _) | :remove(slot) => slot.suits(action, depth)
+    :insert(Insertion { slot, .. }) | :remove(slot) => slot.suits(action, depth)
     :move(from, to) => from.suits(action, depth) and to.suits(action, depth)
     :branch(branch) => branch.condition.suits(action, depth)
       and are_sound(branch.then, depth)
@@ -234,10 +244,17 @@ spec fn Recalled.suits(self, action: Action, depth: Int) -> Bool {
   is_in_scope(@term, depth) and @is_saved == not leaves(action, @term)
 }
 
-pub spec fn Slot.suits(self, action: Action, depth: Int) -> Bool {
+spec fn Slot.suits(self, action: Action, depth: Int) -> Bool {
+  @begins_with_its_list() and every key in @keys { key.suits(action, depth) }
+}
+
+pub spec fn Slot.begins_with_its_list(self) -> Bool {
   @keys.size >= @list.path.size
-    and (every level, term in @list.path { identical(@keys[level].term, term) })
-    and every key in @keys { key.suits(action, depth) }
+    and every level, term in @list.path { identical(@keys[level].term, term) }
+}
+
+pub spec fn Slot.is_in_scope(self, depth: Int) -> Bool {
+  every key in @keys { is_in_scope(key.term, depth) }
 }
 
 pub spec fn Update.is_in_scope(self, depth: Int) -> Bool {

@@ -4,8 +4,9 @@
 
 import ./cells { Cells, from_bool }
 import ./frames { state_before }
-import ./meaning { View, is_in_scope, value_of }
-import ./plan { Action, Overwrite, Recalled, all_leave, leaves }
+import ./meaning { View, are_words, is_in_scope, value_of }
+import ./plan { Action, Overwrite, Recalled, Slot, all_leave, leaves }
+import ./sites { Site }
 import ./tape { Tape }
 import ./terms { Term }
 
@@ -92,8 +93,9 @@ pub spec fn before_action<S: Cells, E: Cells>(
   match action {
     :overwrite(overwrite) => before_overwrite(overwrite, context, now)
     :update(update) => Snapshot { ..now, state: try state_before(update, context.view(now.state)) }
-    // This is described once the list steps all work.
-    :insert(_, _) | :remove(_) | :move(_, _) => none
+    :insert(insertion) => before_insert(insertion.slot, context, now)
+    :remove(slot) => before_remove(slot, context, now)
+    :move(from, to) => before_move(from, to, context, now)
     :branch(branch) => {
       (choice, tape) = try recalled_choice(branch.condition, context.view(now.state), now.tape)
       if choice {
@@ -165,12 +167,52 @@ pub spec fn before_overwrite<S: Cells, E: Cells>(
   }
 }
 
+pub spec fn before_insert<S: Cells, E: Cells>(
+  slot: Slot,
+  context: Context<E>,
+  now: Snapshot<S>,
+) -> Snapshot<S>? {
+  opaque
+
+  (site, tape) = try recalled_site(slot, context.view(now.state), now.tape)
+  (state, _) = try now.state.spliced(try site.path_in(now.state, :take_out), :take_out, Tape.new())
+  Snapshot { state, tape }
+}
+
+pub spec fn before_remove<S: Cells, E: Cells>(
+  slot: Slot,
+  context: Context<E>,
+  now: Snapshot<S>,
+) -> Snapshot<S>? {
+  opaque
+
+  (site, rest) = try recalled_site(slot, context.view(now.state), now.tape)
+  (state, tape) = try now.state.spliced(try site.path_in(now.state, :put_in), :put_in, rest)
+  Snapshot { state, tape }
+}
+
+pub spec fn before_move<S: Cells, E: Cells>(
+  from: Slot,
+  to: Slot,
+  context: Context<E>,
+  now: Snapshot<S>,
+) -> Snapshot<S>? {
+  opaque
+
+  (named, rest) = try recalled_site(to, context.view(now.state), now.tape)
+  (source, tape) = try recalled_site(from, context.view(now.state), rest)
+  taken = try (try named.after_taking(source)).path_in(now.state, :take_out)
+  (without, item) = try now.state.spliced(taken, :take_out, Tape.new())
+  (state, _) = try without.spliced(try source.path_after(taken, now.state), :put_in, item)
+  Snapshot { state, tape }
+}
+
 // How many actions there are in a tree, which is why the recursion above ends.
 spec fn weight(action: Action) -> Int {
   claim result > 0
 
   match action {
-    :overwrite(_) | :update(_) | :insert(_, _) | :remove(_) | :move(_, _) => 1
+    :overwrite(_) | :update(_) | :insert(_) | :remove(_) | :move(_, _) => 1
     :branch(branch) => 1 + weight_of_all(branch.then) + weight_of_all(branch.otherwise)
     :for_each(counted) => 1 + weight_of_all(counted.body)
     :repeat_while(repeated) => 1 + weight_of_all(repeated.body)
@@ -204,6 +246,15 @@ pub spec fn recalled_path<S: Cells, E: Cells>(
   (path, rest) = try recalled_path(keys, count - 1, view, tape)
   (key, left) = try recalled_int(keys[count - 1], view, rest)
   (path + [key], left)
+}
+
+pub spec fn recalled_site<S: Cells, E: Cells>(
+  slot: Slot,
+  view: View<S, E>,
+  tape: Tape,
+) -> (Site, Tape)? {
+  (keys, rest) = try recalled_path(slot.keys, slot.keys.size, view, tape)
+  if are_words(keys) { (slot.site(keys), rest) } else { none }
 }
 
 pub spec fn recalled_int<S: Cells, E: Cells>(

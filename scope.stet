@@ -86,9 +86,13 @@ fn Scope.pieces(self, node: Node, path: [Int]) -> List<Piece> fails Refusal {
 
       var pieces = List<Piece>()
       for position, name in names {
-        [(_, value)] = fields.filter(field => field.0 == name)
-          else fail wrong_type(node, "a record that gives `{name}` exactly once")
-        pieces += @pieces(value, path + [position])
+        if fields.count(field => field.0 == name) != 1 {
+          fail wrong_type(node, "a record that gives `{name}` exactly once")
+        }
+
+        for (given, value) in fields {
+          if given == name { pieces += @pieces(value, path + [position]) }
+        }
       }
 
       pieces

@@ -1,6 +1,7 @@
 // What taking an item out of a list and putting one in do to the whole state, for claims.
 
 import ./cells { Cells }
+import ./packing { max_list_size }
 import ./tape { Tape }
 
 // Whether `rest` is `whole` without the item at a path, and `above` is `below` with that item on
@@ -14,13 +15,12 @@ pub inline spec fn is_split<T: Cells>(
 ) -> Bool {
   identical(whole.spliced(path, :take_out, below), some((rest, above)))
     and identical(rest.spliced(path, :put_in, above), some((whole, below)))
-    and keeps_the_others(whole, path, rest)
 }
 
 // Whether the item's list is one shorter, and has its other items in order. Every other cell and
 // size is the same.
 pub spec fn keeps_the_others<T: Cells>(whole: T, path: [Int], rest: T) -> Bool {
-  if path.is_empty() { return false }
+  if path.is_empty() or any key in path { key >= max_list_size } { return false }
   list = path[..path.size - 1]
   whole.word_at(list) is some(size) and rest.word_at(list) == size - 1 and every other: List<Int> {
     other == list or rest.word_at(other) == whole.word_at(shifted_up(other, path))

@@ -8,7 +8,7 @@ import ../plan { Action, Update, all_leave }
 import ../rewinding { Context, keeps_term, keeps_terms }
 import ../terms { Place, Term }
 
-// Whether the state differs from the view's only at cells that the places name in that view.
+// Whether the state differs from the view's only at or inside what the places name in that view.
 pub spec fn differs_only_at<S: Cells, E: Cells>(
   places: [Place],
   view: View<S, E>,
@@ -16,8 +16,12 @@ pub spec fn differs_only_at<S: Cells, E: Cells>(
 ) -> Bool {
   every path: List<Int> {
     state.word_at(path) == view.state.word_at(path)
-      or any place in places { values_of(place.path, view) == path }
+      or any place in places { covers(place, view, path) }
   }
+}
+
+inline spec fn covers<S: Cells, E: Cells>(place: Place, view: View<S, E>, path: [Int]) -> Bool {
+  values_of(place.path, view) is some(written) and written.is_prefix_of(path)
 }
 
 pub proof fn spared_term_is_kept<S: Cells, E: Cells>(
@@ -40,7 +44,7 @@ pub proof fn spared_term_is_kept<S: Cells, E: Cells>(
 
       prove values_of(place.path, after) == values_of(place.path, view)
       if place.root == :state and values_of(place.path, view) is some(path) {
-        prove every written in writes { values_of(written.path, view) != path } by {
+        prove every written in writes { not covers(written, view, path) } by {
           apart_places_differ(written, place, view)
         }
       }
@@ -141,13 +145,13 @@ pub proof fn apart_targets_are_separate<S: Cells, E: Cells>(update: Update, view
   }
 }
 
-// Places that are called apart are never the same cell at one moment.
+// If places are called apart, then at any one moment the second is neither the first nor inside it.
 pub proof fn apart_places_differ<S: Cells, E: Cells>(a: Place, b: Place, view: View<S, E>) {
   require are_apart(a, b)
 
-  claim values_of(a.path, view) is none or values_of(a.path, view) != values_of(b.path, view)
+  claim if values_of(b.path, view) is some(path) { not covers(a, view, path) }
 
-  if a.path.size == b.path.size {
+  if a.path.size <= b.path.size {
     prove every level in 0..a.path.size {
       if are_distinct(a.path[level], b.path[level]) and value_of(a.path[level], view) is some(key) {
         value_of(b.path[level], view) != key

@@ -6,7 +6,9 @@ import reversible { Procedure, Tape, constant, event, insert, move, record, remo
 const job_count = 1_000_000
 const time_limit = 10s
 
-data Job { id: Int, is_urgent: Bool, route: List<Int> } where id >= 0
+// It has no `where`, since the package's claims are proved for a script's types too (README.md).
+data Job { id: Int, is_urgent: Bool, route: List<Int> }
+
 data Shop { waiting: List<Job> = [], done: List<Job> = [] }
 data Arrival { id: Int, route: List<Int> = [6, 0, 7] }
 
