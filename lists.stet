@@ -12,6 +12,9 @@ fn Machine.run_insert(edit self, insertion: Insertion, edit state: S, edit tape:
   claim if fails { identical(Snapshot { state, tape }, entry) }
   claim if is_planned and succeeds { has_run(action, context, entry, Snapshot { state, tape }) }
 
+  // The item isn't saved.
+  claim tape.size_in_bits() <= (old tape).size_in_bits() + most_bits_for(insertion.slot.keys)
+
   slot = insertion.slot
   keys = @evaluate_keys(slot.keys, state)
   var item = @pack_pieces(insertion.item, state)
@@ -94,6 +97,10 @@ fn Machine.run_move(edit self, from: Slot, to: Slot, edit state: S, edit tape: T
   claim if succeeds { @stack == old @stack } else { (old @stack).is_prefix_of(@stack) }
   claim if fails { identical(Snapshot { state, tape }, entry) }
   claim if is_planned and succeeds { has_run(action, context, entry, Snapshot { state, tape }) }
+
+  // The item isn't saved.
+  claim tape.size_in_bits()
+    <= (old tape).size_in_bits() + most_bits_for(from.keys) + most_bits_for(to.keys)
 
   from_keys = @evaluate_keys(from.keys, state)
   to_keys = @evaluate_keys(to.keys, state)

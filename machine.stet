@@ -412,6 +412,7 @@ fn Machine.undo_overwrite(edit self, overwrite: Overwrite, edit state: S, edit t
 
 // Saves those words of a path that can't be worked out again.
 inline fn save_keys<S: Cells, E: Cells>(keys: [Recalled], path: [Int], edit tape: Tape) {
+  claim tape.size_in_bits() <= (old tape).size_in_bits() + most_bits_for(keys)
   claim every view: View<S, E> {
     if gives_unsaved_keys(view, keys, path) {
       recalled_path(keys, keys.size, view, tape) == (path, old tape)
@@ -419,6 +420,7 @@ inline fn save_keys<S: Cells, E: Cells>(keys: [Recalled], path: [Int], edit tape
   }
 
   for level, key in reverse keys {
+    invariant tape.size_in_bits() <= (old tape).size_in_bits() + most_bits_for(keys[level..])
     invariant every view: View<S, E> {
       every full: Tape {
         if gives_unsaved_keys(view, keys, path)
@@ -432,7 +434,9 @@ inline fn save_keys<S: Cells, E: Cells>(keys: [Recalled], path: [Int], edit tape
   }
 }
 
-// Pushes that path onto the stack.
+inline spec fn most_bits_for(keys: [Recalled]) -> Int { 70 * keys.count(key => key.is_saved) }
+
+// Pushes the path that `save_keys` was given onto the stack.
 inline fn Machine.recall_keys(edit self, keys: [Recalled], state: S, edit tape: Tape) {
   spec start = old @stack.size
   spec view = (old self).context().view(state)

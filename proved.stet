@@ -31,6 +31,28 @@ pub fn plant_run_is_undone(steps: [Step], edit plant: Plant, event: Tank, edit t
   procedure.backward(edit plant, event, edit tape)
 }
 
+// The item that's moved arrives the same, and all the others are as they were, in order. The two
+// lists may be one.
+pub fn move_loses_nothing<T: Cells + Owned>(
+  edit lists: List<List<T>>,
+  from: Int,
+  from_position: Int,
+  to: Int,
+  to_position: Int,
+) {
+  claim 0 <= from < old lists.size
+    and 0 <= from_position < (old lists)[from].size
+    and 0 <= to < lists.size
+    and 0 <= to_position < lists[to].size
+    and identical(lists[to][to_position], (old lists)[from][from_position])
+    and identical(
+      lists.with_item_at(to, lists[to].without(to_position)),
+      (old lists).with_item_at(from, (old lists)[from].without(from_position)),
+    )
+
+  Cells.carry_item(edit lists, [from, from_position], [to, to_position])
+}
+
 // Each law leaves the tape exactly as it was, so they hold for any number of nested entries.
 
 pub fn bool_comes_back(edit tape: Tape, value: Bool) -> Bool {
