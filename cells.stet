@@ -4,7 +4,7 @@
 import type_parts { Array }
 import ./batches { Batch, with_each }
 import ./packing { ListItem, max_list_size }
-import ./splices { is_carried, is_split, keeps_the_others }
+import ./splices { carried_across, have_the_same_others, is_carried, is_split }
 import ./tape { Tape }
 
 // Whatever its kind, a cell's value is handled as a word, which is an Int that holds all of it.
@@ -73,8 +73,8 @@ pub trait Cells: ListItem edits {
     off_the_shape()
   }
 
-  // What `load`, `store`, a backward `store_all` and `splice_item` do, for claims. These have an
-  // answer for any path.
+  // What `load`, `store`, a backward `store_all`, `splice_item` and `carry_item` do, for claims.
+  // These have an answer for any path.
   internal spec word_at(self, path: [Int]) -> Int?
   internal spec with_word(self, path: [Int], word: Int) -> Self
 
@@ -90,13 +90,8 @@ pub trait Cells: ListItem edits {
     with_each(tails, words, count, self)
   }
 
-  internal spec spliced(self, _path: [Int], _splice: Splice, _tape: Tape) -> (Self, Tape)? {
-    claim if _splice == :take_out and result is some((rest, _)) {
-      keeps_the_others(self, _path, rest)
-    }
-
-    none
-  }
+  internal spec spliced(self, _path: [Int], _splice: Splice, _tape: Tape) -> (Self, Tape)? { none }
+  internal spec carried(self, _from: [Int], _to: [Int]) -> Self? { none }
 }
 
 pub fn from_bool(value: Bool) -> Int {
@@ -253,6 +248,12 @@ List<T: Cells> is Cells {
       else => none
     }
   }
+
+  spec fn carried(self, from: [Int], to: [Int]) -> List<T>? {
+    if not share_a_part(from, to) { return carried_across(self, from, to) }
+    item = try (try @get(from[0])).carried(from[1..], to[1..])
+    @with_item_at(from[0], item)
+  }
 }
 
 Array<T: Cells, n> is Cells {
@@ -312,6 +313,14 @@ Array<T: Cells, n> is Cells {
     items[path[0]] = item
     (items, left)
   }
+
+  spec fn carried(self, from: [Int], to: [Int]) -> Array<T, n>? {
+    if not share_a_part(from, to) { return carried_across(self, from, to) }
+    item = try (try @get(from[0])).carried(from[1..], to[1..])
+    var items = self
+    items[from[0]] = item
+    items
+  }
 }
 
 fn shape_of_items<T: Cells>(path: [Int], take whole: Shape) -> Shape {
@@ -337,8 +346,14 @@ fn are_in_one_part(from: [Int], to: [Int]) -> Bool {
   from.size > 1 and to.size > 1 and from[0] == to[0]
 }
 
+spec fn share_a_part(from: [Int], to: [Int]) -> Bool {
+  min(from.size, to.size) > 1 and from[0] == to[0]
+}
+
 fn carry_across<T: Cells>(edit value: T, from: [Int], to: [Int]) {
-  claim is_carried(old value, from, to, value)
+  claim identical(carried_across(old value, from, to), some(value))
+  claim identical(carried_across(value, to, from), some(old value))
+  claim have_the_same_others(old value, from, value, to)
 
   var item = Tape.new()
   fits = value.splice_item(from, :take_out, edit item)
@@ -452,6 +467,19 @@ every record of Cells is Cells {
         var changed = self
         changed[part] = field
         return (changed, left)
+      }
+    }
+
+    none
+  }
+
+  spec fn carried(self, from: [Int], to: [Int]) -> Self? {
+    if not share_a_part(from, to) { return carried_across(self, from, to) }
+    for part in Self {
+      if part.index == from[0] {
+        var changed = self
+        changed[part] = try self[part].carried(from[1..], to[1..])
+        return changed
       }
     }
 

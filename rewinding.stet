@@ -202,8 +202,7 @@ pub spec fn before_move<S: Cells, E: Cells>(
   (named, rest) = try recalled_site(to, context.view(now.state), now.tape)
   (source, tape) = try recalled_site(from, context.view(now.state), rest)
   taken = try (try named.after_taking(source)).path_in(now.state, :take_out)
-  (without, item) = try now.state.spliced(taken, :take_out, Tape.new())
-  (state, _) = try without.spliced(try source.path_after(taken, now.state), :put_in, item)
+  state = try now.state.carried(taken, try source.path_after(taken, now.state))
   Snapshot { state, tape }
 }
 

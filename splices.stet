@@ -15,20 +15,34 @@ pub inline spec fn is_split<T: Cells>(
 ) -> Bool {
   identical(whole.spliced(path, :take_out, below), some((rest, above)))
     and identical(rest.spliced(path, :put_in, above), some((whole, below)))
+    and keeps_the_others(whole, path, rest)
 }
 
 // Whether the item's list is one shorter, and has its other items in order. Every other cell and
 // size is the same.
 pub spec fn keeps_the_others<T: Cells>(whole: T, path: [Int], rest: T) -> Bool {
-  if path.is_empty() or any key in path { key >= max_list_size } { return false }
-  list = path[..path.size - 1]
-  whole.word_at(list) is some(size) and rest.word_at(list) == size - 1 and every other: List<Int> {
-    other == list or rest.word_at(other) == whole.word_at(shifted_up(other, path))
-  }
+  is_in_a_list(whole, path)
+    and every other: List<Int> { rest.word_at(other) == word_without(whole, path, other) }
+}
+
+inline spec fn is_in_a_list<T: Cells>(whole: T, item: [Int]) -> Bool {
+  not item.is_empty()
+    and whole.word_at(item[..item.size - 1]) is not none
+    and every key in item { key < max_list_size }
+}
+
+// The word that a path would lead to if an item weren't there.
+inline spec fn word_without<T: Cells>(whole: T, item: [Int], path: [Int]) -> Int? {
+  require not item.is_empty()
+
+  word = try whole.word_at(shifted_up(path, item))
+  if path == item[..item.size - 1] { word - 1 } else { word }
 }
 
 // Where a path leads once an item has been put in. It shifts if it goes through a later item.
 pub spec fn shifted_up(path: [Int], item: [Int]) -> List<Int> {
+  opaque
+
   depth = item.size - 1
   if 0 <= depth < path.size and path[..depth] == item[..depth] and path[depth] >= item[depth] {
     path.with_item_at(depth, path[depth] + 1)
@@ -37,9 +51,39 @@ pub spec fn shifted_up(path: [Int], item: [Int]) -> List<Int> {
   }
 }
 
-// Whether the item that was at one path is now at the other, and all that's left is the same.
+// This takes what's known of a field or an item up to the value around it.
+proof fn only_the_tail_shifts(path: [Int], item: [Int]) {
+  about shifted_up(path, item)
+
+  claim if item.size > 1 {
+    shifted = shifted_up(path, item)
+    if not path.is_empty() and path[0] == item[0] {
+      shifted.size == path.size
+        and shifted[0] == path[0]
+        and shifted[1..] == shifted_up(path[1..], item[1..])
+        and (path == item[..item.size - 1]) == (path[1..] == item[1..][..item.size - 2])
+    } else {
+      shifted == path and path != item[..item.size - 1]
+    }
+  }
+}
+
+// Whether carrying an item leads from one value to the other and back, and all else is the same.
+// This mustn't name the value with the item missing, which may break a `where`: a user's program
+// has to prove the claims of `Cells` for its own records.
 pub inline spec fn is_carried<T: Cells>(before: T, from: [Int], to: [Int], after: T) -> Bool {
-  before.spliced(from, :take_out, Tape.new()) is some((rest, item))
-    and is_split(before, from, rest, Tape.new(), item)
-    and is_split(after, to, rest, Tape.new(), item)
+  identical(before.carried(from, to), some(after))
+    and identical(after.carried(to, from), some(before))
+    and have_the_same_others(before, from, after, to)
+}
+
+pub spec fn have_the_same_others<T: Cells>(before: T, from: [Int], after: T, to: [Int]) -> Bool {
+  is_in_a_list(before, from) and is_in_a_list(after, to) and every other: List<Int> {
+    word_without(after, to, other) == word_without(before, from, other)
+  }
+}
+
+pub inline spec fn carried_across<T: Cells>(value: T, from: [Int], to: [Int]) -> T? {
+  (rest, item) = try value.spliced(from, :take_out, Tape.new())
+  (try rest.spliced(to, :put_in, item)).0
 }
