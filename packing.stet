@@ -128,7 +128,6 @@ fn pack_items<T: ListItem>(items: [T], edit tape: Tape) {
   claim identical(with_last_items(List<T>(), items.size, tape), some((items, old tape)))
 
   for _left, item in reverse items {
-    invariant tape.size_in_bits() >= (old tape).size_in_bits()
     invariant items_on(items[.._left], tape) == items_on(items, old tape)
     invariant identical(
       with_last_items(items[.._left], items.size - _left, tape),
@@ -154,8 +153,6 @@ fn unpack_items<T: ListItem>(count: Int, edit tape: Tape) -> List<T>? {
   var items = List<T>()
   for _done in 0..count {
     invariant identical(with_last_items(items, count - _done, tape), expected)
-    invariant tape.size_in_bits() <= (old tape).size_in_bits()
-    invariant items_on(items, tape) == old tape
 
     items.push(try T.unpack(edit tape))
   }

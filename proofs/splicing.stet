@@ -35,6 +35,8 @@ pub proof fn splice_keeps_terms<S: Cells, E: Cells>(
   claim gives_unsaved_keys(View { ..view, state }, slot.keys, keys)
 
   keys_begin_with_the_list(slot, keys, view)
+
+  // Nothing outside the list has changed.
   prove differs_only_at([slot.list], view, state)
   every_spared_term_is_kept([slot.list], view, state)
 }
@@ -63,7 +65,9 @@ pub proof fn move_keeps_terms<S: Cells, E: Cells>(
   claim gives_unsaved_keys(View { ..view, state }, to.keys, to_keys)
 
   keys_begin_with_the_list(from, from_keys, view)
-  keys_begin_with_the_list(to, to_keys, view)
+  keys_begin_with_the_list(to, to_keys, view)  // This is its path from before the move.
+
+  // Nothing outside the two lists has changed.
   prove differs_only_at([from.list, to.list], view, state)
   every_spared_term_is_kept([from.list, to.list], view, state)
 }
