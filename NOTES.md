@@ -29,8 +29,8 @@
 - A move whose lists aren't both within one field of a record is like that swap. The record's `where` is tested once the item is out, and again once it's in.
 - Two types of item are the same only if they're one type in Stet. Records that only have the same fields differ, and so do a list and an array.
 - A list can't be changed if its items hold a tuple, a field that's skipped, or anything else that steps can't name, at any depth. A list inside one of those items still can.
-- The fields of a new record are worked out in the order that its type declares them, after the position.
-- Inserting, removing or moving an item goes through every value in it, so it takes time in proportion to the item's own size. An item that's nested tens of thousands deep can run out of stack, which is a panic.
+- The expressions of a new record are worked out in the order that its type declares its fields, after the position. A copy whose index is out of range is only noticed after all of them.
+- Inserting, removing or moving an item goes through every value in it, so it takes time in proportion to the item's own size. That's done by recursion, so an item that's nested deeply enough runs out of stack and panics. 100,000 levels fit.
 - A step whose finished result breaks a record's `where` panics. So does a panic in the user's own function. Neither is rolled back.
 - A while loop has no limit on its passes. Going backward, a negative count of passes is a Mismatch, and that entry stays on the tape.
 - The tape has no check word, so other mistakes may go unnoticed. If runs are undone in the wrong order, a loop can take another step's entry for its count or its bound, and then undo too little, or go on for years.
