@@ -3,6 +3,7 @@
 ## Open questions about the spec
 - A move's second list may lie inside an item of its first, as in a tree. Which item does its index name? I took it to be the one that had that index before the step, so moving `nodes[0]` into `nodes[1].children` puts it in what was the second node. Moving an item into itself would lose it, so that's an `out_of_range` Fault.
 - A new record that breaks its own rule needs a Fault, and none of the old ones fits, so I added `breaks_rule`. A program that matches on every case of `Fault` with no `else` needs one more arm. Is that an acceptable exception to "today's programs work unchanged"?
+- Building an array inside an item uses std's `arrays.from_list`. That compiles and is proved, but `grade notes` says that the module isn't part of this kit. I kept it, since the only other way that I found, `[item; n]`, stops any program from compiling whose state has an array of values that can't be copied, and can't make an empty array. May it stay?
 
 ## Rules that must always hold
 1. Running forward and then backward restores my state exactly, and leaves the tape as it was, so a tape that began empty ends empty.

@@ -109,6 +109,8 @@ List<T: ListItem> is ListItem {
 
 Array<T: ListItem, n> is ListItem {
   fn pack(self, edit tape: Tape) { pack_items(self, edit tape) }
+
+  // `[item; n]` would need T to be Copy, and so reject any state with an array of unique values.
   fn unpack(edit tape: Tape) -> Array<T, n>? { arrays.from_list(try unpack_items<T>(n, edit tape)) }
 
   spec fn packed_on(self, tape: Tape) -> Tape { items_on(self, tape) }
