@@ -62,12 +62,14 @@ drain = repeat_while(waiting.size().is_above(0), [remove(waiting, the_end)])
 ```
 A position is an Int or `the_end`, which is the last item when taking and after the last when putting, and is never saved. A move's second position is where the item ends up. Every position, index and value is worked out before the step changes anything. A step counts as changing its lists' sizes and everything inside their items.
 
-Items can be Ints, Bools, F64s, and nested records, lists and arrays of those. A new one is an expression's value, a copy of a record, list or array such as `event("job")`, or a `record` with one of those for each field. A record with private fields that's part of an item needs `pub Job is ListItem { may read, build }` as well as its line for `Cells`.
+Items can be Ints, Bools, F64s, arrays of those, and nested records and lists of all of them. A new one is an expression's value, a copy of a record, list or array such as `event("job")`, or a `record` with one of those for each field. A record with private fields that's part of an item needs `pub Job is ListItem { may read, build }` as well as its line for `Cells`.
+
+**An item can't be or hold an array of records, lists or arrays,** such as `[Point; 2]` or `[[Int; 3]; 3]`, since this package can't build one. Those steps are refused, so use a List there. The rest of the state can have any array, and steps can work inside it.
 
 No step copies the list that it changes. It takes time for each value in the item, and for shifting the later items.
 
 ## Failures
-- `Procedure.new` fails with a `Refusal` for a wrong name or type, a write to the event, a while loop that can't end, or an invertible step that names its target as an operand, as `add(x, x)` does. It also refuses to change an array's size, or a list whose items hold anything that steps can't name, such as text, and a `record` with a field that's missing, unknown or given twice.
+- `Procedure.new` fails with a `Refusal` for a wrong name or type, a write to the event, a while loop that can't end, or an invertible step that names its target as an operand, as `add(x, x)` does. It also refuses to change an array's size, or a list whose items hold anything that steps can't name or build, such as text, and a `record` with a field that's missing, unknown or given twice.
 - `forward` fails with a `Fault`, and changes nothing, for an index or a position that's out of range, an overflow or a division by zero, taking from an empty list, moving an item into itself, or a new record that breaks its own `where`. So it does if an invertible step turns out to change its own operand, as `add(items.at(i), items.at(j))` can when `i` is `j`, if two targets of a custom step turn out to be one cell, or if your backward function doesn't undo your forward one.
 - `backward` fails with a `Mismatch` if it notices that the state, the event or the tape isn't what `forward` left, as when a while loop finds a negative count of passes, or a list step an impossible position, size or item. It can't always notice, and may have undone part of the run. After such a mistake it may also loop for a very long time, or panic in your own function or `where`.
 - A panic in your own function, or from your record's `where`, isn't rolled back.

@@ -130,14 +130,15 @@ fn name_unless_opaque<T: Cells>(path: [Int], edit seen: Set<Text>) -> Text? {
     :cell(:bool) => "Bool"
     :cell(:float) => "F64"
     :list => "List<{try name_unless_opaque<T>(path + [0], edit seen)}>"
-    :array(size) => "[{try name_unless_opaque<T>(path + [0], edit seen)}; {size}]"
+    :array(size) if T.shape(path + [0]) is :cell(_) =>
+      "[{try name_unless_opaque<T>(path + [0], edit seen)}; {size}]"
     :record(fields, some(name)) => {
       if seen.has(name) { return name }
       seen.add(name)
       for position in 0..fields.size { _ = try name_unless_opaque<T>(path + [position], edit seen) }
       name
     }
-    :record(_, none) | :other => none
+    :array(_) | :record(_, none) | :other => none
   }
 }
 

@@ -2,7 +2,6 @@
 // Generic code can't tell that two lists have one type of item, so it's also how an item gets from
 // one place to another, on a spare tape.
 
-import arrays
 import type_parts { Array }
 import ./cells { Kind, from_float, to_float }
 import ./tape { Tape }
@@ -28,7 +27,15 @@ pub trait ListItem reads, builds {
       Self.last_on(old tape) is none
     }
 
-  // What those two do, for claims.
+  // Only Ints, Bools and F64s have this. An array has to begin as `[item; n]`, which needs Copy,
+  // and asking that of every array's items would reject any state with an array of unique values.
+  internal array_of<n>(take _items: List<Self>) -> [Self; n] uses nothing {
+    claim identical(result, _items)
+
+    of_a_refused_type()
+  }
+
+  // What `pack` and `unpack` do, for claims.
   internal spec packed_on(self, tape: Tape) -> Tape
   internal spec last_on(tape: Tape) -> (Self, Tape)?
 
@@ -55,6 +62,8 @@ Int is ListItem {
     tape.pop_int() catch _ { return none }
   }
 
+  fn array_of<n>(take items: List<Int>) -> [Int; n] { filled_from([0; n], items) }
+
   spec fn packed_on(self, tape: Tape) -> Tape { tape.with_int(self) }
   spec fn last_on(tape: Tape) -> (Int, Tape)? { tape.last_int() }
 }
@@ -65,6 +74,8 @@ Bool is ListItem {
   fn unpack(edit tape: Tape) -> Bool? {
     tape.pop_bool() catch _ { return none }
   }
+
+  fn array_of<n>(take items: List<Bool>) -> [Bool; n] { filled_from([false; n], items) }
 
   spec fn packed_on(self, tape: Tape) -> Tape { tape.with_bool(self) }
   spec fn last_on(tape: Tape) -> (Bool, Tape)? { tape.last_bool() }
@@ -77,6 +88,8 @@ F64 is ListItem {
     word = tape.pop_int() catch _ { return none }
     if Kind.float.holds(word) { to_float(word) } else { none }
   }
+
+  fn array_of<n>(take items: List<F64>) -> [F64; n] { filled_from([0.0; n], items) }
 
   spec fn packed_on(self, tape: Tape) -> Tape { tape.with_int(from_float(self)) }
 
@@ -109,9 +122,7 @@ List<T: ListItem> is ListItem {
 
 Array<T: ListItem, n> is ListItem {
   fn pack(self, edit tape: Tape) { pack_items(self, edit tape) }
-
-  // `[item; n]` would need T to be Copy, and so reject any state with an array of unique values.
-  fn unpack(edit tape: Tape) -> Array<T, n>? { arrays.from_list(try unpack_items<T>(n, edit tape)) }
+  fn unpack(edit tape: Tape) -> Array<T, n>? { T.array_of<n>(try unpack_items<T>(n, edit tape)) }
 
   spec fn packed_on(self, tape: Tape) -> Tape { items_on(self, tape) }
 
@@ -123,6 +134,11 @@ Array<T: ListItem, n> is ListItem {
   }
 
   spec fn rank() -> Int { T.rank() + 2 }
+}
+
+fn filled_from<T: Plain, n>(take array: [T; n], items: [T]) -> [T; n] {
+  array.copy_from(items)
+  array
 }
 
 fn pack_items<T: ListItem>(items: [T], edit tape: Tape) {
@@ -245,9 +261,11 @@ every record of ListItem is ListItem {
 }
 
 every other type is ListItem {
-  fn pack(self, edit _tape: Tape) { panic("an item's type is checked when it's compiled") }
+  fn pack(self, edit _tape: Tape) { of_a_refused_type() }
   fn unpack(edit _tape: Tape) -> Self? { none }
 
   spec fn packed_on(self, tape: Tape) -> Tape { tape }
   spec fn last_on(_tape: Tape) -> (Self, Tape)? { none }
 }
+
+fn of_a_refused_type() -> never { panic("an item's type is checked when it's compiled") }

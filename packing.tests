@@ -1,5 +1,5 @@
 data Leg { is_paid: Bool, miles: F64 }
-data Trip { id: Int, legs: List<Leg>, seats: [List<Int>; 2] } where id >= 0
+data Trip { id: Int, legs: List<Leg>, seats: [Int; 2] } where id >= 0
 
 fn unpack<T: ListItem>(edit tape: Tape) -> T? { T.unpack(edit tape) }
 
@@ -23,8 +23,8 @@ test "an item comes back the same, and leaves the tape as it was" (trip: Trip, b
 
 test "a list's size takes room, but an array's doesn't, and nor does a record" {
   var tape = Tape.new()
-  ListItem.pack(Trip { id: 0, legs: [], seats: [[], [0]] }, edit tape)
-  expect tape.size_in_bits() == 1 + 1 + 1 + (8 + 1)
+  ListItem.pack(Trip { id: 0, legs: [Leg { is_paid: true, miles: 0.0 }], seats: [0, 0] }, edit tape)
+  expect tape.size_in_bits() == 1 + (8 + 1 + 1) + (1 + 1)
 }
 
 test "nothing is built from what no item could have left" {

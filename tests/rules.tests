@@ -139,7 +139,7 @@ test "no record sees a move half done, if one of its fields holds both lists" {
   procedure.backward(edit harbor, Pick {}, edit tape)
   expect harbor == start
 
-  failing = Procedure<Harbor, Pick>.new([step, remove(state("yards"), 1)])
+  failing = Procedure<Harbor, Pick>.new([step, remove(lane(event("i").plus(1), from), 0)])
   expect failing.forward(edit harbor, Pick {}, edit tape) fails Fault.out_of_range(_)
   expect harbor == start and tape.is_empty()
 }
