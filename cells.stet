@@ -10,7 +10,7 @@ import ./tape { Tape }
 // Whatever its kind, a cell's value is handled as a word, which is an Int that holds all of it.
 pub type Kind = int | bool | float
 
-// A record only has a name here if it can be part of an item that's inserted, removed or moved.
+// A record only has a name here if it can be built again, as it is by a swap or a step on a list.
 pub type Shape = cell(Kind) | record(fields: List<Text>, name: Text?) | list | array(Int) | other
 
 // Which way an item goes between a list and a tape.
@@ -70,6 +70,17 @@ pub trait Cells: ListItem edits {
   internal carry_item(edit self, _from: [Int], _to: [Int]) uses nothing {
     claim is_carried(old self, _from, _to, self)
 
+    off_the_shape()
+  }
+
+  // Replaces the record at a path, which has to be in range, with the one that's packed on a tape.
+  internal store_record(edit self, _path: [Int], take _packed: Tape) uses nothing {
+    off_the_shape()
+  }
+
+  // Exchanges two records, given their packed copies. Their paths have to part somewhere. Like
+  // `store_all`, it goes just once down the way that they share.
+  internal swap_records(edit self, _a: [Int], _b: [Int], take _copies: (Tape, Tape)) uses nothing {
     off_the_shape()
   }
 
@@ -220,6 +231,15 @@ List<T: Cells> is Cells {
     self[from[0]].carry_item(from[1..], to[1..])
   }
 
+  fn store_record(edit self, path: [Int], take packed: Tape) {
+    self[path[0]].store_record(path[1..], packed)
+  }
+
+  fn swap_records(edit self, a: [Int], b: [Int], take copies: (Tape, Tape)) {
+    if a[0] != b[0] { return swap_across(edit self, a, b, copies) }
+    self[a[0]].swap_records(a[1..], b[1..], copies)
+  }
+
   spec fn word_at(self, path: [Int]) -> Int? { word_in_items(self, path) }
 
   spec fn with_word(self, path: [Int], word: Int) -> List<T> {
@@ -282,6 +302,15 @@ Array<T: Cells, n> is Cells {
   fn carry_item(edit self, from: [Int], to: [Int]) {
     if not are_in_one_part(from, to) { return carry_across(edit self, from, to) }
     self[..][from[0]].carry_item(from[1..], to[1..])
+  }
+
+  fn store_record(edit self, path: [Int], take packed: Tape) {
+    self[..][path[0]].store_record(path[1..], packed)
+  }
+
+  fn swap_records(edit self, a: [Int], b: [Int], take copies: (Tape, Tape)) {
+    if a[0] != b[0] { return swap_across(edit self, a, b, copies) }
+    self[..][a[0]].swap_records(a[1..], b[1..], copies)
   }
 
   spec fn word_at(self, path: [Int]) -> Int? { word_in_items(self, path) }
@@ -365,6 +394,16 @@ fn carry_across<T: Cells>(edit value: T, from: [Int], to: [Int]) {
   }
 }
 
+fn store_whole<T: Cells>(edit value: T, take packed: Tape) {
+  value = T.unpack(edit packed) else of_another_type()
+  if not packed.is_empty() { of_another_type() }
+}
+
+fn swap_across<T: Cells>(edit value: T, a: [Int], b: [Int], take copies: (Tape, Tape)) {
+  value.store_record(a, take copies.1)
+  value.store_record(b, take copies.0)
+}
+
 spec fn word_in_items<T: Cells>(items: [T], path: [Int]) -> Int? {
   if path.is_empty() { return items.size }
   (try items.get(path[0])).word_at(path[1..])
@@ -425,6 +464,22 @@ every record of Cells is Cells {
     if not are_in_one_part(from, to) { return carry_across(edit self, from, to) }
     match from[0] {
       for part in Self => self[part].carry_item(from[1..], to[1..])
+      else => off_the_shape()
+    }
+  }
+
+  fn store_record(edit self, path: [Int], take packed: Tape) {
+    if path.is_empty() { return store_whole(edit self, packed) }
+    match path[0] {
+      for part in Self => self[part].store_record(path[1..], packed)
+      else => off_the_shape()
+    }
+  }
+
+  fn swap_records(edit self, a: [Int], b: [Int], take copies: (Tape, Tape)) {
+    if a[0] != b[0] { return swap_across(edit self, a, b, copies) }
+    match a[0] {
+      for part in Self => self[part].swap_records(a[1..], b[1..], copies)
       else => off_the_shape()
     }
   }
@@ -509,4 +564,8 @@ fn off_the_shape() -> never {
 
 fn of_another_kind() -> never {
   panic("a value is checked against its target's kind when it's compiled")
+}
+
+fn of_another_type() -> never {
+  panic("a swap's records are checked to have one type when it's compiled")
 }

@@ -60,3 +60,16 @@ test "a store changes just its own cell" {
 test "a float's word keeps all of it" (value: F64) {
   expect to_float(from_float(value)).bits() == value.bits()
 }
+
+fn packed(path: [Int]) -> Tape {
+  var tape = Tape.new()
+  expect Cells.pack_part(house(), path, edit tape)
+  tape
+}
+
+test "a swap changes just its two records" {
+  var changed = house(), expected = house()
+  Cells.swap_records(edit changed, [2, 0], [2, 1], (packed([2, 0]), packed([2, 1])))
+  expected.rooms.swap(0, 1)
+  expect changed == expected
+}
