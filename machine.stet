@@ -1,6 +1,6 @@
 // Runs actions forward and backward. An action that fails on its way forward has changed nothing.
 
-part lists, updates
+part exchanges, lists, updates
 
 import ./batches { is_stored, stored_back }
 import ./cells { Cells, Kind, from_bool, to_bool }
@@ -65,6 +65,7 @@ pub fn Machine.run(edit self, actions: [Action], edit state: S, edit tape: Tape)
     match action {
       :overwrite(overwrite) => @run_overwrite(overwrite, edit state, edit tape)
       :update(update) => @run_update(update, edit state)
+      :exchange(update) => @run_exchange(update, edit state)
       :insert(insertion) => @run_insert(insertion, edit state, edit tape)
       :remove(slot) => @run_remove(slot, edit state, edit tape)
       :move(from, to) => @run_move(from, to, edit state, edit tape)
@@ -107,6 +108,7 @@ pub fn Machine.undo(edit self, actions: [Action], edit state: S, edit tape: Tape
     match action {
       :overwrite(overwrite) => @undo_overwrite(overwrite, edit state, edit tape)
       :update(update) => @undo_update(update, edit state)
+      :exchange(update) => @undo_exchange(update, edit state)
       :insert(insertion) => @undo_insert(insertion, edit state, edit tape)
       :remove(slot) => @undo_remove(slot, edit state, edit tape)
       :move(from, to) => @undo_move(from, to, edit state, edit tape)

@@ -1,6 +1,6 @@
 // Takes an item of a list apart onto a tape, and builds it again. That's how a removal saves one.
 // Generic code can't tell that two lists have one type of item, so it's also how an item gets from
-// one place to another, on a spare tape.
+// one place to another, on a spare tape, and how two records are swapped.
 
 import type_parts { Array }
 import ./cells { Kind, from_float, to_float }
@@ -9,8 +9,8 @@ import ./tape { Tape }
 // The most items that Stet lets a list hold.
 pub const max_list_size = 1 << 48
 
-// This is apart from `Cells` so that only a record that's in an item has to lend the right to build
-// it.
+// This is apart from `Cells` so that only a record that's in an item or a swap has to lend the
+// right to build it.
 pub trait ListItem reads, builds {
   // It's none unless this is a record that can be built again from its named fields.
   internal record_name() -> Text? uses nothing { none }

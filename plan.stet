@@ -17,6 +17,7 @@ import ./terms { Piece, Place, Term }
 pub type Action =
   | overwrite(Overwrite)
   | update(Update)
+  | exchange(Update)  // A swap whose targets are records.
   | insert(Insertion)
   | remove(Slot)
   | move(from: Slot, to: Slot)
@@ -73,6 +74,9 @@ pub fn compile<S: Cells, E: Cells>(statement: Statement, scope: Scope<S, E>) -> 
       keys = place.path.map(key => Recalled { term: key, is_saved: may_change(writes, key) })
       [:overwrite(Overwrite { target: place, keys, kind, value: scope.term(value, kind) })]
     }
+    :update(:swap, [a, b], _) if scope.is_record(a) => [
+      :exchange(plan_update(:swap, scope.target_records(a, b), [])),
+    ]
     :update(change, targets, operands) => {
       kind = change.kind() else scope.target(targets[0]).1
       places = targets.map(target => scope.target_of_kind(target, kind))
@@ -187,7 +191,8 @@ fn may_write(actions: [Action], places: [Place]) -> Bool {
 
   actions.any(action => match action {
     :overwrite(overwrite) => may_overlap_any(overwrite.target, places)
-    :update(update) => update.targets.any(target => may_overlap_any(target, places))
+    :update(update) | :exchange(update) =>
+      update.targets.any(target => may_overlap_any(target, places))
     :insert(Insertion { slot, .. }) | :remove(slot) => may_overlap_any(slot.list, places)
     :move(from, to) => may_overlap_any(from.list, places) or may_overlap_any(to.list, places)
     :branch(branch) => may_write(branch.then, places) or may_write(branch.otherwise, places)
@@ -202,7 +207,7 @@ fn may_write(actions: [Action], places: [Place]) -> Bool {
 pub spec fn leaves(action: Action, term: Term) -> Bool {
   match action {
     :overwrite(overwrite) => spares(overwrite.target, term)
-    :update(update) => all_spare(update.targets, term)
+    :update(update) | :exchange(update) => all_spare(update.targets, term)
     :insert(Insertion { slot, .. }) | :remove(slot) => spares(slot.list, term)
     :move(from, to) => spares(from.list, term) and spares(to.list, term)
     :branch(branch) => all_leave(branch.then, term) and all_leave(branch.otherwise, term)
@@ -223,7 +228,7 @@ pub spec fn is_sound(action: Action, depth: Int) -> Bool {
       and every level, key in overwrite.keys {
         identical(key.term, overwrite.target.path[level]) and key.suits(action, depth)
       }
-    :update(update) => update.is_safe() and update.is_in_scope(depth)
+    :update(update) | :exchange(update) => update.is_safe() and update.is_in_scope(depth)
     :insert(Insertion { slot, .. }) | :remove(slot) => slot.suits(action, depth)
     :move(from, to) => from.suits(action, depth) and to.suits(action, depth)
     :branch(branch) => branch.condition.suits(action, depth)

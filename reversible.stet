@@ -26,8 +26,9 @@ pub type Tape = tape.Tape
 // with the line `pub Shop is Cells { may read, edit }`.
 pub trait Cells = cells.Cells
 
-// What each record in an item has to be, if steps insert, remove or move that item. Any `data`
-// record is. One with private fields also needs the line `pub Job is ListItem { may read, build }`.
+// What a record has to be if steps insert, remove, move or swap it, or anything that holds it. Any
+// `data` record is. One with private fields also needs the line
+// `pub Job is ListItem { may read, build }`.
 pub trait ListItem = packing.ListItem
 
 // Steps that have been checked against a type of state and a type of event. It holds nothing from

@@ -93,6 +93,7 @@ pub spec fn before_action<S: Cells, E: Cells>(
   match action {
     :overwrite(overwrite) => before_overwrite(overwrite, context, now)
     :update(update) => Snapshot { ..now, state: try state_before(update, context.view(now.state)) }
+    :exchange(_) => none
     :insert(insertion) => before_insert(insertion.slot, context, now)
     :remove(slot) => before_remove(slot, context, now)
     :move(from, to) => before_move(from, to, context, now)
@@ -211,7 +212,7 @@ spec fn weight(action: Action) -> Int {
   claim result > 0
 
   match action {
-    :overwrite(_) | :update(_) | :insert(_) | :remove(_) | :move(_, _) => 1
+    :overwrite(_) | :update(_) | :exchange(_) | :insert(_) | :remove(_) | :move(_, _) => 1
     :branch(branch) => 1 + weight_of_all(branch.then) + weight_of_all(branch.otherwise)
     :for_each(counted) => 1 + weight_of_all(counted.body)
     :repeat_while(repeated) => 1 + weight_of_all(repeated.body)

@@ -70,6 +70,21 @@ pub fn Scope.target_list_like(self, node: Node, other: Place) -> Place fails Ref
   list
 }
 
+pub fn Scope.is_record(self, node: Node) -> Bool fails Refusal {
+  @shape(@place(node)) is :record(_, _)
+}
+
+// Returns the two records that a swap is to exchange.
+pub fn Scope.target_records(self, a: Node, b: Node) -> List<Place> fails Refusal {
+  (first, second) = (@place(a), @place(b))
+  if first.root == :event { fail Refusal.writes_event(first.name) }
+  if second.root == :event { fail Refusal.writes_event(second.name) }
+  name = @type_name(first)
+    else fail wrong_type(a, "a record that holds only what steps can name and build")
+  if @type_name(second) != name { fail wrong_type(b, "of the same type as {first.name}") }
+  [first, second]
+}
+
 // Returns what a new item of a list is made from.
 pub fn Scope.new_item(self, node: Node, list: Place) -> List<Piece> fails Refusal {
   @pieces(node, path_in_type(list) + [0])

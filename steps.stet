@@ -49,7 +49,8 @@ pub fn subtract(target: Expr, amount: any Value) -> Step {
   update(:subtract, [target], [amount.expr()])
 }
 
-// Exchanges two cells of the same type.
+// Exchanges two cells, or two whole records, of the same type. A record may hold whatever a list's
+// item may, and the step counts as changing everything inside it.
 pub fn swap(a: Expr, b: Expr) -> Step { update(:swap, [a, b], []) }
 
 // Flips a Bool.
