@@ -59,6 +59,7 @@ type Line =
   | exchange_lights(Number, Number)
   | pour(row: Number, Number)
   | exchange_levels(Number, Number)
+  | exchange_rows(Number, Number)
   | insert_number(Seat, Number)
   | insert_copy(Seat, row: Number)
   | insert_row(Seat, Number)
@@ -163,11 +164,12 @@ fn with_list_lines(edit rng: Rng, lines: [Line], loops: Int) -> List<Line> {
 fn random_list_line(edit rng: Rng, loops: Int) -> Line {
   is_row = rng.chance(0.3)
   (seat, other) = (random_seat(edit rng, loops, is_row), random_seat(edit rng, loops, is_row))
-  match rng.below(9) {
+  match rng.below(11) {
     0..=3 if not is_row => :insert_number(seat, random_number(edit rng, loops))
     0 | 1 => :insert_copy(seat, random_row(edit rng, loops))
     2 | 3 => :insert_row(seat, random_number(edit rng, loops))
     4 | 5 => :remove(seat)
+    6 | 7 => :exchange_rows(random_row(edit rng, loops), random_row(edit rng, loops))
     else => :move(seat, other)
   }
 }
@@ -287,6 +289,8 @@ fn steps_of(lines: [Line], counters: [Expr]) -> List<Step> {
       set(level, level.divided_by(3.0).plus(n.expr(counters).to_float()))
     }
     :exchange_levels(a, b) => swap(row_field(a, "level", counters), row_field(b, "level", counters))
+    :exchange_rows(a, b) =>
+      swap(state("rows").at(a.expr(counters)), state("rows").at(b.expr(counters)))
     :insert_number(seat, n) => seat.insertion(n.expr(counters), counters)
     :insert_copy(seat, row) => seat.insertion(state("rows").at(row.expr(counters)), counters)
     :insert_row(seat, n) => seat.insertion(new_row(n.expr(counters)), counters)
@@ -384,6 +388,7 @@ fn Model.operands(self, line: Line) -> (List<Address>, List<Int>) {
   (spots, numbers): (List<Spot>, List<Number>) = match line {
     :increase(spot, n) | :decrease(spot, n) => ([spot], [n])
     :exchange(a, b) => ([a, b], [])
+    :exchange_rows(a, b) => ([:low(a), :low(b)], [])  // A row has the same index as its fields.
     :mix(a, b, n) => ([a, b], [n])
     else => ([], [])
   }
@@ -451,6 +456,10 @@ fn Model.run_line(edit self, line: Line) fails Stopped {
       (i, j) = (@row(a), @row(b))
       edit rows = @board.rows
       (rows[i].level, rows[j].level) = (rows[j].level, rows[i].level)
+    }
+    :exchange_rows(a, b) => {
+      (i, j) = (@row(a), @row(b))
+      @board.rows.swap(i, j)
     }
     :insert_number(seat, n) => @put_number(@row_of(seat), @position(seat, 1), @value(n))
     :insert_copy(seat, row) => {

@@ -152,3 +152,62 @@ test "a move to a bad position is a fault, even if taking its item would break a
   expect procedure.forward(edit crew, Pick {}, edit tape) fails Fault.out_of_range("state.resting")
   expect crew == Crew { on_duty: [1], resting: [] }
 }
+
+// Neither rule would hold halfway through swapping two bookings field by field.
+data Booking { start: Int, end: Int } where end == start + 1
+data Diary { next: Booking, days: [List<Booking>; 2], spares: [Booking; 2] }
+data Desk { diary: Diary } where diary.starts().sorted() == [0, 1, 2, 3, 4, 5]
+data Office { desks: List<[Desk; 1]> }
+
+fn Diary.starts(self) -> List<Int> {
+  ([@next].list() + @days[0] + @days[1] + @spares).map(booking => booking.start)
+}
+
+fn office(starts: [Int]) -> Office {
+  all = starts.map(start => Booking { start, end: start + 1 })
+  diary = Diary { next: all[0], days: [[all[1], all[2]], [all[3]]], spares: [all[4], all[5]] }
+  Office { desks: [[Desk { diary }]] }
+}
+
+fn booking(desk: Expr, number: Int) -> Expr {
+  diary = state("desks").at(desk).at(0).field("diary")
+  match number {
+    0 => diary.field("next")
+    1..=3 => diary.field("days").at(number / 3).at((number - 1) % 2)
+    else => diary.field("spares").at(number - 4)
+  }
+}
+
+test "no record sees a swap of records half done, if one of its fields holds both" {
+  (a, b) = (each(0..6), each(0..6))
+  before = [0, 1, 2, 3, 4, 5]
+  var after = copy before
+  after.swap(a, b)
+
+  // Only a run can tell that they're at the same desk.
+  step = swap(booking(event("i"), a), booking(event("j"), b))
+  procedure = Procedure<Office, Pick>.new([step])
+  var changed = office(before), tape = Tape.new()
+  procedure.forward(edit changed, Pick {}, edit tape)
+  expect changed == office(after) and tape.is_empty()
+  procedure.backward(edit changed, Pick {}, edit tape)
+  expect changed == office(before)
+
+  beyond = booking(event("i").plus(1), 0)
+  failing = Procedure<Office, Pick>.new([step, swap(beyond, beyond)])
+  expect failing.forward(edit changed, Pick {}, edit tape) fails Fault.out_of_range(_)
+  expect changed == office(before) and tape.is_empty()
+}
+
+data Door { is_open: Bool }
+data Airlock { inner: Door, outer: Door } where not (inner.is_open and outer.is_open)
+
+test "undoing a swap of records keeps a rule that the swap kept" {
+  start = Airlock { inner: Door { is_open: true }, outer: Door { is_open: false } }
+  procedure = Procedure<Airlock, Pick>.new([swap(state("inner"), state("outer"))])
+  var airlock = copy start, tape = Tape.new()
+  procedure.forward(edit airlock, Pick {}, edit tape)
+  expect airlock.outer.is_open
+  procedure.backward(edit airlock, Pick {}, edit tape)
+  expect airlock == start
+}

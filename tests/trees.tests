@@ -1,8 +1,10 @@
 // In a tree, one list of a move can lie inside an item of the other, so that the move shifts it.
-// The model here finds nodes by their ids, and so knows nothing about that.
+// So can one record of a swap. The model here finds nodes by their ids, and so knows nothing about
+// paths.
 
 import reversible {
-  Expr, Fault, Procedure, Tape, constant, insert, move, record, remove, state, the_end,
+  Expr, Fault, Mismatch, Procedure, Tape, constant, insert, move, record, remove, state, swap,
+  the_end,
 }
 import ./helpers { Pick }
 
@@ -55,14 +57,22 @@ fn Node.with_child(self, parent: Int, at: Int, node: Node) -> Node {
   Node { id: @id, children }
 }
 
+fn Node.with_swapped(self, a: Node, b: Node) -> Node {
+  if @id == a.id { return b }
+  if @id == b.id { return a }
+  Node { id: @id, children: @children.map(child => child.with_swapped(a, b)) }
+}
+
+fn node_expr(id: Int) -> Expr {
+  var node = state("root")
+  for index in ways[id] { node = node.field("children").at(index) }
+  node
+}
+
 // With no position, it's the end.
 data Seat { parent: Int, position: Int? }
 
-fn Seat.list(self) -> Expr {
-  var list = state("root").field("children")
-  for index in ways[@parent] { list = list.at(index).field("children") }
-  list
-}
+fn Seat.list(self) -> Expr { node_expr(@parent).field("children") }
 
 fn Seat.position_expr(self) -> Expr { @position.map(at => constant(at)) else the_end }
 
@@ -100,6 +110,28 @@ test "every move in a tree reaches the list that it named, or is a fault" {
     procedure.backward(edit forest, Pick {}, edit tape) catch _ { expect forest.root == first_root }
     expect every id in 0..8 { forest.root.find(id) is not none }
   }
+}
+
+fn root_with_swapped(a: Int, b: Int) -> Node? {
+  (first, second) = (try first_root.find(a), try first_root.find(b))
+  if a != b and (first.find(b) is not none or second.find(a) is not none) { return none }
+  first_root.with_swapped(first, second)
+}
+
+test "every swap in a tree exchanges two branches, unless one is missing or inside the other" {
+  (a, b) = (each(0..ways.size), each(0..ways.size))
+  procedure = Procedure<Forest, Pick>.new([swap(node_expr(a), node_expr(b))])
+  var forest = Forest { root: first_root }, tape = Tape.new()
+  if root_with_swapped(a, b) is some(expected) {
+    procedure.forward(edit forest, Pick {}, edit tape)
+    expect forest.root == expected and tape.is_empty()
+    procedure.backward(edit forest, Pick {}, edit tape)
+  } else {
+    expect procedure.forward(edit forest, Pick {}, edit tape) fails Fault.out_of_range(_)
+    expect procedure.backward(edit forest, Pick {}, edit tape) fails Mismatch {}
+  }
+
+  expect forest.root == first_root and tape.is_empty()
 }
 
 test "a new node can hold a copy of the list that it goes into" {
