@@ -1,6 +1,6 @@
 // Which arrays a step can build.
 
-import reversible { Procedure, Refusal, Tape, insert, move, remove, state, the_end }
+import reversible { Procedure, Refusal, Tape, insert, move, remove, state, swap, the_end }
 import ./helpers { Pick }
 
 unique type Permit { number: Int }
@@ -43,4 +43,17 @@ test "a step that would have to build an array of records, arrays or lists is re
     _,
     "a list whose items hold only what steps can name and build",
   )
+}
+
+test "records can be swapped if their arrays can be built" {
+  first = Sample { counts: [1, 2, 3], flags: [true, false], levels: [0.5, 2.5] }
+  second = Sample { counts: [4, 5, 6], flags: [false, true], levels: [1.0, 0.0] }
+  (samples, edges) = (state("samples"), state("edges"))
+  procedure = Procedure<Lab, Pick>.new([swap(samples.at(0), samples.at(1))])
+  var lab = Lab { samples: [first, second], permits: [Permit { number: 7 }] }, tape = Tape.new()
+  procedure.forward(edit lab, Pick {}, edit tape)
+  expect lab.samples == [second, first]
+
+  step = swap(edges.at(0), edges.at(1))
+  expect Procedure<Lab, Pick>.new([step]) fails Refusal.wrong_type("state.edges[0]", _)
 }

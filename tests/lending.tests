@@ -1,7 +1,7 @@
-// What a record with private fields has to lend, for steps on lists.
+// What a record with private fields has to lend, for steps on lists and for swaps.
 
 import reversible {
-  Cells, ListItem, Procedure, Refusal, Tape, event, insert, record, remove, state,
+  Cells, ListItem, Procedure, Refusal, Tape, event, insert, record, remove, state, swap,
 }
 import ./helpers { Pick }
 
@@ -35,4 +35,15 @@ test "a list of records that don't lend it is refused" {
     "state.seals",
     _,
   )
+}
+
+test "records can only be swapped if they lend it" {
+  (keys, seals) = (state("keys"), state("seals"))
+  procedure = Procedure<Vault, Pick>.new([swap(keys.at(0), keys.at(1))])
+  var vault = Vault { keys: [Key { code: 1 }, Key { code: 2 }] }, tape = Tape.new()
+  procedure.forward(edit vault, Pick {}, edit tape)
+  expect vault.keys == [Key { code: 2 }, Key { code: 1 }]
+
+  step = swap(seals.at(0), seals.at(1))
+  expect Procedure<Vault, Pick>.new([step]) fails Refusal.wrong_type("state.seals[0]", _)
 }
