@@ -3,8 +3,12 @@
 
 import type_parts { Array }
 import ./batches { Batch, with_each }
-import ./packing { ListItem, max_list_size }
+import ./packing { ListItem, is_packed, max_list_size }
 import ./splices { carried_across, have_the_same_others, is_carried, is_split }
+import ./swapping {
+  are_copies, have_changed_places, is_replaced, is_swapped, packed_alone, part_at_once,
+  swapped_across,
+}
 import ./tape { Tape }
 
 // Whatever its kind, a cell's value is handled as a word, which is an Int that holds all of it.
@@ -45,7 +49,13 @@ pub trait Cells: ListItem edits {
   }
 
   // Packs a copy of the record, list or array at a path. It's false if an index is out of range.
-  internal pack_part(self, _path: [Int], edit _tape: Tape) -> Bool uses nothing { off_the_shape() }
+  internal pack_part(self, _path: [Int], edit _tape: Tape) -> Bool uses nothing {
+    claim if old _tape == Tape.new() {
+      @packed_at(_path) == if result { some(_tape) } else { none }
+    }
+
+    off_the_shape()
+  }
 
   // Takes the item at a path out of its list and packs it onto a tape, or unpacks one and puts it
   // there. The path has to be in range. If the tape gives no item, this is false and changes no
@@ -75,12 +85,16 @@ pub trait Cells: ListItem edits {
 
   // Replaces the record at a path, which has to be in range, with the one that's packed on a tape.
   internal store_record(edit self, _path: [Int], take _packed: Tape) uses nothing {
+    claim is_replaced(old self, _path, _packed, self)
+
     off_the_shape()
   }
 
   // Exchanges two records, given their packed copies. Their paths have to part somewhere. Like
   // `store_all`, it goes just once down the way that they share.
   internal swap_records(edit self, _a: [Int], _b: [Int], take _copies: (Tape, Tape)) uses nothing {
+    claim if are_copies(old self, _a, _b, _copies) { is_swapped(old self, _a, _b, self) }
+
     off_the_shape()
   }
 
@@ -103,6 +117,11 @@ pub trait Cells: ListItem edits {
 
   internal spec spliced(self, _path: [Int], _splice: Splice, _tape: Tape) -> (Self, Tape)? { none }
   internal spec carried(self, _from: [Int], _to: [Int]) -> Self? { none }
+
+  // The same for `pack_part` on an empty tape, `store_record` and `swap_records`.
+  internal spec packed_at(self, _path: [Int]) -> Tape? { none }
+  internal spec with_record(self, _path: [Int], _packed: Tape) -> Self? { none }
+  internal spec swapped(self, _a: [Int], _b: [Int]) -> Self? { none }
 }
 
 pub fn from_bool(value: Bool) -> Int {
@@ -275,6 +294,21 @@ List<T: Cells> is Cells {
     item = try (try @get(from[0])).carried(from[1..], to[1..])
     @with_item_at(from[0], item)
   }
+
+  spec fn packed_at(self, path: [Int]) -> Tape? {
+    if path.is_empty() { packed_alone(self) } else { (try @get(path[0])).packed_at(path[1..]) }
+  }
+
+  spec fn with_record(self, path: [Int], packed: Tape) -> List<T>? {
+    item = try (try @get(try path.first())).with_record(path[1..], packed)
+    @with_item_at(path[0], item)
+  }
+
+  spec fn swapped(self, a: [Int], b: [Int]) -> List<T>? {
+    if (try a.first()) != (try b.first()) { return swapped_across(self, a, b) }
+    item = try (try @get(a[0])).swapped(a[1..], b[1..])
+    @with_item_at(a[0], item)
+  }
 }
 
 Array<T: Cells, n> is Cells {
@@ -351,6 +385,25 @@ Array<T: Cells, n> is Cells {
     items[from[0]] = item
     items
   }
+
+  spec fn packed_at(self, path: [Int]) -> Tape? {
+    if path.is_empty() { packed_alone(self) } else { (try @get(path[0])).packed_at(path[1..]) }
+  }
+
+  spec fn with_record(self, path: [Int], packed: Tape) -> Array<T, n>? {
+    item = try (try @get(try path.first())).with_record(path[1..], packed)
+    var items = self
+    items[path[0]] = item
+    items
+  }
+
+  spec fn swapped(self, a: [Int], b: [Int]) -> Array<T, n>? {
+    if (try a.first()) != (try b.first()) { return swapped_across(self, a, b) }
+    item = try (try @get(a[0])).swapped(a[1..], b[1..])
+    var items = self
+    items[a[0]] = item
+    items
+  }
 }
 
 fn shape_of_items<T: Cells>(path: [Int], take whole: Shape) -> Shape {
@@ -395,11 +448,19 @@ fn carry_across<T: Cells>(edit value: T, from: [Int], to: [Int]) {
 }
 
 fn store_whole<T: Cells>(edit value: T, take packed: Tape) {
+  claim is_packed(value, Tape.new(), old packed)
+
   value = T.unpack(edit packed) else of_another_type()
   if not packed.is_empty() { of_another_type() }
 }
 
 fn swap_across<T: Cells>(edit value: T, a: [Int], b: [Int], take copies: (Tape, Tape)) {
+  claim if are_copies(old value, a, b, copies) and part_at_once(a, b) {
+    identical(swapped_across(old value, a, b), some(value))
+      and identical(swapped_across(value, b, a), some(old value))
+      and have_changed_places(old value, a, b, value)
+  }
+
   value.store_record(a, take copies.1)
   value.store_record(b, take copies.0)
 }
@@ -535,6 +596,41 @@ every record of Cells is Cells {
       if part.index == from[0] {
         var changed = self
         changed[part] = try self[part].carried(from[1..], to[1..])
+        return changed
+      }
+    }
+
+    none
+  }
+
+  spec fn packed_at(self, path: [Int]) -> Tape? {
+    if path.is_empty() { return packed_alone(self) }
+    for part in Self {
+      if part.index == path[0] { return self[part].packed_at(path[1..]) }
+    }
+
+    none
+  }
+
+  spec fn with_record(self, path: [Int], packed: Tape) -> Self? {
+    if path.is_empty() { return (try Self.last_on(packed)).0 }
+    for part in Self {
+      if part.index == path[0] {
+        var changed = self
+        changed[part] = try self[part].with_record(path[1..], packed)
+        return changed
+      }
+    }
+
+    none
+  }
+
+  spec fn swapped(self, a: [Int], b: [Int]) -> Self? {
+    if (try a.first()) != (try b.first()) { return swapped_across(self, a, b) }
+    for part in Self {
+      if part.index == a[0] {
+        var changed = self
+        changed[part] = try self[part].swapped(a[1..], b[1..])
         return changed
       }
     }
