@@ -20,11 +20,12 @@ import ./proofs/sparing {
 }
 import ./proofs/splicing { gives_keys, move_is_found_again, move_keeps_terms, splice_keeps_terms }
 import ./rewinding {
-  Context, Snapshot, before_action, before_actions, before_insert, before_move, before_passes,
-  before_range, before_remove, gives_unsaved_keys, has_run, have_run, keeps_terms, recalled_int,
-  recalled_path, recalled_site,
+  Context, Snapshot, before_action, before_actions, before_exchange, before_insert, before_move,
+  before_passes, before_range, before_remove, gives_unsaved_keys, has_run, have_run, keeps_terms,
+  recalled_int, recalled_path, recalled_site,
 }
 import ./sites { Site }
+import ./swapping { have_changed_places, swapped_back }
 import ./tape { RanOut, Tape }
 import ./terms { Piece, Place, Term, evaluate, push_values }
 

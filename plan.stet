@@ -228,7 +228,11 @@ pub spec fn is_sound(action: Action, depth: Int) -> Bool {
       and every level, key in overwrite.keys {
         identical(key.term, overwrite.target.path[level]) and key.suits(action, depth)
       }
-    :update(update) | :exchange(update) => update.is_safe() and update.is_in_scope(depth)
+    :update(update) => update.is_safe() and update.is_in_scope(depth)
+    :exchange(update) => update.targets.size == 2
+      and update.operands.is_empty()
+      and update.is_safe()
+      and update.is_in_scope(depth)
     :insert(Insertion { slot, .. }) | :remove(slot) => slot.suits(action, depth)
     :move(from, to) => from.suits(action, depth) and to.suits(action, depth)
     :branch(branch) => branch.condition.suits(action, depth)

@@ -53,6 +53,41 @@ pub fn move_loses_nothing<T: Cells + Owned>(
   Cells.carry_item(edit lists, [from, from_position], [to, to_position])
 }
 
+// Two records that are swapped change places, and all else is as it was, even what steps can't
+// name. The first law is for a field and an item, and the second for two items.
+
+pub fn spare_tank_is_swapped(edit plant: Plant, at: Int) {
+  spec was = old plant
+
+  claim 0 <= at < was.tanks.size and identical(plant, Plant {
+    ..was,
+    spare: was.tanks[at],
+    tanks: was.tanks.with_item_at(at, was.spare),
+  })
+
+  swap_at(edit plant, [2], [3, at])
+}
+
+pub fn tanks_are_swapped(edit plant: Plant, i: Int, j: Int) {
+  spec was = old plant.tanks
+
+  claim 0 <= i < was.size and 0 <= j < was.size and identical(plant, Plant {
+    ..old plant,
+    tanks: was.with_item_at(i, was[j]).with_item_at(j, was[i]),
+  })
+
+  swap_at(edit plant, [3, i], [3, j])
+}
+
+inline fn swap_at(edit plant: Plant, a: [Int], b: [Int]) {
+  var a_copy = Tape.new(), b_copy = Tape.new()
+  if not (Cells.pack_part(plant, a, edit a_copy) and Cells.pack_part(plant, b, edit b_copy)) {
+    panic("a swap's indexes are in range")
+  }
+
+  Cells.swap_records(edit plant, a, b, (a_copy, b_copy))
+}
+
 // Each law leaves the tape exactly as it was, so they hold for any number of nested entries.
 
 pub fn bool_comes_back(edit tape: Tape, value: Bool) -> Bool {

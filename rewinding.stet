@@ -4,9 +4,10 @@
 
 import ./cells { Cells, from_bool }
 import ./frames { state_before }
-import ./meaning { View, are_words, is_in_scope, value_of }
-import ./plan { Action, Overwrite, Recalled, Slot, all_leave, leaves }
+import ./meaning { View, are_words, is_in_scope, value_of, values_of }
+import ./plan { Action, Overwrite, Recalled, Slot, Update, all_leave, leaves }
 import ./sites { Site }
+import ./swapping { swapped_back }
 import ./tape { Tape }
 import ./terms { Term }
 
@@ -93,7 +94,10 @@ pub spec fn before_action<S: Cells, E: Cells>(
   match action {
     :overwrite(overwrite) => before_overwrite(overwrite, context, now)
     :update(update) => Snapshot { ..now, state: try state_before(update, context.view(now.state)) }
-    :exchange(_) => none
+    :exchange(update) => Snapshot {
+      ..now,
+      state: try before_exchange(update, context.view(now.state)),
+    }
     :insert(insertion) => before_insert(insertion.slot, context, now)
     :remove(slot) => before_remove(slot, context, now)
     :move(from, to) => before_move(from, to, context, now)
@@ -166,6 +170,13 @@ pub spec fn before_overwrite<S: Cells, E: Cells>(
   } else {
     none
   }
+}
+
+pub spec fn before_exchange<S: Cells, E: Cells>(update: Update, view: View<S, E>) -> S? {
+  opaque
+
+  [a, b] = update.targets else return none
+  swapped_back(try values_of(a.path, view), try values_of(b.path, view), view.state)
 }
 
 pub spec fn before_insert<S: Cells, E: Cells>(

@@ -76,6 +76,12 @@ pub fn Scope.is_record(self, node: Node) -> Bool fails Refusal {
 
 // Returns the two records that a swap is to exchange.
 pub fn Scope.target_records(self, a: Node, b: Node) -> List<Place> fails Refusal {
+  claim if succeeds {
+    result.size == 2 and every place in result {
+      place.root == :state and are_in_scope(place.path, @counters.size)
+    }
+  }
+
   (first, second) = (@place(a), @place(b))
   if first.root == :event { fail Refusal.writes_event(first.name) }
   if second.root == :event { fail Refusal.writes_event(second.name) }

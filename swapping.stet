@@ -64,3 +64,10 @@ pub spec fn have_changed_places<T: Cells>(before: T, a: [Int], b: [Int], after: 
 pub inline spec fn swapped_across<T: Cells>(value: T, a: [Int], b: [Int]) -> T? {
   (try value.with_record(a, try value.packed_at(b))).with_record(b, try value.packed_at(a))
 }
+
+// The state that undoing a swap gives, or none if that's a fault.
+pub spec fn swapped_back<S: Cells>(a: [Int], b: [Int], state: S) -> S? {
+  if state.packed_at(a) is none or state.packed_at(b) is none { return none }
+  if a == b { return state }
+  if a.is_prefix_of(b) or b.is_prefix_of(a) { none } else { state.swapped(b, a) }
+}
