@@ -34,6 +34,8 @@ fn Machine.run_exchange(edit self, update: Update, edit state: S) {
   @push_paths(update.targets, state)
   given: List<Int> = if update.needs_check { @evaluate_all(update.arguments, state) } else { [] }
   exchange(update.targets, @stack[start..], :forward, edit state)
+
+  // Only the two records have changed, so a term that reads nothing inside them hasn't.
   proof if is_planned {
     prove differs_only_at(update.targets, before, state)
     every_spared_term_is_kept(update.targets, before, state)
@@ -107,7 +109,8 @@ fn exchange<S: Cells>(targets: [Place], paths: [Int], direction: Direction, edit
   if a.starts_with(b) { fail Fault.out_of_range(targets[0].name) }
   if b.starts_with(a) { fail Fault.out_of_range(targets[1].name) }
 
-  // In the opposite order, a `where` around the two only meets values that it has met before.
+  // Going backward takes the opposite order, so that a `where` around the two only meets values
+  // that it has met before.
   match direction {
     :forward => state.swap_records(a, b, (a_copy, b_copy))
     :backward => state.swap_records(b, a, (b_copy, a_copy))
