@@ -68,16 +68,22 @@ Items can be Ints, Bools, F64s, arrays of those, and nested records and lists of
 
 No step copies the list that it changes. It takes time for each value in the item, and for shifting the later items.
 
+## Swapping records
+```stet
+take_over = swap(state("machine").field("running"), state("queue").at(event("position")))
+```
+`swap` also takes two whole records of one type, from anywhere in the state. They may hold whatever a list's item may, with the same limit on arrays and the same lines for private fields, and their lists may differ in size. It saves nothing, and counts as changing everything inside the two. It takes time for each value in them, however long the lists that hold them are. A record that's swapped with itself stays as it is.
+
 ## Failures
-- `Procedure.new` fails with a `Refusal` for a wrong name or type, a write to the event, a while loop that can't end, or an invertible step that names its target as an operand, as `add(x, x)` does. It also refuses to change an array's size, or a list whose items hold anything that steps can't name or build, such as text, and a `record` with a field that's missing, unknown or given twice.
-- `forward` fails with a `Fault`, and changes nothing, for an index or a position that's out of range, an overflow or a division by zero, taking from an empty list, moving an item into itself, or a new record that breaks its own `where`. So it does if an invertible step turns out to change its own operand, as `add(items.at(i), items.at(j))` can when `i` is `j`, if two targets of a custom step turn out to be one cell, or if your backward function doesn't undo your forward one.
+- `Procedure.new` fails with a `Refusal` for a wrong name or type, a write to the event, a while loop that can't end, or an invertible step that names its target as an operand, as `add(x, x)` does. It also refuses to change an array's size, or a list whose items hold anything that steps can't name or build, such as text, and a `record` with a field that's missing, unknown or given twice. Nor can you swap records that hold such things, swap two bare lists or arrays, or overwrite a whole record.
+- `forward` fails with a `Fault`, and changes nothing, for an index or a position that's out of range, an overflow or a division by zero, taking from an empty list, moving an item into itself, swapping a record with one inside it, or a new record that breaks its own `where`. So it does if an invertible step turns out to change its own operand, as `add(items.at(i), items.at(j))` can when `i` is `j`, if a swap changes one of its own indexes, if two targets of a custom step turn out to be one cell, or if your backward function doesn't undo your forward one.
 - `backward` fails with a `Mismatch` if it notices that the state, the event or the tape isn't what `forward` left, as when a while loop finds a negative count of passes, or a list step an impossible position, size or item. It can't always notice, and may have undone part of the run. After such a mistake it may also loop for a very long time, or panic in your own function or `where`.
 - A panic in your own function, or from your record's `where`, isn't rolled back.
 
 ## Records with a `where`
 If all of a step's targets lie within one field of a record, at any depth, that record's `where` only sees the values before and after the whole step. So you can swap or move the stops of `data Tour { stops: List<Int> } where stops.sum() == 6`. A step whose finished result breaks a `where` panics.
 
-Any other record's `where` is tested after each of its cells is written. So `swap(a, b)` panics under `where a + b == 100`, though plain code can swap them, and so does a move from `a` to `b` under `where a.size + b.size == 10`. Keep such cells or lists together in one field, and give the step no target outside it:
+Any other record's `where` is tested after each of its cells is written. So `swap(a, b)` panics under `where a + b == 100`, though plain code can swap them, and so does a move from `a` to `b` under `where a.size + b.size == 10`, or a swap of two records under `where a.id != b.id`. Keep such cells, lists or records together in one field, and give the step no target outside it:
 ```stet
 data Units { free: Int, busy: Int }
 data Pool { units: Units } where units.free + units.busy == 10
@@ -88,6 +94,7 @@ data Pool { units: Units } where units.free + units.busy == 10
 - After a forward run that succeeds, `backward` finds no mismatch, and restores the state and the tape exactly. A forward run that fails has changed neither. Both are `run_is_undone`, in proved.stet.
 - Compiling loses no step and adds none, in a list of any length, at any depth. Each place in a list still has the same sort of step: an overwrite, an invertible step, an insertion, a removal, a move, a branch, a counted loop or a while loop.
 - Swaps, additions, toggles and custom steps put nothing on the tape.
+- After a swap of two records that succeeds, each place holds the values and the lists that the other held, and every cell and size outside the two is the same. For any type of state, that compares the records as the bits that they're packed into. That the state is exactly the old one with the two exchanged, text and all, is proved for one sample state: for a field and an item, and for two items.
 - An insertion or a move adds at most 70 bits to the tape for each position or index that it saves, and nothing else.
 - Putting an item into a list, taking one out or carrying one between two places keeps the other items in order, and changes no other cell, and no size but its lists'. A carried item arrives the same, which is proved for two lists in a list of lists, with any type of item. Finding those places from your positions is only tested.
 - A choice, a loop's bound, or an index or a position of an overwrite or a list step is saved exactly when its step, at any depth, names a place to write that may be, or hold, one that it reads. NOTES.md says which places count as different, and any index without a `call` differs from itself plus a constant other than zero. Whatever isn't saved has kept its value.
@@ -97,21 +104,21 @@ data Pool { units: Units } where units.free + units.busy == 10
 
 **Checked on every forward run,** which those proofs rely on:
 - A custom step's backward function undoes its forward one. An invertible step whose places might coincide leaves its operands as they were, and such a custom step's targets are different cells. If not, the run is a `Fault`.
-- Each path leads to a cell, and each value that's stored or saved is of that cell's kind. An item that's inserted or moved has nothing left over once it's built. If not, the run panics. That `Procedure.new` rules this out is only tested.
+- Each path leads to a cell, and each value that's stored or saved is of that cell's kind. An item that's inserted or moved has nothing left over once it's built. A swapped record can be built in its new place, with nothing left over. An array that's built is one of Ints, Bools or F64s. If not, the run panics. That `Procedure.new` rules this out is only tested.
 
 **Where the proofs stop:**
 - They're about the steps that `Procedure.new` has compiled. Beyond their number and their sorts, that those are the steps that you wrote is only tested, and so is gathering them to be compiled. So the proofs would still hold if it took a name for the wrong field or exchanged two additions, or if `sequence` left a step out.
 - They say nothing of a call that panics or never ends, in either direction.
-- They rest on a law about your records: a store changes just its own cells, and storing the old values undoes it, and likewise for taking and putting an item. That's proved for Ints, Bools, F64s, lists and arrays, but for records only one type at a time, here for nested ones with fields of each of those sorts. To have the round trip proved for your own types and functions, write a function like `run_is_undone` for them.
+- They rest on a law about your records: a store changes just its own cells, and storing the old values undoes it, and likewise for taking and putting an item, and for replacing a record. That's proved for Ints, Bools, F64s, lists and arrays, but for records only one type at a time, here for nested ones with fields of each of those sorts. To have the round trip proved for your own types and functions, write a function like `run_is_undone` for them.
 - That can't be done for a record with a `where`, so those are only tested. If your program has such a record in its state, and any claim of its own, `stet prove` may report that law as unproved.
 
 **Only tested:**
-- Forward does what plain code would, and only fails when it should. The proofs would hold of a package that refused every run. Random handlers on nested Ints, Bools, floats and lists are compared with a plain model, and so is every move in a small tree, lists of 1,000 steps are run in each kind of branch and loop, and scripts undo five million events on a million accounts, and queue, move and remove a million jobs.
-- A `where` never sees a step half done within one field. Random swaps and custom steps are run, undone and taken back under rules that allow only the values before and after, and so are moves under rules that need every item.
+- Forward does what plain code would, and only fails when it should. The proofs would hold of a package that refused every run. Random handlers on nested Ints, Bools, floats and lists are compared with a plain model, and so is every move and every swap in a small tree, lists of 1,000 steps are run in each kind of branch and loop, and scripts undo five million events on a million accounts, and queue, move, swap and remove a million jobs.
+- A `where` never sees a step half done within one field. Random swaps and custom steps are run, undone and taken back under rules that allow only the values before and after, and so are moves and swaps of records under rules that need every item.
 - What a removal's item costs on the tape.
 - Your functions in a `call` only get the arguments that plain code would give them. A step that changes one of those is refused.
 - The rule for which places differ isn't needlessly cautious for constants, or for an index plus any number of constants. What's saved and refused is compared with brute force, for pairs of nested places.
 - Each `Refusal`, which `Fault` a run reports, and when `backward` reports a `Mismatch` after a mistake of yours.
 - `Procedure.new` checks steps that are nested 2,000 deep in a few seconds at most.
 
-meaning.stet, frames.stet, batches.stet, splices.stet, outline.stet and rewinding.stet define the words that the claims use. proofs/sparing.stet shows why a term that isn't saved keeps its value, and proofs/splicing.stet why a list step finds its way back.
+meaning.stet, frames.stet, batches.stet, splices.stet, swapping.stet, outline.stet and rewinding.stet define the words that the claims use. proofs/sparing.stet shows why a term that isn't saved keeps its value, and proofs/splicing.stet why a list step finds its way back.
