@@ -90,30 +90,30 @@ data Pool { units: Units } where units.free + units.busy == 10
 ```
 
 ## What's proved, checked and tested
-**Proved,** for any steps, state, event and tape:
+**Proved,** for any steps and any values, but not for every type of record, and for none with a `where`. See "Where the proofs stop", below.
 - After a forward run that succeeds, `backward` finds no mismatch, and restores the state and the tape exactly. A forward run that fails has changed neither. Both are `run_is_undone`, in proved.stet.
-- Compiling loses no step and adds none, in a list of any length, at any depth. Each place in a list still has the same sort of step: an overwrite, an invertible step, an insertion, a removal, a move, a branch, a counted loop or a while loop.
+- Compiling your steps loses none and adds none, however many there are and however deep. Each stays the same sort of step, such as an overwrite, a move or a branch.
 - Swaps, additions, toggles and custom steps put nothing on the tape.
-- After a swap of two records that succeeds, each place holds the values and the lists that the other held, and every cell and size outside the two is the same. For any type of state, that compares the records as the bits that they're packed into. That the state is exactly the old one with the two exchanged, text and all, is proved for one sample state: for a field and an item, and for two items.
+- After a swap of two records that succeeds, each place holds the values and the lists that the other held. Every cell (an Int, a Bool or an F64) and every list's size outside the two is the same. That other fields, such as text, are untouched is proved only for one sample type of state, once the two places have been found.
 - An insertion or a move adds at most 70 bits to the tape for each position or index that it saves, and nothing else.
-- Putting an item into a list, taking one out or carrying one between two places keeps the other items in order, and changes no other cell, and no size but its lists'. A carried item arrives the same, which is proved for two lists in a list of lists, with any type of item. Finding those places from your positions is only tested.
-- A choice, a loop's bound, or an index or a position of an overwrite or a list step is saved exactly when its step, at any depth, names a place to write that may be, or hold, one that it reads. NOTES.md says which places count as different, and any index without a `call` differs from itself plus a constant other than zero. Whatever isn't saved has kept its value.
+- An insertion, a removal or a move keeps the other items in order, and changes no other cell, and no size but its lists'. That a moved item arrives the same is proved within a list of lists, for any type of item.
+- A choice, a loop's bound, or an index or a position of an overwrite or a list step is saved exactly when its step may change what it reads. Whatever isn't saved has kept its value. "May change" goes by the places that are named, as NOTES.md says. An index without a `call` counts as different from itself plus a plain number other than zero.
 - An invertible step that's accepted has changed none of its operands or its targets' indexes, and a custom step's targets were different cells.
 - A bit or a number that's put on the tape comes back the same, and leaves the tape exactly as it was. A bit or a zero takes 1 bit, and no number takes more than 70.
-- Once its values have been read, only an overflow stops the arithmetic of an addition, a subtraction, a swap or a toggle.
+- An addition or a subtraction can overflow. Nothing else stops the arithmetic of those, a swap or a toggle.
 
 **Checked on every forward run,** which those proofs rely on:
 - A custom step's backward function undoes its forward one. An invertible step whose places might coincide leaves its operands as they were, and such a custom step's targets are different cells. If not, the run is a `Fault`.
 - Each path leads to a cell, and each value that's stored or saved is of that cell's kind. An item that's inserted or moved has nothing left over once it's built. A swapped record can be built in its new place, with nothing left over. An array that's built is one of Ints, Bools or F64s. If not, the run panics. That `Procedure.new` rules this out is only tested.
 
 **Where the proofs stop:**
-- They're about the steps that `Procedure.new` has compiled. Beyond their number and their sorts, that those are the steps that you wrote is only tested, and so is gathering them to be compiled. So the proofs would still hold if it took a name for the wrong field or exchanged two additions, or if `sequence` left a step out.
+- They're about the steps that `Procedure.new` has compiled. That those say just what you wrote is only tested. So the proofs would still hold if it took a name for the wrong field or exchanged two additions, or if `sequence` left a step out.
 - They say nothing of a call that panics or never ends, in either direction.
-- They rest on a law about your records: a store changes just its own cells, and storing the old values undoes it, and likewise for taking and putting an item, and for replacing a record. That's proved for Ints, Bools, F64s, lists and arrays, but for records only one type at a time, here for nested ones with fields of each of those sorts. To have the round trip proved for your own types and functions, write a function like `run_is_undone` for them.
-- That can't be done for a record with a `where`, so those are only tested. If your program has such a record in its state, and any claim of its own, `stet prove` may report that law as unproved.
+- They rest on a law about your types: changing a cell, an item or a record changes nothing else, and can be undone. That's proved for Ints, Bools, F64s, lists and arrays. Records are proved one type at a time, and this package only does that for the samples in proved.stet. To have the round trip proved for your own types and functions, write a function like `run_is_undone` for them.
+- That can't be done for a record with a `where`, so those are only tested. The law's proof also gives up on a record with many fields: 40 Ints passed, and 60 didn't. **If your state has either sort of record, and your program has any claim of its own, `stet prove` and `stet release` may fail** on that law.
 
 **Only tested:**
-- Forward does what plain code would, and only fails when it should. The proofs would hold of a package that refused every run. Random handlers on nested Ints, Bools, floats and lists are compared with a plain model, and so is every move and every swap in a small tree, lists of 1,000 steps are run in each kind of branch and loop, and scripts undo five million events on a million accounts, and queue, move, swap and remove a million jobs.
+- Forward does what plain code would, and only fails when it should. That includes the values that steps write, even in a swap of two cells, and which item a list step takes or puts, and where. The proofs would hold of a package that refused every run. Random handlers on nested Ints, Bools, floats and lists are compared with a plain model, and so is every move and every swap in a small tree, lists of 1,000 steps are run in each kind of branch and loop, and scripts undo five million events on a million accounts, and queue, move, swap and remove a million jobs.
 - A `where` never sees a step half done within one field. Random swaps and custom steps are run, undone and taken back under rules that allow only the values before and after, and so are moves and swaps of records under rules that need every item.
 - What a removal's item costs on the tape.
 - Your functions in a `call` only get the arguments that plain code would give them. A step that changes one of those is refused.
