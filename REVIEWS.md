@@ -50,3 +50,46 @@ README.md or NOTES.md gives each of these, and I saw each happen.
 3. **A step that changes its own operand can panic before it's refused.** On [5, 2] under `where xs.all(x => x > 0)`, `subtract(xs[i], xs[j])` with both indexes 0 panics on the `where`. Should it be a `changes_own_operand` Fault, which changes nothing?
 4. **Undoing with the wrong event can lose an item silently.** Insert 7 into [4, 9] at the event's position 1, and undo that with position 0. It succeeds, and leaves [7, 9]. That follows from your choice to keep the event off the tape.
 5. **Swapping a record that's nested a million deep runs out of stack,** and panics.
+
+## 2027-01-08, a second review, at 8816c6e
+Three more bugs. None loses data or restores a wrong state. The code hasn't changed since the first review, so its findings stand.
+
+### What I tried
+All from programs that import the package, where the first review didn't look. These showed nothing wrong:
+- 1,500 random handlers, 18,000 runs, against a plain model of my own. They mix custom steps, a `call` in an index, overwrites, insertions and removals, with arithmetic and comparisons on Ints, floats and Bools. I compared each result bit for bit, and the tape's exact size, except in 143 runs that stored a NaN. Every run was undone, or checked to have changed nothing.
+- Steps on arrays of 200,000 records, with and without a `where`, and functions that hold a table of a million Ints. No run got slower with the size.
+- A flat list of a million steps, and a sum of 16,000 terms.
+- Empty records as items, skipped fields between named ones, a state that holds a Tape or a Procedure, an event that's a variant, and a Procedure that's a constant.
+- README.md's example, the demo, one handler called from Python, and README.md's advice to prove the round trip for your own types, which worked for a tree, a queue of jobs and a custom step.
+
+I also released programs with one other type of field each, and timed steps and conditions that name many places.
+
+### Bugs
+**1. A program can't be released if its state has one `Size`, `u8` or `Duration` field and it has any claim of its own.** The input is the first review's program, with this state. No step names `c`.
+```stet
+pub data S { n: Int = 0, c: Size = 0 }
+```
+- Right answer: it's released, as it is if `c` is an Int, a Text or an F32. README.md says that "fields of other types can be in the state", and only warns of a record with a `where` or with many fields. This has neither. With the package as it was before the ticket that mended swaps (aa5d6f5), all three are released in seconds.
+- What it did: `stet release` ended with "FAILED: the claim at deps/sim.reversible/cells.stet:45 isn't proved", for `Cells.store_all<Size>`. `stet prove --thorough` fails too.
+- It's the same for a `u64`, an `i32`, an `Int where 0 <= it <= 999`, and a list of Moments or of a `Decimal(2)` type. So a simulation's clock or its money is enough to stop a release. It's released if the state's line for `Cells` skips the `Size`, and a Duration in the event does no harm.
+
+**2. Building one custom step over a large grid takes minutes.** The state is `data S { xs: List<Int>, ys: List<Int> }`, and `flip` reverses its targets. Give `Procedure.new` this one step:
+```stet
+xs = List.filled_by(100_000, k => state("xs").at(k))
+step = invertible(xs, [], flip, flip)
+```
+- Right answer: a second or so. Listing the cells is the only way to give a whole list to your own function, README.md and NOTES.md give no limit on targets, and 100,000 additions to those same cells are built in 0.15 s.
+- What it did: took 205 s, and then ran and undid the step in 9 ms. A grid of 256 by 256 takes 72 s, and 10,000 cells take 1.5 s.
+- A wide branch is slow in the same way. With `ys` made like `xs`, and a `total` that sums its arguments, `when(call(total, xs).is_above(0), ys.map(y => add(y, 1)))` takes 93 s to build.
+
+**3. A state can't hold a `unique` or `shared` record whose fields are all `pub`, though no step names it.** The input is `Procedure<S, E>.new([add(state("n"), 1)])`, with:
+```stet
+unique type Permit { pub number: Int }
+data S { n: Int, permits: List<Permit> = [] }
+```
+- Right answer: it adds 1 to `n`, as it does if `number` is private or `pub readonly`, since "fields of other types can be in the state".
+- What it did: the program doesn't compile, with "`Permit` can't be built or changed by its parts". It does if the state's line for `Cells` skips the field, but README.md doesn't say so.
+
+### Known gaps, for the owner to decide
+One more that NOTES.md gives, and that I saw happen.
+1. **Undoing runs in the wrong order can still succeed, with a wrong state.** From x = 0 and y = 500, run "while x < 3, add 1 to x", then set y to 0, and undo the loop first. It reports success, and leaves x at -497. That's the mistake that your mending ticket reported, but with y going down instead of up, so only one of the two is caught. It follows from your choice to give the tape no check word. Does that stand?
