@@ -31,6 +31,26 @@ pub fn plant_run_is_undone(steps: [Step], edit plant: Plant, event: Tank, edit t
   procedure.backward(edit plant, event, edit tape)
 }
 
+// A user's release proves those claims for each type in the state, even if no step names it. So
+// this state has each sort of number that steps can't name, and a rule on each sort of field that
+// they can change: a cell, a list's size, its items, and whole records.
+pub type Percent = Int where 0 <= it <= 100
+pub type Money = Decimal(2)
+
+pub data Meter { room: Size, shade: u8, wait: Duration, load: Percent, paid: List<(Moment, Money)> }
+pub data Job { id: Int, parts: List<Job> } where id >= 0, parts.size != 1
+
+pub data Press { meter: Meter, running: Job, queue: List<Job> }
+  where queue.all(job => job.id != running.id)
+
+pub fn press_run_is_undone(steps: [Step], edit press: Press, event: Tank, edit tape: Tape) {
+  claim succeeds and identical(press, old press) and tape == old tape
+
+  procedure = Procedure<Press, Tank>.new(steps) catch _ { return }
+  procedure.forward(edit press, event, edit tape) catch _ { return }
+  procedure.backward(edit press, event, edit tape)
+}
+
 // The item that's moved arrives the same, and all the others are as they were, in order. The two
 // lists may be one.
 pub fn move_loses_nothing<T: Cells + Owned>(
