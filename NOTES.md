@@ -1,8 +1,7 @@
 # Notes
 
 ## Open questions about the spec
-- In a tree, one record of a swap may lie inside the other. Neither could then hold what the other held, so I made that an `out_of_range` Fault, like moving an item into itself. Is that the Fault that you'd want?
-- A swap's index may read a field of one of its own records, as in `swap(running, queue[running.slot])`. I took that field to be another place than the record, so the step is built, and only a run that really changes the index is a `changes_own_operand` Fault. Should it be refused when it's built, as `swap(x, items[x])` is?
+None.
 
 ## Rules that must always hold
 1. Running forward and then backward restores my state exactly, and leaves the tape as it was, so a tape that began empty ends empty.
@@ -29,13 +28,15 @@
 - A step whose targets aren't all within one field of a record tests that record's `where` after each cell, in the order that they're listed, and in the opposite order going backward. So `swap(a, b)` panics under `where a + b == 100`, which is an accepted exception to rule 6. Generic code can't edit two fields in one write, and building the record anew would copy its other fields and ask more of the user's types.
 - A move whose lists aren't both within one field of a record is like that swap. The record's `where` is tested once the item is out, and again once it's in.
 - So is a swap of two records that aren't both within one field of a record around them. Its `where` is tested once the first place holds the second record, and again at the end. The two records' own `where` only sees them whole.
+- Swapping a record with one that lies inside it is an `out_of_range` Fault.
+- A swap's index may read a field of one of its own records, as in `swap(running, queue[running.slot])`. The step is built, and only a run that really changes the index is a `changes_own_operand` Fault.
 - A move's second list is the one that its indexes named before the step, so moving `nodes[0]` into `nodes[1].children` puts it in what was the second node. Moving an item into itself is an `out_of_range` Fault.
 - Two types of item, or of record in a swap, are the same only if they're one type in Stet. Records that only have the same fields differ, and so do a list and an array.
 - A list can't be changed if its items hold a tuple, a field that's skipped, or anything else that steps can't name, at any depth. A list inside one of those items still can. The same goes for swapping a record that holds one of those.
 - An item, or a record in a swap, can only be or hold an array if that's one of Ints, Bools or F64s. Without std's `arrays`, which isn't in the kit, no other can be built.
 - The expressions of a new record are worked out in the order that its type declares its fields, after the position. A copy whose index is out of range is only noticed after all of them.
 - Inserting, removing or moving an item, or swapping a record, goes through every value in it, so it takes time in proportion to the item's own size. That's done by recursion, so an item that's nested deeply enough runs out of stack and panics. 100,000 levels fit.
-- A step whose finished result breaks a record's `where` panics. So does a panic in the user's own function. Neither is rolled back.
+- A step whose finished result breaks a record's `where` panics, even if it also changed its own operand. So does a panic in the user's own function. Neither is rolled back.
 - A while loop has no limit on its passes. Going backward, a negative count of passes is a Mismatch, and that entry stays on the tape.
 - The tape has no check word, so other mistakes may go unnoticed. If runs are undone in the wrong order, a loop can take another step's entry for its count or its bound, and then undo too little, or go on for years.
 - A step is copied once for each level that it's nested in, so an else-if chain of thousands takes seconds to build. A flat list of `when`s doesn't.
