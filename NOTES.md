@@ -15,6 +15,7 @@ None.
 9. Neither a move nor an insertion ever puts its item on the tape.
 10. No step copies the list that it changes, and work at a list's end doesn't get slower as the list grows. Nor does a swap, anywhere in the list.
 11. After a swap that succeeds, each place holds exactly what the other held, and nothing else has changed.
+12. A field that no step names never stops my program from being built or released, except as README.md says.
 
 ## Other rules
 - An invertible step that names one of its targets in an operand or an index is refused when the procedure is built. Any other is refused by the run in which the value of an operand, an index or an argument of a `call` in them really does change. So with `i` equal to `j`, `add(items[i], items[j] / 10)` is accepted at 15 and refused at 19, though `add(x, x / 10)` is always refused.

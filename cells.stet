@@ -39,8 +39,7 @@ pub trait Cells: ListItem edits {
     claim (old self).word_at(path) is some(was) and identical(@with_word(path, was), old self)
 
   // Changes several cells, whose paths all begin with a prefix. The `where` of a record that the
-  // prefix goes through is only tested once they've all changed. This default is for a type with no
-  // parts.
+  // prefix goes through is only tested once they've all changed. This default is for a cell.
   internal store_all(edit self, prefix: [Int], batch: Batch) uses nothing {
     claim batch.is_done(prefix, old self, self)
 
@@ -99,7 +98,7 @@ pub trait Cells: ListItem edits {
   }
 
   // What `load`, `store`, a backward `store_all`, `splice_item` and `carry_item` do, for claims.
-  // These have an answer for any path.
+  // These have an answer for any path, and for a change that would break a record's `where`.
   internal spec word_at(self, path: [Int]) -> Int?
   internal spec with_word(self, path: [Int], word: Int) -> Self
 
@@ -496,6 +495,8 @@ every record of Cells is Cells {
       for part in Self => self[part].store(path[1..], word)
       else => off_the_shape()
     }
+
+    prove are_a_step_apart(old self, self, path[0])
   }
 
   fn store_all(edit self, prefix: [Int], batch: Batch) {
@@ -504,6 +505,8 @@ every record of Cells is Cells {
       for part in Self => self[part].store_all(prefix[1..], batch)
       else => off_the_shape()
     }
+
+    prove are_a_step_apart(old self, self, prefix[0])
   }
 
   fn pack_part(self, path: [Int], edit tape: Tape) -> Bool {
@@ -515,10 +518,13 @@ every record of Cells is Cells {
   }
 
   fn splice_item(edit self, path: [Int], splice: Splice, edit tape: Tape) -> Bool {
-    match path[0] {
+    is_done = match path[0] {
       for part in Self => self[part].splice_item(path[1..], splice, edit tape)
       else => off_the_shape()
     }
+
+    prove are_a_step_apart(old self, self, path[0])
+    is_done
   }
 
   fn carry_item(edit self, from: [Int], to: [Int]) {
@@ -527,6 +533,8 @@ every record of Cells is Cells {
       for part in Self => self[part].carry_item(from[1..], to[1..])
       else => off_the_shape()
     }
+
+    prove are_a_step_apart(old self, self, from[0])
   }
 
   fn store_record(edit self, path: [Int], take packed: Tape) {
@@ -535,6 +543,8 @@ every record of Cells is Cells {
       for part in Self => self[part].store_record(path[1..], packed)
       else => off_the_shape()
     }
+
+    prove are_a_step_apart(old self, self, path[0])
   }
 
   fn swap_records(edit self, a: [Int], b: [Int], take copies: (Tape, Tape)) {
@@ -543,6 +553,8 @@ every record of Cells is Cells {
       for part in Self => self[part].swap_records(a[1..], b[1..], copies)
       else => off_the_shape()
     }
+
+    prove are_a_step_apart(old self, self, a[0])
   }
 
   spec fn word_at(self, path: [Int]) -> Int? {
@@ -556,24 +568,32 @@ every record of Cells is Cells {
 
   spec fn with_word(self, path: [Int], word: Int) -> Self {
     if path.is_empty() { return self }
-    var changed = self
     for part in Self {
-      if part.index == path[0] { changed[part] = self[part].with_word(path[1..], word) }
+      if part.index == path[0] {
+        field = self[part].with_word(path[1..], word)
+        if not can_become(self, part.index, other => identical(other[part], field)) { return self }
+        var changed = self
+        changed[part] = field
+        return changed
+      }
     }
 
-    changed
+    self
   }
 
   spec fn with_words(self, prefix: [Int], tails: [List<Int>], words: [Int], count: Int) -> Self {
     if prefix.is_empty() { return with_each(tails, words, count, self) }
-    var changed = self
     for part in Self {
       if part.index == prefix[0] {
-        changed[part] = self[part].with_words(prefix[1..], tails, words, count)
+        field = self[part].with_words(prefix[1..], tails, words, count)
+        if not can_become(self, part.index, other => identical(other[part], field)) { return self }
+        var changed = self
+        changed[part] = field
+        return changed
       }
     }
 
-    changed
+    self
   }
 
   spec fn spliced(self, path: [Int], splice: Splice, tape: Tape) -> (Self, Tape)? {
@@ -581,6 +601,7 @@ every record of Cells is Cells {
     for part in Self {
       if part.index == path[0] {
         (field, left) = try self[part].spliced(path[1..], splice, tape)
+        if not can_become(self, part.index, other => identical(other[part], field)) { return none }
         var changed = self
         changed[part] = field
         return (changed, left)
@@ -594,8 +615,10 @@ every record of Cells is Cells {
     if not share_a_part(from, to) { return carried_across(self, from, to) }
     for part in Self {
       if part.index == from[0] {
+        field = try self[part].carried(from[1..], to[1..])
+        if not can_become(self, part.index, other => identical(other[part], field)) { return none }
         var changed = self
-        changed[part] = try self[part].carried(from[1..], to[1..])
+        changed[part] = field
         return changed
       }
     }
@@ -616,8 +639,10 @@ every record of Cells is Cells {
     if path.is_empty() { return (try Self.last_on(packed)).0 }
     for part in Self {
       if part.index == path[0] {
+        field = try self[part].with_record(path[1..], packed)
+        if not can_become(self, part.index, other => identical(other[part], field)) { return none }
         var changed = self
-        changed[part] = try self[part].with_record(path[1..], packed)
+        changed[part] = field
         return changed
       }
     }
@@ -629,13 +654,36 @@ every record of Cells is Cells {
     if (try a.first()) != (try b.first()) { return swapped_across(self, a, b) }
     for part in Self {
       if part.index == a[0] {
+        field = try self[part].swapped(a[1..], b[1..])
+        if not can_become(self, part.index, other => identical(other[part], field)) { return none }
         var changed = self
-        changed[part] = try self[part].swapped(a[1..], b[1..])
+        changed[part] = field
         return changed
       }
     }
 
     none
+  }
+
+  const has_no_rule: Bool = Self.facts.rules.is_empty()
+
+  // Whether changing one field can give a record that passes a test, and keeps its `where`. Generic
+  // code can't run a `where`, but `any` only goes through the values that keep it.
+  spec fn can_become(record: Self, index: Int, is_wanted: fn(Self) -> Bool) -> Bool {
+    has_no_rule or any other: Self { is_wanted(other) and differ_only_in(other, record, index) }
+  }
+
+  // A change says this of the record before and after, which shows that each can become the other.
+  spec fn are_a_step_apart(a: Self, b: Self, index: Int) -> Bool {
+    has_no_rule or (differ_only_in(a, b, index) and differ_only_in(b, a, index))
+  }
+
+  spec fn differ_only_in(a: Self, b: Self, index: Int) -> Bool {
+    for part in Self {
+      if part.index != index and not identical(a[part], b[part]) { return false }
+    }
+
+    true
   }
 }
 
@@ -644,6 +692,7 @@ every other type is Cells {
   fn shape(_path: [Int]) -> Shape { :other }
   fn load(self, _path: [Int]) -> Int? { off_the_shape() }
   fn store(edit self, _path: [Int], _word: Int) { off_the_shape() }
+  fn store_all(edit self, _prefix: [Int], _batch: Batch) { off_the_shape() }
 
   spec fn word_at(self, _path: [Int]) -> Int? { none }
   spec fn with_word(self, _path: [Int], _word: Int) -> Self { self }
