@@ -37,3 +37,6 @@ END
   stet release
   test "$(out/main)" = "0 0"
 }
+
+# Takes a count and a type, and declares that many fields of it.
+fields() { seq -s ', ' -f "f%g: $2" "$1"; }
