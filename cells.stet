@@ -469,6 +469,8 @@ spec fn word_in_items<T: Cells>(items: [T], path: [Int]) -> Int? {
   (try items.get(path[0])).word_at(path[1..])
 }
 
+// An arm that changes a field returns at once. Each field then has a small proof of its own, where
+// a wide record would otherwise have one that's too large.
 every record of Cells is Cells {
   fn shape(path: [Int]) -> Shape {
     if path.is_empty() {
@@ -492,21 +494,25 @@ every record of Cells is Cells {
 
   fn store(edit self, path: [Int], word: Int) {
     match path[0] {
-      for part in Self => self[part].store(path[1..], word)
+      for part in Self => {
+        self[part].store(path[1..], word)
+        prove are_a_step_apart(old self, self, path[0])
+        return
+      }
       else => off_the_shape()
     }
-
-    prove are_a_step_apart(old self, self, path[0])
   }
 
   fn store_all(edit self, prefix: [Int], batch: Batch) {
     if prefix.is_empty() { return batch.store_each(edit self) }
     match prefix[0] {
-      for part in Self => self[part].store_all(prefix[1..], batch)
+      for part in Self => {
+        self[part].store_all(prefix[1..], batch)
+        prove are_a_step_apart(old self, self, prefix[0])
+        return
+      }
       else => off_the_shape()
     }
-
-    prove are_a_step_apart(old self, self, prefix[0])
   }
 
   fn pack_part(self, path: [Int], edit tape: Tape) -> Bool {
@@ -518,43 +524,50 @@ every record of Cells is Cells {
   }
 
   fn splice_item(edit self, path: [Int], splice: Splice, edit tape: Tape) -> Bool {
-    is_done = match path[0] {
-      for part in Self => self[part].splice_item(path[1..], splice, edit tape)
+    match path[0] {
+      for part in Self => {
+        is_done = self[part].splice_item(path[1..], splice, edit tape)
+        prove are_a_step_apart(old self, self, path[0])
+        return is_done
+      }
       else => off_the_shape()
     }
-
-    prove are_a_step_apart(old self, self, path[0])
-    is_done
   }
 
   fn carry_item(edit self, from: [Int], to: [Int]) {
     if not are_in_one_part(from, to) { return carry_across(edit self, from, to) }
     match from[0] {
-      for part in Self => self[part].carry_item(from[1..], to[1..])
+      for part in Self => {
+        self[part].carry_item(from[1..], to[1..])
+        prove are_a_step_apart(old self, self, from[0])
+        return
+      }
       else => off_the_shape()
     }
-
-    prove are_a_step_apart(old self, self, from[0])
   }
 
   fn store_record(edit self, path: [Int], take packed: Tape) {
     if path.is_empty() { return store_whole(edit self, packed) }
     match path[0] {
-      for part in Self => self[part].store_record(path[1..], packed)
+      for part in Self => {
+        self[part].store_record(path[1..], packed)
+        prove are_a_step_apart(old self, self, path[0])
+        return
+      }
       else => off_the_shape()
     }
-
-    prove are_a_step_apart(old self, self, path[0])
   }
 
   fn swap_records(edit self, a: [Int], b: [Int], take copies: (Tape, Tape)) {
     if a[0] != b[0] { return swap_across(edit self, a, b, copies) }
     match a[0] {
-      for part in Self => self[part].swap_records(a[1..], b[1..], copies)
+      for part in Self => {
+        self[part].swap_records(a[1..], b[1..], copies)
+        prove are_a_step_apart(old self, self, a[0])
+        return
+      }
       else => off_the_shape()
     }
-
-    prove are_a_step_apart(old self, self, a[0])
   }
 
   spec fn word_at(self, path: [Int]) -> Int? {

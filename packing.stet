@@ -2,6 +2,8 @@
 // Generic code can't tell that two lists have one type of item, so it's also how an item gets from
 // one place to another, on a spare tape, and how two records are swapped.
 
+part fields
+
 import type_parts { Array }
 import ./cells { Kind, from_float, to_float }
 import ./tape { Tape }
@@ -206,51 +208,65 @@ every record of ListItem is ListItem {
   }
 
   fn pack(self, edit tape: Tape) {
-    // A loop over parts has no `reverse`. The test is settled when the program is built.
-    for turn in Self {
-      for part in Self {
-        if part.index == Self.facts.size - 1 - turn.index { self[part].pack(edit tape) }
+    // A loop over parts has no `reverse`.
+    for index in reverse 0..Self.facts.size {
+      invariant tape == fields_on(self, index, old tape)
+      invariant every i in index..Self.facts.size {
+        is_field_packed(self, i, fields_on(self, i + 1, old tape), fields_on(self, i, old tape))
       }
+
+      pack_field(self, index, edit tape)
     }
+
+    // This step and those in `unpack` are for wide records. The package's samples do without.
+    prove every count in 0..=Self.facts.size {
+      below_fields<Self>(count, tape) == fields_on(self, count, old tape)
+    } by {
+      come_off_in_turn(self, count, old tape)
+    }
+
+    proof is_packed_by_its_fields(self, tape)
   }
 
   fn unpack(edit tape: Tape) -> Self? {
-    Self { for part<F> => try F.unpack(edit tape) } catch _ { return none }
-  }
-
-  spec fn packed_on(self, tape: Tape) -> Tape {
-    var above = tape
-    for turn in Self {
-      for part in Self {
-        if part.index == Self.facts.size - 1 - turn.index { above = self[part].packed_on(above) }
+    record = Self {
+      for part<F> => {
+        field = try F.unpack(edit tape)
+        prove tape == below_fields<Self>(part.index + 1, old tape)
+        field
       }
+    } catch _ {
+      return none
     }
 
-    above
+    proof {
+      for part in Self {
+        prove is_field_packed(
+          record,
+          part.index,
+          below_fields<Self>(part.index + 1, old tape),
+          below_fields<Self>(part.index, old tape),
+        )
+      }
+
+      is_packed_by_its_fields(record, old tape)
+    }
+
+    record
   }
+
+  spec fn packed_on(self, tape: Tape) -> Tape { fields_on(self, 0, tape) }
 
   spec fn last_on(tape: Tape) -> (Self, Tape)? {
     decreases (tape.size_in_bits(), Self.rank(), 0)
 
     record = Self {
-      for part<F> => (try F.last_on(try no_longer(try below_fields(part.index, tape), tape))).0
+      for part<F> => (try F.last_on(below_fields<Self>(part.index, tape))).0
     } catch _ {
       return none
     }
 
-    (record, try below_fields(Self.facts.size, tape))
-  }
-
-  // The tape without the first `count` fields.
-  spec fn below_fields(count: Int, tape: Tape) -> Tape? {
-    decreases (tape.size_in_bits(), Self.rank() - 1, 0)
-
-    var rest = tape
-    for part<F> in Self {
-      if part.index < count { rest = (try F.last_on(try no_longer(rest, tape))).1 }
-    }
-
-    rest
+    (record, below_fields<Self>(Self.facts.size, tape))
   }
 
   spec fn rank() -> Int {
