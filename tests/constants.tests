@@ -1,7 +1,8 @@
 // Arithmetic on constants in an index counts as its value, in what's saved and what's refused.
 
 import reversible {
-  Expr, Fault, Refusal, Step, add, call, constant, event, repeat_while, state, when,
+  Expr, Fault, Refusal, Step, add, call, constant, event, for_each, invertible, repeat_while, set,
+  state, when,
 }
 import ./helpers { Outcome, Pick, World, build, fault_of, round_trip }
 
@@ -53,4 +54,75 @@ test "constants that have no value are only a fault of the run that reaches them
 
 test "a call is never a constant" {
   expect round_trip([branch(i, i.plus(call(first, [width]).plus(1)))], ones()).bits == 1
+}
+
+type Operator = plus | minus | times | divided_by | remainder
+type Small = Int where -3 <= it <= 3
+
+data Operation { operator: Operator, number: Small, is_on_the_left: Bool }
+
+// An expression of constants, and its value in plain code.
+data Formula { expr: Expr, value: Int }
+
+fn plain(value: Int) -> Formula { Formula { expr: constant(value), value } }
+
+// It's none for a division by zero.
+fn joined(a: Formula, operator: Operator, b: Formula) -> Formula? {
+  match operator {
+    :plus => Formula { expr: a.expr.plus(b.expr), value: a.value + b.value }
+    :minus => Formula { expr: a.expr.minus(b.expr), value: a.value - b.value }
+    :times => Formula { expr: a.expr.times(b.expr), value: a.value * b.value }
+    :divided_by | :remainder if b.value == 0 => none
+    :divided_by => Formula { expr: a.expr.divided_by(b.expr), value: a.value / b.value }
+    :remainder => Formula { expr: a.expr.remainder(b.expr), value: a.value % b.value }
+  }
+}
+
+fn reverse_all(edit values: [Int], _operands: [Int]) { values.reverse() }
+
+// Steps whose cost depends on whether two places are one. The numbers are in each part of an index.
+fn steps_on(a: Expr, b: Expr) -> List<Step> {
+  pairs = [
+    (a, b),
+    (i.plus(a), b.plus(i)),
+    (i.minus(a), i.minus(b)),
+    (i.times(a).remainder(7).plus(7), i.times(b).remainder(7).plus(8)),
+    (items.at(i.plus(a)), items.at(i.plus(b)).plus(1)),
+  ]
+
+  pairs.flat_map(((one, other)) => {
+    (tested, written) = (items.at(one), items.at(other))
+    [
+      when(tested.is_above(0), [add(written, 1)]),
+      for_each(0, tested, _ => [add(written, 1)]),
+      repeat_while(tested.is_above(1), [add(written, 1)]),
+      add(written, tested),
+      set(items.at(tested), written),
+      invertible([tested, written], [], reverse_all, reverse_all),
+    ]
+  })
+}
+
+fn ending(step: Step) -> Text {
+  pick = Pick { i: 500 }
+  build(step) catch refusal { return "refused: {refusal}" }
+  if fault_of([step], ones(), pick) is some(fault) { return "fault: {fault}" }
+  outcome = round_trip([step], ones(), pick)
+  "{outcome.bits} bits, and a 2 at {outcome.world.items.find(2) else -1}"
+}
+
+test "any arithmetic on constants is saved and refused as its value is" (
+  start: Small,
+  operations: [Operation; 3],
+  is_apart: Bool,
+) {
+  var formula = plain(start)
+  for Operation { operator, number, is_on_the_left } in operations {
+    (a, b) = if is_on_the_left { (plain(number), formula) } else { (formula, plain(number)) }
+    formula = joined(a, operator, b) else continue
+  }
+
+  other = constant(if is_apart { formula.value + 1 } else { formula.value })
+  expect steps_on(formula.expr, other).map(ending)
+    == steps_on(constant(formula.value), other).map(ending)
 }
