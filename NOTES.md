@@ -16,10 +16,12 @@ None.
 10. No step copies the list that it changes, and work at a list's end doesn't get slower as the list grows. Nor does a swap, anywhere in the list.
 11. After a swap that succeeds, each place holds exactly what the other held, and nothing else has changed.
 12. A field that no step names never stops my program from being built or released, except as README.md says.
+13. An index saves the same whether I write a constant as one number or as arithmetic on constants.
 
 ## Other rules
 - An invertible step that names one of its targets in an operand or an index is refused when the procedure is built. Any other is refused by the run in which the value of an operand, an index or an argument of a `call` in them really does change. So with `i` equal to `j`, `add(items[i], items[j] / 10)` is accepted at 15 and refused at 19, though `add(x, x / 10)` is always refused.
 - What a step "may change" is decided once, when the procedure is built, from the places that are named. Two items of a list count as different only if their indexes always differ: two constants, or one expression plus two different totals of constants. An expression with a `call` doesn't count, since equal functions can give different results.
+- Adding, subtracting, multiplying, dividing or taking a remainder of two constant Ints gives a constant, in what's saved, in what's refused and in how it's printed. One that overflows or divides by zero doesn't, and is a Fault of the run that reaches it. A `call` is never a constant.
 - An insertion, a removal or a move may change its lists' sizes and everything inside their items, and nothing else. A swap of two records may change everything inside them, but not the size of a list that holds one. Writing a cell changes no list's size.
 - The event isn't on the tape, so `backward` has to be given the same one.
 - `add` and `subtract` refuse an F64, since rounding destroys information. Write `set(x, x.plus(y))`.

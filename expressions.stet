@@ -80,7 +80,18 @@ pub fn Expr.or_else(self, other: any Value) -> Expr { binary(:or_else, self, oth
 pub fn Expr.is_false(self) -> Expr { Expr { node: :negation(@node) } }
 
 fn binary(operator: Operator, left: Expr, right: any Value) -> Expr {
-  Expr { node: :binary(operator, left.node, node_of(right)) }
+  second = node_of(right)
+  Expr { node: folded(operator, left.node, second) else :binary(operator, left.node, second) }
+}
+
+// Arithmetic on two constant Ints is its value, so an index is the same however that's written.
+// This is none for an overflow or a division by zero, which is left for a run to reach.
+fn folded(operator: Operator, left: Node, right: Node) -> Node? {
+  if operator is not :plus | :minus | :times | :divided_by | :remainder { return none }
+  :constant(:int, a) = left else return none
+  :constant(:int, b) = right else return none
+  value = terms.on_ints(operator, a, b) catch _ { return none }
+  :constant(:int, value)
 }
 
 fn node_of(value: any Value) -> Node { value.expr().node }

@@ -13,6 +13,7 @@ import ./problems
 import ./scope { Scope }
 import ./syntax { Node, Operator, Statement }
 import ./tape
+import ./terms
 
 pub type Refusal = problems.Refusal
 pub type Fault = problems.Fault
