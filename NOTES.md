@@ -42,5 +42,6 @@ None.
 - A step whose finished result breaks a record's `where` panics, even if it also changed its own operand. So does a panic in the user's own function. Neither is rolled back.
 - A while loop has no limit on its passes. Going backward, a negative count of passes is a Mismatch, and that entry stays on the tape.
 - The tape has no check word, so other mistakes may go unnoticed. If runs are undone in the wrong order, a loop can take another step's entry for its count or its bound, and then undo too little, or go on for years.
+- Targets of one custom step that differ only in the function of a `call`, as `items[call(f(_, k), [i])]` does for each `k`, are compared pair by pair when it's built, since functions have no order or hash. Pass `k` as an argument instead.
 - A step is copied once for each level that it's nested in, so an else-if chain of thousands takes seconds to build. A flat list of `when`s doesn't.
 - `for_each` calls its body twice to find an id for its counter, so each level of nested counted loops doubles the time to build the steps: 5 s for 24 levels. `repeat_while` with a counter in the state has no such cost.

@@ -1,6 +1,9 @@
 // Works out whether writing some places may change a term's value. That decides what's saved. A
 // needless yes wastes tape, but a wrong no would restore the wrong state.
 
+part crowds
+
+import random
 import ./terms { Place, Term }
 
 pub fn may_change(writes: [Place], term: Term) -> Bool {
@@ -10,7 +13,7 @@ pub fn may_change(writes: [Place], term: Term) -> Bool {
   writes.any(written => may_overlap_any(written, places))
 }
 
-pub fn may_overlap_any(written: Place, places: [Place]) -> Bool {
+fn may_overlap_any(written: Place, places: [Place]) -> Bool {
   claim result == not every place in places { are_apart(written, place) }
 
   places.any(place => may_overlap(written, place))
@@ -115,12 +118,14 @@ fn is_same_place(a: Place, b: Place) -> Bool {
   true
 }
 
+const zero: Term = :constant(0)
+
 // Takes off every constant that's added or subtracted, so `i + 1 - 3` is `i` and -2.
-fn base_and_offset(key: Term) -> (Term, i128) {
+fn base_and_offset(key: read Term) -> (read Term, i128) {
   claim identical(result.0, base_of(key)) and result.1 == offset_of(key)
 
   match key {
-    :constant(offset) => (:constant(0), offset)
+    :constant(offset) => (zero, offset)
     :binary(:plus, :int, inner, :constant(n)) | :binary(:plus, :int, :constant(n), inner) => {
       (base, offset) = base_and_offset(inner)
       (base, offset + n)

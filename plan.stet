@@ -3,8 +3,8 @@
 import ./cells { Cells, Kind }
 import ./changes { Change }
 import ./footprint {
-  all_spare, are_apart, are_reads_of, call_arguments, may_change, may_overlap_any, reads,
-  reads_of_all, spares,
+  all_spare, any_may_overlap, are_apart, borrowed, call_arguments, may_change,
+  may_overlap_each_other, reads, reads_of_all, spares,
 }
 import ./meaning { are_in_scope, is_in_scope }
 import ./outline
@@ -33,7 +33,7 @@ pub data Recalled { term: Term, is_saved: Bool }
 pub data Overwrite { target: Place, keys: List<Recalled>, kind: Kind, value: Term }
 
 // An invertible step. It needs a check if only a run can tell whether it changes an operand.
-// What it passes to a `call` is an operand too, and `arguments` has those that it may change.
+// What it passes to a `call` is an operand too, and `arguments` has any that it may change.
 pub data Update {
   change: Change,
   targets: List<Place>,
@@ -118,7 +118,7 @@ pub fn compile<S: Cells, E: Cells>(statement: Statement, scope: Scope<S, E>) -> 
     :repeat_while(condition, body) => {
       term = scope.term(condition, :bool)
       actions = compile(body, scope)
-      if not may_write(actions, reads(term)) { fail Refusal.endless_loop("{condition}") }
+      if not may_write(actions, term) { fail Refusal.endless_loop("{condition}") }
       [:repeat_while(While { condition: term, body: actions })]
     }
   }
@@ -133,23 +133,52 @@ fn plan_update(take change: Change, take targets: List<Place>, take operands: Li
   }
 
   inputs = operands + targets.flat_map(target => target.path)
-  for place in reads_of_all(inputs) {
-    if targets.has(place) { fail Refusal.changes_own_operand(place.name) }
-  }
-
-  var needs_check = inputs.any(input => may_change(targets, input))
+  places = reads_of_all(inputs)
 
   // A custom step reads each of its targets to work out the others, so they're operands too.
-  if change is :custom(_, _) {
-    for index, target in targets {
-      earlier = targets[..index]
-      if earlier.has(target) { fail Refusal.changes_own_operand(target.name) }
-      if may_change(earlier, :load(target)) { needs_check = true }
+  is_custom = change is :custom(_, _)
+  refuse_named_targets(targets, places, is_custom)
+  writes = borrowed(targets)
+  may_change_input = any_may_overlap(writes, borrowed(places))
+  needs_check = may_change_input or (is_custom and may_overlap_each_other(writes))
+  arguments: List<Term> = if may_change_input { arguments_to_check(targets, inputs) } else { [] }
+  Update { change, targets, operands, arguments, needs_check }
+}
+
+// Refuses a target that's among the places that its step reads, or else one that's repeated.
+fn refuse_named_targets(targets: [Place], places: [Place], refuses_repeats: Bool) fails Refusal {
+  // A place can't be a key, since it may hold a function. But equal places have the same name.
+  var by_name = Map<Str, List<read Place>>(), repeated: Str? = none
+  for target in targets {
+    edit namesakes = by_name.get_or_insert(target.name, [])
+    if namesakes.has(target) {
+      repeated = repeated else target.name
+    } else {
+      namesakes.push(target)
     }
   }
 
-  arguments = inputs.flat_map(call_arguments).filter(argument => may_change(targets, argument))
-  Update { change, targets, operands, arguments, needs_check }
+  for place in places {
+    if by_name.get(place.name) is some(namesakes) and namesakes.has(place) {
+      fail Refusal.changes_own_operand(place.name)
+    }
+  }
+
+  if refuses_repeats and repeated is some(name) { fail Refusal.changes_own_operand(name) }
+}
+
+// Comparing this many pairs of places takes about a tenth of a second.
+const many_pairs = 10_000_000
+
+// Those arguments of the inputs' calls that the targets may change. Checking any other only wastes
+// a run's time, so they're all kept where picking would take long.
+fn arguments_to_check(targets: [Place], inputs: [Term]) -> List<Term> {
+  arguments = inputs.flat_map(call_arguments)
+  if targets.size * (arguments.size + reads_of_all(arguments).size) > many_pairs {
+    return arguments
+  }
+
+  arguments.filter(argument => may_change(targets, argument))
 }
 
 fn plan_slot<S: Cells, E: Cells>(
@@ -170,8 +199,7 @@ fn plan_slot<S: Cells, E: Cells>(
 }
 
 fn plan_branch(condition: Term, take then: List<Action>, take otherwise: List<Action>) -> Branch {
-  places = reads(condition)
-  is_saved = may_write(then, places) or may_write(otherwise, places)
+  is_saved = may_write(then, condition) or may_write(otherwise, condition)
   Branch { condition: Recalled { term: condition, is_saved }, then, otherwise }
 }
 
@@ -180,28 +208,55 @@ fn plan_for_each(start: Term, end: Term, take body: List<Action>) -> ForEach {
 }
 
 fn recalled(term: Term, actions: [Action]) -> Recalled {
-  Recalled { term, is_saved: may_write(actions, reads(term)) }
+  Recalled { term, is_saved: may_write(actions, term) }
 }
 
-// This runs once for each level around an action, so it looks at the targets without copying them.
-fn may_write(actions: [Action], places: [Place]) -> Bool {
+fn may_write(actions: [Action], term: Term) -> Bool {
+  claim result == not all_leave(actions, term)
+
+  places = reads(term)
+  var writes = List<read Place>()
+  push_writes(actions, edit writes)
+  any_may_overlap(writes, borrowed(places))
+}
+
+// This runs once for each level around an action, so it gathers the targets without copying them.
+fn push_writes(actions: [Action], edit writes: List<read Place>) {
+  from actions
+
   claim every term: Term {
-    if are_reads_of(places, term) { result == not all_leave(actions, term) }
+    each_spares(writes, term) == (each_spares(old writes, term) and all_leave(actions, term))
   }
 
-  actions.any(action => match action {
-    :overwrite(overwrite) => may_overlap_any(overwrite.target, places)
-    :update(update) | :exchange(update) =>
-      update.targets.any(target => may_overlap_any(target, places))
-    :insert(Insertion { slot, .. }) | :remove(slot) => may_overlap_any(slot.list, places)
-    :move(from, to) => may_overlap_any(from.list, places) or may_overlap_any(to.list, places)
-    :branch(branch) => may_write(branch.then, places) or may_write(branch.otherwise, places)
-    :for_each(counted) => may_write(counted.body, places)
-    :repeat_while(repeated) => may_write(repeated.body, places)
-  })
+  for _done, action in actions {
+    invariant every term: Term {
+      each_spares(writes, term)
+        == (each_spares(old writes, term) and all_leave(actions[.._done], term))
+    }
+
+    match action {
+      :overwrite(overwrite) => writes.push(overwrite.target)
+      :update(update) | :exchange(update) => writes.append(borrowed(update.targets))
+      :insert(Insertion { slot, .. }) | :remove(slot) => writes.push(slot.list)
+      :move(from, to) => {
+        writes.push(from.list)
+        writes.push(to.list)
+      }
+      :branch(branch) => {
+        push_writes(branch.then, edit writes)
+        push_writes(branch.otherwise, edit writes)
+      }
+      :for_each(counted) => push_writes(counted.body, edit writes)
+      :repeat_while(repeated) => push_writes(repeated.body, edit writes)
+    }
+  }
 }
 
 // The rest is for claims.
+
+spec fn each_spares(writes: [read Place], term: Term) -> Bool {
+  every written in writes { spares(written, term) }
+}
 
 // Whether every place that an action may write is apart from all that a term reads.
 pub spec fn leaves(action: Action, term: Term) -> Bool {

@@ -293,13 +293,39 @@ fn Machine.is_frame_current(edit self, update: Update, start: Int, state: S) -> 
   is_same
 }
 
+// Up to this many targets, comparing each pair is quicker than filling a set.
+const few_targets = 16
+
 // Whether two targets are one cell. `paths` has theirs, end to end.
 fn has_repeat(targets: [Place], paths: [Int]) -> Bool {
   claim result == not are_separate(targets, paths)
 
+  if targets.size > few_targets { return has_repeat_among_many(targets, paths) }
+
   var at = 0
   for index, target in targets {
     if has_path(targets[..index], paths, paths[at..at + target.path.size]) { return true }
+    at += target.path.size
+  }
+
+  false
+}
+
+fn has_repeat_among_many(targets: [Place], paths: [Int]) -> Bool {
+  claim result == not are_separate(targets, paths)
+
+  var seen = Set<[Int]>(), at = 0
+  for _index, target in targets {
+    invariant at == path_start(targets, _index)
+    invariant every path: List<Int> {
+      seen.has(path) == any i in 0.._index { path_in(targets, paths, i) == path }
+    }
+
+    invariant every j in 0.._index {
+      every i in 0..j { path_in(targets, paths, i) != path_in(targets, paths, j) }
+    }
+
+    if not seen.put(paths[at..at + target.path.size]) { return true }
     at += target.path.size
   }
 

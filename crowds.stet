@@ -1,0 +1,105 @@
+// Compares many places with many others, without going through every pair. It draws one pair. If
+// those are apart, the same reason parts many more, and only the rest still have to be compared.
+// As in quicksort, the draws decide how long that takes, and never the answer.
+
+part of footprint
+
+// With at most this many on one side, it's quicker to try every pair.
+const few = 4
+
+// A reason for places to be apart.
+type Cut =
+  | at_size(Int)  // A write with a longer path can't change a place with one that's no longer.
+  | at_key(level: Size, key: read Term)  // An index below this key isn't one at or above it.
+
+// A write is apart from each place on the opposite side of a cut.
+type Side = low | high | neither
+
+type Role = written | other
+
+pub fn borrowed(places: [Place]) -> List<read Place> {
+  claim result.size == places.size and every i in 0..places.size { identical(result[i], places[i]) }
+
+  var all = List<read Place>()
+  for place in places { all.push(place) }
+  all
+}
+
+pub fn any_may_overlap(writes: [read Place], places: [read Place]) -> Bool {
+  claim result == not every written in writes {
+    every place in places { are_apart(written, place) }
+  }
+
+  if min(writes.size, places.size) <= few {
+    return writes.any(written => places.any(place => may_overlap(written, place)))
+  }
+
+  var rng = random.stream(writes.size, places.size)
+  cut = cut_between(writes[rng.below(writes.size)], places[rng.below(places.size)]) else return true
+  overlaps_on(cut, :low, writes, places)
+    or overlaps_on(cut, :high, writes, places)
+    or overlaps_on(cut, :neither, writes, places)
+}
+
+// Compares the writes on one side of a cut with the places that aren't on the opposite one.
+fn overlaps_on(cut: Cut, side: Side, writes: [read Place], places: [read Place]) -> Bool {
+  claim result == not every written in writes {
+    cut.side_of(written, :written) != side or every place in places { are_apart(written, place) }
+  }
+
+  chosen = writes.filter(written => cut.side_of(written, :written) == side)
+  if chosen.is_empty() { return false }
+  near = places.filter(place => not are_opposite(side, cut.side_of(place, :other)))
+
+  // allow(may-not-terminate): there are fewer pairs, since the one that was drawn isn't among them
+  any_may_overlap(chosen, near)
+}
+
+// Whether any of the places may overlap a later one.
+pub fn may_overlap_each_other(places: [read Place]) -> Bool {
+  claim result == not every j in 0..places.size {
+    every i in 0..j { are_apart(places[i], places[j]) }
+  }
+
+  if places.size < 2 { return false }
+  (earlier, later) = (places[..places.size / 2], places[places.size / 2..])
+  any_may_overlap(earlier, later)
+    or may_overlap_each_other(earlier)
+    or may_overlap_each_other(later)
+}
+
+fn cut_between(written: read Place, other: read Place) -> Cut? {
+  claim (result is none) == not are_apart(written, other)
+
+  if other.path.size < written.path.size { return :at_size(other.path.size) }
+  for level, key in written.path {
+    rival = other.path[level]
+    if always_differ(key, rival) {
+      higher = if base_and_offset(key).1 > base_and_offset(rival).1 { key } else { rival }
+      return :at_key(level, higher)
+    }
+  }
+
+  none
+}
+
+fn Cut.side_of(self, place: Place, role: Role) -> Side {
+  match self {
+    :at_size(size) if role == :written and place.path.size > size => :high
+    :at_size(size) if role == :other and place.path.size <= size => :low
+    :at_key(level, key) if level < place.path.size => {
+      (base, offset) = base_and_offset(place.path[level])
+      (cut_base, cut_offset) = base_and_offset(key)
+      if not is_same(base, cut_base) {
+        :neither
+      } else if offset < cut_offset {
+        :low
+      } else {
+        :high
+      }
+    }
+    else => :neither
+  }
+}
+
+fn are_opposite(a: Side, b: Side) -> Bool { (a, b) is (:low, :high) | (:high, :low) }
