@@ -36,23 +36,11 @@ pub fn any_may_overlap(writes: [read Place], places: [read Place]) -> Bool {
 
   var rng = random.stream(writes.size, places.size)
   cut = cut_between(writes[rng.below(writes.size)], places[rng.below(places.size)]) else return true
-  overlaps_on(cut, :low, writes, places)
-    or overlaps_on(cut, :high, writes, places)
-    or overlaps_on(cut, :neither, writes, places)
-}
 
-// Compares the writes on one side of a cut with the places that aren't on the opposite one.
-fn overlaps_on(cut: Cut, side: Side, writes: [read Place], places: [read Place]) -> Bool {
-  claim result == not every written in writes {
-    cut.side_of(written, :written) != side or every place in places { are_apart(written, place) }
-  }
-
-  chosen = writes.filter(written => cut.side_of(written, :written) == side)
-  if chosen.is_empty() { return false }
-  near = places.filter(place => not are_opposite(side, cut.side_of(place, :other)))
-
-  // allow(may-not-terminate): there are fewer pairs, since the one that was drawn isn't among them
-  any_may_overlap(chosen, near)
+  // allow(may-not-terminate): each call has fewer pairs, since none has the one that was drawn
+  any_may_overlap(cut.writes_on(:low, writes), cut.places_off(:high, places))
+    or any_may_overlap(cut.writes_on(:high, writes), cut.places_off(:low, places))
+    or any_may_overlap(cut.writes_on(:neither, writes), places)
 }
 
 // Whether any of the places may overlap a later one.
@@ -83,6 +71,14 @@ fn cut_between(written: read Place, other: read Place) -> Cut? {
   none
 }
 
+fn Cut.writes_on(self, side: Side, writes: [read Place]) -> List<read Place> {
+  writes.filter(written => @side_of(written, :written) == side)
+}
+
+fn Cut.places_off(self, side: Side, places: [read Place]) -> List<read Place> {
+  places.filter(place => @side_of(place, :other) != side)
+}
+
 fn Cut.side_of(self, place: Place, role: Role) -> Side {
   match self {
     :at_size(size) if role == :written and place.path.size > size => :high
@@ -101,5 +97,3 @@ fn Cut.side_of(self, place: Place, role: Role) -> Side {
     else => :neither
   }
 }
-
-fn are_opposite(a: Side, b: Side) -> Bool { (a, b) is (:low, :high) | (:high, :low) }
