@@ -77,6 +77,7 @@ spec fn is_field_packed<R: ListItem + record of ListItem>(
   false
 }
 
+// Fields that went on one by one come off through the same tapes.
 proof fn come_off_in_turn<R: ListItem + record of ListItem>(record: R, count: Int, tape: Tape) {
   require 0 <= count <= R.facts.size
   require every i in 0..R.facts.size {
@@ -88,6 +89,7 @@ proof fn come_off_in_turn<R: ListItem + record of ListItem>(record: R, count: In
   if count > 0 { come_off_in_turn(record, count - 1, tape) }
 }
 
+// Fields that came off one by one go on through the same tapes.
 proof fn go_on_in_turn<R: ListItem + record of ListItem>(record: R, start: Int, tape: Tape) {
   require 0 <= start <= R.facts.size
   require every i in 0..R.facts.size {
@@ -109,7 +111,10 @@ proof fn is_packed_by_its_fields<R: ListItem + record of ListItem>(record: R, ta
 
   claim is_packed(record, below_fields<R>(R.facts.size, tape), tape)
 
+  // Packing the record gives this tape.
   go_on_in_turn(record, 0, tape)
+
+  // Unpacking it finds each field.
   for part<F> in R {
     prove is_field_packed(
       record,

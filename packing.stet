@@ -218,10 +218,11 @@ every record of ListItem is ListItem {
       pack_field(self, index, edit tape)
     }
 
-    // This step and those in `unpack` are for wide records. The package's samples do without.
+    // Each field is where `unpack` will look for it.
     prove every count in 0..=Self.facts.size {
       below_fields<Self>(count, tape) == fields_on(self, count, old tape)
     } by {
+      // The package's own samples do without this, but a user's wide record may not.
       come_off_in_turn(self, count, old tape)
     }
 
