@@ -10,3 +10,6 @@ expect_release 'type Quantity = Int where 0 <= it <= 999
 data State { n: Int = 0, stock: Quantity = 0 }'
 expect_release 'data Job { id: Int } where id >= 0
 data State { n: Int = 0, jobs: List<Job> = [] }'
+expect_release 'fn area(width: Int, height: Int) -> Int { width * height }
+data Plot { width: Int, height: Int } where area(width, height) > 0
+data State { n: Int = 0, plots: List<Plot> = [] }'
