@@ -58,6 +58,29 @@ spec fn below_field<R: ListItem + record of ListItem>(index: Int, tape: Tape) ->
   tape
 }
 
+// Whether the newest fields on a tape keep a record's `where`, as each value in an `any` does.
+spec fn keeps_the_rule<R: ListItem + record of ListItem>(tape: Tape) -> Bool {
+  decreases (tape.size_in_bits(), R.rank() - 1, R.facts.size)
+
+  fields = Each<R, Optional> {
+    for part<F> => if F.last_on(below_fields<R>(part.index, tape)) is some((field, _)) {
+      some(field)
+    } else {
+      none
+    }
+  }
+
+  any record: R { has_fields(record, fields) }
+}
+
+spec fn has_fields<R: ListItem + record of ListItem>(record: R, fields: Each<R, Optional>) -> Bool {
+  for part in R {
+    if not identical(fields[part], some(record[part])) { return false }
+  }
+
+  true
+}
+
 spec fn is_field_packed<R: ListItem + record of ListItem>(
   record: R,
   index: Int,
@@ -126,5 +149,11 @@ proof fn is_packed_by_its_fields<R: ListItem + record of ListItem>(record: R, ta
       F.last_on(below_fields<R>(part.index, tape)),
       some((record[part], below_fields<R>(part.index + 1, tape))),
     )
+  }
+
+  // This record is the one that shows that its fields keep the rule.
+  prove if not R.facts.rules.is_empty() {
+    has_fields(record, Each<R, Optional> { for part => some(record[part]) })
+      and keeps_the_rule<R>(tape)
   }
 }

@@ -4,7 +4,7 @@
 
 part fields
 
-import type_parts { Array }
+import type_parts { Array, Each, Optional }
 import ./cells { Kind, from_float, to_float }
 import ./tape { Tape }
 
@@ -260,6 +260,9 @@ every record of ListItem is ListItem {
 
   spec fn last_on(tape: Tape) -> (Self, Tape)? {
     decreases (tape.size_in_bits(), Self.rank(), 0)
+
+    // A `where` may panic on other values, so it's only tested on those of a record that keeps it.
+    if not (Self.facts.rules.is_empty() or keeps_the_rule<Self>(tape)) { return none }
 
     record = Self {
       for part<F> => (try F.last_on(below_fields<Self>(part.index, tape))).0
