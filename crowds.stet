@@ -7,6 +7,8 @@ part of footprint
 // With at most this many on one side, it's quicker to try every pair.
 const few = 4
 
+const golden_ratio: u64 = 0x9e37_79b9_7f4a_7c15
+
 // A reason for places to be apart.
 type Cut =
   | at_size(Int)  // A write with a longer path can't change a place with one that's no longer.
@@ -34,8 +36,7 @@ pub fn any_may_overlap(writes: [read Place], places: [read Place]) -> Bool {
     return writes.any(written => places.any(place => may_overlap(written, place)))
   }
 
-  var rng = random.stream(writes.size, places.size)
-  cut = cut_between(writes[rng.below(writes.size)], places[rng.below(places.size)]) else return true
+  cut = cut_between(drawn(writes, places.size), drawn(places, writes.size + 1)) else return true
 
   // allow(may-not-terminate): each call has fewer pairs, since none has the one that was drawn
   any_may_overlap(cut.writes_on(:low, writes), cut.places_off(:high, places))
@@ -54,6 +55,14 @@ pub fn may_overlap_each_other(places: [read Place]) -> Bool {
   any_may_overlap(earlier, later)
     or may_overlap_each_other(earlier)
     or may_overlap_each_other(later)
+}
+
+// Picks a place by Fibonacci hashing. Importing `random` would give each user a license to ship.
+fn drawn(places: [read Place], seed: Int) -> read Place {
+  claim any place in places { identical(place, result) }
+
+  hash = (u64(seed) *% golden_ratio +% u64(places.size)) *% golden_ratio
+  places[Int(hash >> 16) % places.size]
 }
 
 fn cut_between(written: read Place, other: read Place) -> Cut? {

@@ -3,7 +3,6 @@
 
 part crowds
 
-import random
 import ./terms { Place, Term }
 
 pub fn may_change(writes: [Place], term: Term) -> Bool {
