@@ -47,9 +47,9 @@ demo/main.stet is a bank with a random number generator that runs backward. It t
 | `repeat_while(condition, steps)` | The number of passes |
 
 ## Expressions
-The state and the event are your own records. `state("name")` and `event("name")` name their fields, and `.field("name")`, `.at(index)` and `.size()` go further into records, lists and arrays. Steps work on the Ints, Bools and F64s that they find there. Fields of other types can be in the state, but can't be named. A record with private fields needs the line `pub Shop is Cells { may read, edit }`.
+The state and the event are your own records. `state("name")` and `event("name")` name their fields, and `.field("name")`, `.at(index)` and `.size()` go further into records, lists and arrays. Steps work on the Ints, Bools and F64s that they find there. Fields of other types can be in the state, within the limits below, but can't be named. A record with private fields needs the line `pub Shop is Cells { may read, edit }`.
 
-An expression has `plus`, `minus`, `times`, `divided_by`, `remainder`, `to_float`, `equals`, `differs_from`, `is_below`, `is_at_most`, `is_above`, `is_at_least`, `and_also`, `or_else` and `is_false`. For anything else, `call(function, arguments)` runs your own function on Ints. `constant(value)` makes an expression of a plain value.
+An expression has `plus`, `minus`, `times`, `divided_by`, `remainder`, `to_float`, `equals`, `differs_from`, `is_below`, `is_at_most`, `is_above`, `is_at_least`, `and_also`, `or_else` and `is_false`. For anything else, `call(function, arguments)` runs your own function on Ints. `constant(value)` makes an expression of a plain value. Arithmetic on constant Ints counts as its value, so `i.plus(constant(8).times(2))` saves and is refused just as `i.plus(16)` is.
 
 ## Lists
 ```stet
@@ -89,8 +89,22 @@ data Units { free: Int, busy: Int }
 data Pool { units: Units } where units.free + units.busy == 10
 ```
 
+## Limits on the state
+A field that no step names can only stop your program in these three ways.
+
+**A `unique` or `shared` record whose fields are all `pub` doesn't compile,** if it's in the state or the event, or in their records, tuples, lists or arrays. Stet treats it as any other record, and then refuses to let a package edit its parts. Any one of these gets round that:
+- Make one of its fields `pub readonly` or private.
+- Hold it in an optional, a Box, a Map, or a private field of a record that has no line for `Cells`.
+- Skip the field that holds it, as in `Office is Cells { skip permits }`.
+
+The other two only stop `stet prove` and `stet release`, and only if your program has a claim of its own. Stet then proves this package's law about cells for each record in your state.
+
+**One record can have up to 150 fields.** That proof takes longer for each, and at 175 it fails. On four cores, a first release takes 40 s for 60 Ints, two minutes for 100, and four minutes and 6 GB for 150. Records of other types of field, or with a `where`, were only tried up to 60. For more, group the fields in smaller records: ten records of 30 are released in a minute. A list or an array counts as one field, and a program with no claim builds with 1,000.
+
+**A record's `where` can't read a field that its line for `Cells` skips.** The proof can't see that field. Don't skip it, since steps leave alone what they don't name.
+
 ## What's proved, checked and tested
-**Proved,** for any steps and any values, but not for every type of record, and for none with a `where`. See "Where the proofs stop", below.
+**Proved,** for any steps and any values, but not for every type of record. See "Where the proofs stop", below.
 - After a forward run that succeeds, `backward` finds no mismatch, and restores the state and the tape exactly. A forward run that fails has changed neither. Both are `run_is_undone`, in proved.stet.
 - Compiling your steps loses none and adds none, however many there are and however deep. Each stays the same sort of step, such as an overwrite, a move or a branch.
 - Swaps, additions, toggles and custom steps put nothing on the tape.
@@ -109,16 +123,16 @@ data Pool { units: Units } where units.free + units.busy == 10
 **Where the proofs stop:**
 - They're about the steps that `Procedure.new` has compiled. That those say just what you wrote is only tested. So the proofs would still hold if it took a name for the wrong field or exchanged two additions, or if `sequence` left a step out.
 - They say nothing of a call that panics or never ends, in either direction.
-- They rest on a law about your types: changing a cell, an item or a record changes nothing else, and can be undone. That's proved for Ints, Bools, F64s, lists and arrays. Records are proved one type at a time, and this package only does that for the samples in proved.stet. To have the round trip proved for your own types and functions, write a function like `run_is_undone` for them.
-- That can't be done for a record with a `where`, so those are only tested. The law's proof also gives up on a record with many fields: 40 Ints passed, and 60 didn't. **If your state has either sort of record, and your program has any claim of its own, `stet prove` and `stet release` may fail** on that law.
+- They rest on a law about your types: changing a cell, an item or a record changes nothing else, and can be undone. That's proved for Ints, Bools, F64s, lists and arrays. Records are proved one type at a time, and this package only does that for the samples in proved.stet, some of which have a `where`. To have the round trip proved for your own types and functions, write a function like `run_is_undone` for them.
 
 **Only tested:**
 - Forward does what plain code would, and only fails when it should. That includes the values that steps write, even in a swap of two cells, and which item a list step takes or puts, and where. The proofs would hold of a package that refused every run. Random handlers on nested Ints, Bools, floats and lists are compared with a plain model, and so is every move and every swap in a small tree, lists of 1,000 steps are run in each kind of branch and loop, and scripts undo five million events on a million accounts, and queue, move, swap and remove a million jobs.
 - A `where` never sees a step half done within one field. Random swaps and custom steps are run, undone and taken back under rules that allow only the values before and after, and so are moves and swaps of records under rules that need every item.
 - What a removal's item costs on the tape.
 - Your functions in a `call` only get the arguments that plain code would give them. A step that changes one of those is refused.
-- The rule for which places differ isn't needlessly cautious for constants, or for an index plus any number of constants. What's saved and refused is compared with brute force, for pairs of nested places.
+- The rule for which places differ isn't needlessly cautious for constants, or for an index plus any number of constants. What's saved and refused is compared with brute force, for pairs of nested places. Drawn arithmetic on constants is compared with its value, in each part of an index.
+- A program is released whatever its state's other fields and rules are, within the limits above. Scripts release samples, and slow/wider.sh has the wide ones that take minutes.
 - Each `Refusal`, which `Fault` a run reports, and when `backward` reports a `Mismatch` after a mistake of yours.
-- `Procedure.new` checks steps that are nested 2,000 deep in a few seconds at most.
+- `Procedure.new` checks steps that are nested 2,000 deep in a few seconds at most, and a custom step or a branch on 100,000 cells in about a second.
 
-meaning.stet, frames.stet, batches.stet, splices.stet, swapping.stet, outline.stet and rewinding.stet define the words that the claims use. proofs/sparing.stet shows why a term that isn't saved keeps its value, and proofs/splicing.stet why a list step finds its way back.
+meaning.stet, frames.stet, batches.stet, splices.stet, swapping.stet, fields.stet, outline.stet and rewinding.stet define the words that the claims use. proofs/sparing.stet shows why a term that isn't saved keeps its value, and proofs/splicing.stet why a list step finds its way back.

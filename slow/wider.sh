@@ -23,3 +23,4 @@ data State { $(mixed 'Text = ""' 'Size = 0') n: Int = 0 }"
 expect_release "$job
 data Item { $(mixed) last: Int = 0 }
 data State { n: Int = 0, items: List<Item> = [] }"
+expect_release "data State { n: Int = 0, $(fields 149 'Int = 0') }"
