@@ -13,3 +13,5 @@ data State { n: Int = 0, jobs: List<Job> = [] }'
 expect_release 'fn area(width: Int, height: Int) -> Int { width * height }
 data Plot { width: Int, height: Int } where area(width, height) > 0
 data State { n: Int = 0, plots: List<Plot> = [] }'
+expect_release 'fn next(number: Int) -> Int { number + 1 }
+data State { n: Int = 0, policy: fn(Int) -> Int = next, hooks: List<fn(Int) -> Int> = [next] }'
