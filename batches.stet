@@ -207,3 +207,29 @@ spec fn tails_of(targets: [Place], paths: [Int], depth: Size) -> List<List<Int>>
     path[min(depth, path.size)..]
   })
 }
+
+// The prover takes this for granted, unless the values hold stored functions.
+proof fn copies_are_stored_alike<T: Cells>(
+  tails: [List<Int>],
+  words: [Int],
+  count: Int,
+  a: T,
+  b: T,
+) {
+  about with_each(tails, words, count, a), with_each(tails, words, count, b)
+
+  claim if identical(a, b) {
+    identical(with_each(tails, words, count, a), with_each(tails, words, count, b))
+  }
+
+  if 0 < count <= min(tails.size, words.size) {
+    (tail, word) = (tails[count - 1], words[count - 1])
+    copies_are_stored_alike(
+      tails,
+      words,
+      count - 1,
+      a.with_word(tail, word),
+      b.with_word(tail, word),
+    )
+  }
+}

@@ -43,6 +43,9 @@ pub trait Cells: ListItem edits {
   internal store_all(edit self, prefix: [Int], batch: Batch) uses nothing {
     claim batch.is_done(prefix, old self, self)
 
+    // So a list of any other type, such as functions, has nothing to prove about its items.
+    claim Self.can_be_named()
+
     if not prefix.is_empty() { off_the_shape() }
     batch.store_each(edit self)
   }
@@ -96,6 +99,8 @@ pub trait Cells: ListItem edits {
 
     off_the_shape()
   }
+
+  internal spec can_be_named() -> Bool { true }
 
   // What `load`, `store`, a backward `store_all`, `splice_item` and `carry_item` do, for claims.
   // These have an answer for any path, and for a change that would break a record's `where`.
@@ -707,6 +712,7 @@ every other type is Cells {
   fn store(edit self, _path: [Int], _word: Int) { off_the_shape() }
   fn store_all(edit self, _prefix: [Int], _batch: Batch) { off_the_shape() }
 
+  spec fn can_be_named() -> Bool { false }
   spec fn word_at(self, _path: [Int]) -> Int? { none }
   spec fn with_word(self, _path: [Int], _word: Int) -> Self { self }
 }
