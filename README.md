@@ -90,18 +90,20 @@ data Pool { units: Units } where units.free + units.busy == 10
 ```
 
 ## Limits on the state
-A field that no step names can only stop your program in these three ways.
+A state has to own its data, so it can't hold a borrow, a `check` or a `must finish` value. A record with a `secret` field has to skip it, as below, before steps can name its others. Apart from those, these are the only known ways for a field that no step names to stop your program.
 
 **A `unique` or `shared` record whose fields are all `pub` doesn't compile,** if it's in the state or the event, or in their records, tuples, lists or arrays. Stet treats it as any other record, and then refuses to let a package edit its parts. Any one of these gets round that:
 - Make one of its fields `pub readonly` or private.
 - Hold it in an optional, a Box, a Map, or a private field of a record that has no line for `Cells`.
 - Skip the field that holds it, as in `Office is Cells { skip permits }`.
 
-The other two only stop `stet prove` and `stet release`, and only if your program has a claim of its own. Stet then proves this package's law about cells for each record in your state.
+The other three only stop `stet prove` and `stet release`, and only if your program has a claim of its own. Stet then proves this package's law about cells for each record in your state.
 
 **One record can have up to 150 fields.** That proof takes longer for each, and at 175 it fails. On four cores, a first release takes 40 s for 60 Ints, two minutes for 100, and four minutes and 6 GB for 150. Records of other types of field, or with a `where`, were only tried up to 60. For more, group the fields in smaller records: ten records of 30 are released in a minute. A list or an array counts as one field, and a program with no claim builds with 1,000.
 
 **A record's `where` can't read a field that its line for `Cells` skips.** The proof can't see that field. Don't skip it, since steps leave alone what they don't name.
+
+**A field or an item can't be of a function type if your program never stores such a function,** as with a list of hooks that's always empty. Stet's prover can't follow that. Store one, or hold the function in an optional or a private field.
 
 ## What's proved, checked and tested
 **Proved,** for any steps and any values, but not for every type of record. See "Where the proofs stop", below.
