@@ -87,7 +87,32 @@ inline fn Batch.store_forward<T: Cells>(self, edit value: T) {
 
     tail = @paths[at + @depth..at + target.path.size]
     prove tail == @tails()[index]
+    spec previous = value
     value.store(tail, @words[index])
+
+    // Storing back the old word leads on as it did before, even if the value holds functions.
+    proof if previous.word_at(tail) is some(was) {
+      prove every olds: List<Int> {
+        identical(
+          with_each(@tails(), olds, index, value.with_word(tail, was)),
+          with_each(@tails(), olds, index, previous),
+        )
+      } by {
+        copies_are_stored_alike(@tails(), olds, index, value.with_word(tail, was), previous)
+      }
+    }
+
+    // An earlier target is this same cell, or keeps its word. A user's wide record needs this said.
+    prove if @is_whole() {
+      every i in 0..index {
+        if path_in(@targets, @paths, i) == path_in(@targets, @paths, index) {
+          value.word_at(@tails()[i]) == @words[index]
+        } else {
+          value.word_at(@tails()[i]) == previous.word_at(@tails()[i])
+        }
+      }
+    }
+
     at += target.path.size
   }
 }
@@ -108,7 +133,20 @@ inline fn Batch.store_backward<T: Cells>(self, edit value: T) {
     }
 
     tail = @paths[end - target.path.size + @depth..end]
+    spec previous = value
     value.store(tail, @words[index])
+
+    // Only a value that holds functions needs this.
+    proof if @is_whole() {
+      copies_are_stored_alike(
+        @tails(),
+        @words,
+        index,
+        value,
+        previous.with_word(@tails()[index], @words[index]),
+      )
+    }
+
     end -= target.path.size
   }
 }
@@ -216,8 +254,6 @@ proof fn copies_are_stored_alike<T: Cells>(
   a: T,
   b: T,
 ) {
-  about with_each(tails, words, count, a), with_each(tails, words, count, b)
-
   claim if identical(a, b) {
     identical(with_each(tails, words, count, a), with_each(tails, words, count, b))
   }

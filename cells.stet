@@ -24,6 +24,9 @@ pub trait Cells: ListItem edits {
   // What's at a path. It only depends on the type, so any number will do for an index.
   internal shape(path: [Int]) -> Shape uses nothing
 
+  // `store_all` tests this of a list's items, so that it has nothing to prove of any other type.
+  internal can_be_named() -> Bool uses nothing { true }
+
   // A cell's word, or a list's size. It's none if an index is out of range.
   internal load(self, path: [Int]) -> Int? uses nothing
     claim result == @word_at(path)
@@ -42,9 +45,6 @@ pub trait Cells: ListItem edits {
   // prefix goes through is only tested once they've all changed. This default is for a cell.
   internal store_all(edit self, prefix: [Int], batch: Batch) uses nothing {
     claim batch.is_done(prefix, old self, self)
-
-    // So a list of any other type, such as functions, has nothing to prove about its items.
-    claim Self.can_be_named()
 
     if not prefix.is_empty() { off_the_shape() }
     batch.store_each(edit self)
@@ -99,8 +99,6 @@ pub trait Cells: ListItem edits {
 
     off_the_shape()
   }
-
-  internal spec can_be_named() -> Bool { true }
 
   // What `load`, `store`, a backward `store_all`, `splice_item` and `carry_item` do, for claims.
   // These have an answer for any path, and for a change that would break a record's `where`.
@@ -225,6 +223,7 @@ List<T: Cells> is Cells {
 
   fn store_all(edit self, prefix: [Int], batch: Batch) {
     if prefix.is_empty() { return batch.store_each(edit self) }
+    if not T.can_be_named() { off_the_shape() }
     self[prefix[0]].store_all(prefix[1..], batch)
   }
 
@@ -322,6 +321,7 @@ Array<T: Cells, n> is Cells {
 
   fn store_all(edit self, prefix: [Int], batch: Batch) {
     if prefix.is_empty() { return batch.store_each(edit self) }
+    if not T.can_be_named() { off_the_shape() }
     self[..][prefix[0]].store_all(prefix[1..], batch)
   }
 
@@ -708,11 +708,11 @@ every record of Cells is Cells {
 // A state may have fields of any other type, such as a Text or a Map, which no step can name.
 every other type is Cells {
   fn shape(_path: [Int]) -> Shape { :other }
+  fn can_be_named() -> Bool { false }
   fn load(self, _path: [Int]) -> Int? { off_the_shape() }
   fn store(edit self, _path: [Int], _word: Int) { off_the_shape() }
   fn store_all(edit self, _prefix: [Int], _batch: Batch) { off_the_shape() }
 
-  spec fn can_be_named() -> Bool { false }
   spec fn word_at(self, _path: [Int]) -> Int? { none }
   spec fn with_word(self, _path: [Int], _word: Int) -> Self { self }
 }
