@@ -99,7 +99,7 @@ A state has to own its data, so it can't hold a borrow, a `check` or a `must fin
 
 The other three only stop `stet prove` and `stet release`, and only if your program has a claim of its own. Stet then proves this package's law about cells for each record in your state.
 
-**One record can have up to 150 fields.** That proof takes longer for each, and at 175 it fails. On four cores, a first release takes 40 s for 60 Ints, two minutes for 100, and four minutes and 6 GB for 150. Records of other types of field, or with a `where`, were only tried up to 60. For more, group the fields in smaller records: ten records of 30 are released in a minute. A list or an array counts as one field, and a program with no claim builds with 1,000.
+**One record can have up to 150 fields.** That proof takes longer for each. At 175 it fails, and no count in between was tried. On four cores, a first release takes 40 s for 60 Ints, two minutes for 100, and four minutes and 6 GB for 150. Records of other types of field, or with a `where`, were only tried up to 60. For more, group the fields in smaller records: ten records of 30 are released in a minute. A list or an array counts as one field, and a program with no claim builds with 1,000.
 
 **A record's `where` can't read a field that its line for `Cells` skips.** The proof can't see that field. Don't skip it, since steps leave alone what they don't name.
 
