@@ -10,15 +10,15 @@ const items = state("items")
 
 test "a choice isn't saved if the branch leaves its condition alone" {
   steps = [when(x.is_above(0), [add(y, x)], otherwise: [toggle(is_on)])]
-  expect round_trip(steps, World { x: 5 }) == Outcome { world: World { x: 5, y: 5 }, bits: 0 }
-  expect round_trip(steps, World {}) == Outcome { world: World { is_on: true }, bits: 0 }
+  expect round_trip(steps, World { x: 5 }) == Outcome { state: World { x: 5, y: 5 }, bits: 0 }
+  expect round_trip(steps, World {}) == Outcome { state: World { is_on: true }, bits: 0 }
 }
 
 test "a choice is saved if either side may change the condition" {
   step = each(when(x.is_above(0), [subtract(x, 1)]), when(x.is_at_most(0), [], [subtract(x, 1)]))
 
   // Both runs end with the same state, so only the tape can tell them apart.
-  expect round_trip([step], World { x: each(0, 1) }) == Outcome { world: World {}, bits: 1 }
+  expect round_trip([step], World { x: each(0, 1) }) == Outcome { state: World {}, bits: 1 }
 }
 
 test "a write in an inner branch counts for the outer one" {
@@ -28,7 +28,7 @@ test "a write in an inner branch counts for the outer one" {
 
 test "steps before and after a branch don't make it save" {
   steps = [add(x, 1), when(x.equals(1), [add(y, 1)]), add(x, 1)]
-  expect round_trip(steps, World {}) == Outcome { world: World { x: 2, y: 1 }, bits: 0 }
+  expect round_trip(steps, World {}) == Outcome { state: World { x: 2, y: 1 }, bits: 0 }
 }
 
 test "a condition on the event or on a list's size is never saved" {
@@ -48,12 +48,12 @@ test "a choice on the top of a stack isn't saved for a write to the item below i
   top = items.size().minus(1)
   steps = [when(items.at(top).equals(0), [add(items.at(top.minus(1)), 1)])]
   outcome = round_trip(steps, World { items: [0, 0] })
-  expect outcome == Outcome { world: World { items: [1, 0] }, bits: 0 }
+  expect outcome == Outcome { state: World { items: [1, 0] }, bits: 0 }
 }
 
 test "a neighbor's index doesn't hide a write, once the index has moved" {
   steps = [when(items.at(x).equals(0), [subtract(x, 1), add(items.at(x.plus(1)), 1), add(x, 1)])]
-  expect round_trip(steps, World { x: 1, items: [0, 0] }).world.items == [0, 1]
+  expect round_trip(steps, World { x: 1, items: [0, 0] }).state.items == [0, 1]
 }
 
 test "a fault inside a branch takes back what came before it" {
@@ -80,7 +80,7 @@ test "a choice is saved exactly when some event lets the branch change what it r
       branch = when(condition, [step])
       if fault_of([branch], start, Pick { i, j }) is not none { continue }
       bits.add(round_trip([branch], start, Pick { i, j }).bits)
-      still_holds = round_trip([step, set(is_on, condition)], start, Pick { i, j }).world.is_on
+      still_holds = round_trip([step, set(is_on, condition)], start, Pick { i, j }).state.is_on
       if not still_holds { can_change = true }
     }
   }
@@ -96,5 +96,5 @@ test "functions that compare equal aren't trusted to give the same index" {
   read_index = call(one_if_positive(_, 0.0), [])
   written_index = call(one_if_positive(_, -0.0), []).plus(1)
   steps = [when(items.at(read_index).equals(0), [add(items.at(written_index), 1)])]
-  expect round_trip(steps, World { items: [0, 0] }).world.items == [0, 1]
+  expect round_trip(steps, World { items: [0, 0] }).state.items == [0, 1]
 }

@@ -3,7 +3,7 @@
 // from.
 
 import random { Rng }
-import reversible { Expr, Fault, add, call, constant, state, swap }
+import reversible { Expr, Fault, Refusal, add, call, constant, state, swap }
 import ./helpers { World, fault_of, round_trip }
 
 const item_count = 3
@@ -48,9 +48,9 @@ test "a function only gets the arguments that plain code would give it" (seed: I
   (step, expected) =
     each((add(item_at(a), b.expression), added), (swap(item_at(a), item_at(b)), swapped))
 
-  fault = fault_of([step], World { items }) catch :changes_own_operand(_) { return }
+  fault = fault_of([step], World { items }) catch Refusal.changes_own_operand(_) { return }
   if fault is none {
-    expect round_trip([step], World { items }).world.items == expected
+    expect round_trip([step], World { items }).state.items == expected
   } else {
     expect fault is some(:changes_own_operand(_)) and expected != items
   }

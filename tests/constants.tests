@@ -31,7 +31,8 @@ test "a choice is only saved if the constants come to the item that's tested" {
 
   var world = ones()
   world.items[item] = 2
-  expect round_trip([branch(tested, written)], ones(), Pick { i: 20 }) == Outcome { world, bits }
+  expect round_trip([branch(tested, written)], ones(), Pick { i: 20 })
+    == Outcome { state: world, bits }
 }
 
 test "a loop that only writes a neighbor of what it tests is refused" {
@@ -49,7 +50,7 @@ test "constants that have no value are only a fault of the run that reaches them
 
   steps = [branch(i, i.plus(offset))]
   expect fault_of(steps, World { items: [1, 1] }) == fault
-  expect round_trip(steps, World { items: [0, 1] }).world.items == [0, 1]
+  expect round_trip(steps, World { items: [0, 1] }).state.items == [0, 1]
 }
 
 test "a call is never a constant" {
@@ -108,7 +109,7 @@ fn ending(step: Step) -> Text {
   build(step) catch refusal { return "refused: {refusal}" }
   if fault_of([step], ones(), pick) is some(fault) { return "fault: {fault}" }
   outcome = round_trip([step], ones(), pick)
-  "{outcome.bits} bits, and a 2 at {outcome.world.items.find(2) else -1}"
+  "{outcome.bits} bits, and a 2 at {outcome.state.items.find(2) else -1}"
 }
 
 test "any arithmetic on constants is saved and refused as its value is" (

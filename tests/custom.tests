@@ -24,7 +24,7 @@ fn first(values: [Int]) -> Int { values[0] }
 
 test "a custom step saves nothing" {
   outcome = round_trip([sheared(x, y, event("i"))], World { x: 1, y: 2 }, Pick { i: 10 })
-  expect outcome == Outcome { world: World { x: 2, y: 21 }, bits: 0 }
+  expect outcome == Outcome { state: World { x: 2, y: 21 }, bits: 0 }
 }
 
 test "a custom step that names a target twice, or as an operand, is refused when it's built" {
@@ -53,7 +53,7 @@ test "two targets can't be one cell, even if their results agree or nothing chan
   targets = [items.at(event("i")), items.at(event("j"))]
   step = invertible(targets, [x], add_to_each, subtract_from_each)
   start = World { x: each(1, 0), items: [0, 0, 0] }
-  expect round_trip([step], start, Pick { i: 0, j: 1 }).world.items == [start.x, start.x, 0]
+  expect round_trip([step], start, Pick { i: 0, j: 1 }).state.items == [start.x, start.x, 0]
   expect fault_of([set(y, 5), step], start, Pick { i: 0, j: 0 })
     == Fault.changes_own_operand("state.items[event.i] and state.items[event.j]")
 }
@@ -72,7 +72,7 @@ test "a step with many targets is refused exactly when two of them are one cell"
 
 test "a run is refused if the backward function wouldn't undo it" {
   steps = [set(y, 1), invertible([x], [], halve, double)]
-  expect round_trip(steps, World { x: 6 }).world.x == 3
+  expect round_trip(steps, World { x: 6 }).state.x == 3
   expect fault_of(steps, World { x: 7 }) == Fault.not_inverse("state.x")
 }
 

@@ -2,10 +2,8 @@ import reversible {
   Expr, Fault, Mismatch, Refusal, Step, Tape, constant, event, for_each, insert, record, set, state,
   the_end,
 }
-import ./helpers { tape_of }
-import ./queues {
-  Factory, Job, Order, Outcome, Station, fault_of, queue, refusal_of, round_trip, rush_job, undo,
-}
+import ./factory_helpers { Factory, Job, Order, Station, queue, rush_job, undo }
+import ./helpers { Outcome, fault_of, refusal_of, round_trip, tape_of }
 
 const numbers = state("numbers")
 const jobs = state("jobs")
@@ -27,7 +25,7 @@ test "an insertion shifts the later items up, and saves nothing" {
   )
 
   expect round_trip([step], Factory { numbers: [4, 9] })
-    == Outcome { factory: Factory { numbers: expected }, bits: 0 }
+    == Outcome { state: Factory { numbers: expected }, bits: 0 }
 }
 
 test "a position that's out of range is a fault" {
@@ -39,13 +37,13 @@ test "a position that's out of range is a fault" {
 test "a position that reads its own list is saved" {
   (first, expected, bits): (Int, List<Int>, Int) = each((1, [1, 7, 9], 8), (0, [7, 0, 9], 1))
   expect round_trip([insert(numbers, numbers.at(0), 7)], Factory { numbers: [first, 9] })
-    == Outcome { factory: Factory { numbers: expected }, bits }
+    == Outcome { state: Factory { numbers: expected }, bits }
 }
 
 test "a job can be made from its fields or copied whole, and neither saves anything" {
   step = insert(jobs, the_end, each(record(job_fields), event("job")))
   expect round_trip([step], Factory { counter: 5 }, Order { route: [6, 0, 7], job: rush_job })
-    == Outcome { factory: Factory { counter: 5, jobs: [rush_job] }, bits: 0 }
+    == Outcome { state: Factory { counter: 5, jobs: [rush_job] }, bits: 0 }
 }
 
 test "a new record that breaks its own rule is a fault" {
@@ -71,7 +69,7 @@ test "a list or an array can be copied from the state" {
     flags: [true],
   }
 
-  expect round_trip(steps, start) == Outcome { factory, bits: 0 }
+  expect round_trip(steps, start) == Outcome { state: factory, bits: 0 }
 }
 
 test "an item that can't be worked out is a fault" {
@@ -83,13 +81,13 @@ test "an item that can't be worked out is a fault" {
 test "a counted loop that grows its list saves its bound" {
   double = for_each(0, numbers.size(), i => [insert(numbers, the_end, numbers.at(i))])
   expect round_trip([double], Factory { numbers: [5, 0, 7] })
-    == Outcome { factory: Factory { numbers: [5, 0, 7, 5, 0, 7] }, bits: 9 }
+    == Outcome { state: Factory { numbers: [5, 0, 7, 5, 0, 7] }, bits: 9 }
 }
 
 test "a list that can't be changed is refused" {
-  expect refusal_of(insert(event("route"), 0, 1)) == Refusal.writes_event("event.route")
-  expect refusal_of(insert(state("pair"), 0, 1)) is some(:wrong_type("state.pair", _))
-  expect refusal_of(insert(state("memos"), 0, state("memos").at(0)))
+  expect refusal_of<Factory>(insert(event("route"), 0, 1)) == Refusal.writes_event("event.route")
+  expect refusal_of<Factory>(insert(state("pair"), 0, 1)) is some(:wrong_type("state.pair", _))
+  expect refusal_of<Factory>(insert(state("memos"), 0, state("memos").at(0)))
     is some(:wrong_type("state.memos", _))
 }
 
@@ -108,8 +106,9 @@ test "an item of the wrong type is refused" {
     (state("pairs"), numbers),
   )
 
-  expect refusal_of(insert(list, 0, item)) is some(:wrong_type(name, _)) and name == "{item}"
-  expect refusal_of(set(state("counter"), record([]))) is some(:wrong_type(_, _))
+  expect refusal_of<Factory>(insert(list, 0, item)) is some(:wrong_type(name, _))
+    and name == "{item}"
+  expect refusal_of<Factory>(set(state("counter"), record([]))) is some(:wrong_type(_, _))
 }
 
 test "a record has to give each field once, with a value of its type" {
@@ -120,7 +119,7 @@ test "a record has to give each field once, with a value of its type" {
     (job_fields[1..] + [("route", state("flags"))], "state.flags has to be of type List<Int>"),
   )
 
-  expect refusal_of(insert(jobs, 0, record(fields))) is some(refusal)
+  expect refusal_of<Factory>(insert(jobs, 0, record(fields))) is some(refusal)
     and "{refusal}".ends_with(message)
 }
 

@@ -11,41 +11,41 @@ const items = state("items")
 test "a running total saves nothing" {
   steps = [for_each(1, items.size(), i => [add(items.at(i), items.at(i.minus(1)))])]
   outcome = round_trip(steps, World { items: [1, 2, 3, 4] })
-  expect outcome == Outcome { world: World { items: [1, 3, 6, 10] }, bits: 0 }
+  expect outcome == Outcome { state: World { items: [1, 3, 6, 10] }, bits: 0 }
 }
 
 test "a range that's empty or backward runs nothing" {
-  expect round_trip([for_each(3, each(3, 0), _ => [add(x, 1)])], World {}).world == World {}
+  expect round_trip([for_each(3, each(3, 0), _ => [add(x, 1)])], World {}).state == World {}
 }
 
 test "bounds are worked out once, and saved if the body may change them" {
   steps = [for_each(x, y, i => [add(x, i), add(y, 100)])]
   outcome = round_trip(steps, World { x: -1, y: 3 })
-  expect outcome.world == World { x: 1, y: 403 } and outcome.bits > 0
+  expect outcome.state == World { x: 1, y: 403 } and outcome.bits > 0
 }
 
 fn add_repeatedly(amount: Expr, times: Int) -> Step { for_each(0, times, _ => [add(x, amount)]) }
 
 test "an outer counter keeps its meaning inside a helper's loop" {
   steps = [for_each(10, 12, i => [when(i.is_above(0), [add_repeatedly(i, 3)])])]
-  expect round_trip(steps, World {}).world.x == 63
+  expect round_trip(steps, World {}).state.x == 63
 }
 
 test "an inner loop's bounds can use the outer counter" {
   steps = [for_each(0, 4, i => [for_each(0, i, j => [add(items.at(j), i)])])]
-  expect round_trip(steps, World { items: [0, 0, 0] }).world.items == [6, 5, 3]
+  expect round_trip(steps, World { items: [0, 0, 0] }).state.items == [6, 5, 3]
 }
 
 test "a while loop saves one count, and not a bit for each pass" {
   steps = [repeat_while(x.is_at_least(7), [subtract(x, 7), add(y, 1)])]
   expect round_trip(steps, World { x: 7003 })
-    == Outcome { world: World { x: 3, y: 1000 }, bits: 17 }
+    == Outcome { state: World { x: 3, y: 1000 }, bits: 17 }
   expect round_trip(steps, World { x: 3 }).bits == 1
 }
 
 test "a loop's writes count for a branch around it" {
   step = each(for_each(0, 1, _ => [add(x, 1)]), repeat_while(x.is_below(1), [add(x, 1)]))
-  expect round_trip([when(x.equals(0), [step])], World {}).world.x == 1
+  expect round_trip([when(x.equals(0), [step])], World {}).state.x == 1
 }
 
 test "a while loop that could never end is refused" {

@@ -2,11 +2,8 @@ import reversible {
   Fault, Mismatch, Refusal, Step, Tape, add, constant, event, insert, move, remove, repeat_while,
   state, the_end, when,
 }
-import ./helpers { tape_of }
-import ./queues {
-  Factory, Order, Outcome, Station, fault_of, queue, refusal_of, round_trip, rush_job, undo,
-  with_queues,
-}
+import ./factory_helpers { Factory, Order, Station, queue, rush_job, undo, with_queues }
+import ./helpers { Outcome, fault_of, refusal_of, round_trip, tape_of }
 
 const numbers = state("numbers")
 const pass_on = move(queue(event("from")), 0, queue(event("to")), the_end)
@@ -15,7 +12,7 @@ const stations = with_queues([[1, 2], [3], []])
 test "a job is passed to another station or to the same one, and nothing is saved" {
   (to, ids): (Int, List<List<Int>>) = each((1, [[2], [3, 1], []]), (0, [[2, 1], [3], []]))
   expect round_trip([pass_on], stations, Order { from: 0, to })
-    == Outcome { factory: with_queues(ids), bits: 0 }
+    == Outcome { state: with_queues(ids), bits: 0 }
 }
 
 test "passing from an empty queue or to no station is a fault" {
@@ -28,7 +25,7 @@ test "passing from an empty queue or to no station is a fault" {
 test "a job that's moved keeps all that it holds" {
   start = Factory { jobs: [rush_job], stations: [Station { queue: [] }] }
   expect round_trip([move(state("jobs"), the_end, queue(0), 0)], start)
-    == Outcome { factory: Factory { stations: [Station { queue: [rush_job] }] }, bits: 0 }
+    == Outcome { state: Factory { stations: [Station { queue: [rush_job] }] }, bits: 0 }
 }
 
 test "within one list, the second position is where the item ends up" {
@@ -39,7 +36,7 @@ test "within one list, the second position is where the item ends up" {
     var expected = copy start
     item = expected.numbers.remove(from)
     expected.numbers.insert(to, item)
-    expect round_trip([step], start) == Outcome { factory: expected, bits: 0 }
+    expect round_trip([step], start) == Outcome { state: expected, bits: 0 }
   } else {
     expect fault_of([step], start) == Fault.out_of_range("state.numbers")
   }
@@ -75,22 +72,21 @@ test "a position or an index is saved if it reads either list" {
 
 test "a loop can move a whole queue" {
   drain = repeat_while(queue(0).size().is_above(0), [move(queue(0), 0, queue(2), the_end)])
-  expect round_trip([drain], stations)
-    == Outcome { factory: with_queues([[], [3], [1, 2]]), bits: 9 }
+  expect round_trip([drain], stations) == Outcome { state: with_queues([[], [3], [1, 2]]), bits: 9 }
 }
 
 test "a run that fails takes back its list steps, and keeps a zero's sign" {
   (first, second) = (state("levels").at(0), state("levels").at(1))
   steps: List<Step> = [remove(first, 0), move(first, 0, second, 0), insert(first, 0, 1.5)]
   start = Factory { levels: [[-0.0, 2.5], []] }
-  expect round_trip(steps, start).factory == Factory { levels: [[1.5], [2.5]] }
+  expect round_trip(steps, start).state == Factory { levels: [[1.5], [2.5]] }
   expect fault_of(steps + [add(state("counter"), constant(1).divided_by(0))], start)
     == Fault.division_by_zero
 }
 
 test "both lists have to be changeable, and have one type of item" {
   (a, b) = each((numbers, event("route")), (event("route"), numbers))
-  expect refusal_of(move(a, 0, b, 0)) == Refusal.writes_event("event.route")
+  expect refusal_of<Factory>(move(a, 0, b, 0)) == Refusal.writes_event("event.route")
   (from, to) = each(
     (numbers, state("pair")),
     (state("pair"), numbers),
@@ -100,7 +96,7 @@ test "both lists have to be changeable, and have one type of item" {
     (state("memos"), state("memos")),
   )
 
-  expect refusal_of(move(from, 0, to, 0)) is some(:wrong_type(_, _))
+  expect refusal_of<Factory>(move(from, 0, to, 0)) is some(:wrong_type(_, _))
 }
 
 test "going backward, an impossible position is a mismatch" {

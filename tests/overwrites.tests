@@ -7,7 +7,7 @@ const items = state("items")
 
 test "an overwrite is undone, whatever it destroyed" (before: Int, after: Int) {
   outcome = round_trip([set(x, after)], World { x: before })
-  expect outcome.world == World { x: after } and outcome.bits <= 70
+  expect outcome.state == World { x: after } and outcome.bits <= 70
 }
 
 test "a small change to a large number saves little" {
@@ -18,13 +18,13 @@ test "a small change to a large number saves little" {
 
 test "a Bool saves one bit" (before: Bool, after: Bool) {
   outcome = round_trip([set(state("is_on"), after)], World { is_on: before })
-  expect outcome == Outcome { world: World { is_on: after }, bits: 1 }
+  expect outcome == Outcome { state: World { is_on: after }, bits: 1 }
 }
 
 test "a float comes back to the last bit" {
   level = state("level")
   start = World { level: each(0.1, -0.0, 1e300, F64.infinity()) }
-  expect round_trip([set(level, level.plus(1e17))], start).world.level == start.level + 1e17
+  expect round_trip([set(level, level.plus(1e17))], start).state.level == start.level + 1e17
 }
 
 test "a NaN can be written and overwritten" {
@@ -39,7 +39,7 @@ test "a NaN can be written and overwritten" {
 
 test "steps run in order, and are undone in the opposite order" {
   steps = [set(x, y), sequence([set(y, 5), sequence([]), set(x, x.times(y))])]
-  expect round_trip(steps, World { x: 1, y: 2 }).world == World { x: 10, y: 5 }
+  expect round_trip(steps, World { x: 1, y: 2 }).state == World { x: 10, y: 5 }
 }
 
 test "an index that the overwrite leaves alone isn't saved" {
@@ -49,7 +49,7 @@ test "an index that the overwrite leaves alone isn't saved" {
 
 test "an overwrite may move its own target" {
   outcome = round_trip([set(items.at(items.at(0)), 2)], World { items: [0, 8, 9] })
-  expect outcome.world.items == [2, 8, 9]
+  expect outcome.state.items == [2, 8, 9]
 }
 
 data Grid { rows: List<List<Int>> }

@@ -1,10 +1,8 @@
 import reversible {
   Fault, Mismatch, Refusal, Step, add, event, remove, repeat_while, set, state, the_end, when,
 }
-import ./helpers { tape_of }
-import ./queues {
-  Factory, Job, Memo, Outcome, fault_of, queue, refusal_of, round_trip, rush_job, undo, with_queues,
-}
+import ./factory_helpers { Factory, Job, Memo, queue, rush_job, undo, with_queues }
+import ./helpers { Outcome, fault_of, refusal_of, round_trip, tape_of }
 
 const numbers = state("numbers")
 
@@ -17,12 +15,12 @@ test "a removal shifts the later items down, and saves its own" {
   )
 
   expect round_trip([step], Factory { numbers: [5, 0, 7] })
-    == Outcome { factory: Factory { numbers: left }, bits }
+    == Outcome { state: Factory { numbers: left }, bits }
 }
 
 test "removing a job saves each of its values, and its route's size" {
   expect round_trip([remove(state("jobs"), 0)], Factory { jobs: [rush_job] })
-    == Outcome { factory: Factory {}, bits: 41 }
+    == Outcome { state: Factory {}, bits: 41 }
 }
 
 test "an item can be a Bool, a float, a list or an array" {
@@ -43,13 +41,13 @@ test "a list's index is saved only if the removal may change it" {
   start = Factory { counter: 1, grid: [[9], [1, 0]] }
   (index, bits) = each((grid.at(1).at(0), 8), (state("counter"), 0), (grid.size().minus(1), 0))
   expect round_trip([remove(grid.at(index), 0)], start)
-    == Outcome { factory: Factory { counter: 1, grid: [[9], [0]] }, bits: 8 + bits }
+    == Outcome { state: Factory { counter: 1, grid: [[9], [0]] }, bits: 8 + bits }
 }
 
 test "a loop can drain a list" {
   drain = repeat_while(numbers.size().is_above(0), [remove(numbers, the_end)])
   expect round_trip([drain], Factory { numbers: [5, 0, 7] })
-    == Outcome { factory: Factory {}, bits: 30 }
+    == Outcome { state: Factory {}, bits: 30 }
 }
 
 test "a loop on a size is endless if it only writes cells, or changes other lists" {
@@ -58,7 +56,8 @@ test "a loop on a size is endless if it only writes cells, or changes other list
     remove(queue(1), 0),
     remove(queue(0).at(0).field("route"), 0),
   )
-  expect refusal_of(repeat_while(queue(0).size().is_above(0), [step])) is some(:endless_loop(_))
+  expect refusal_of<Factory>(repeat_while(queue(0).size().is_above(0), [step]))
+    is some(:endless_loop(_))
 }
 
 test "a removal counts as changing everything inside its list's items" {
@@ -75,20 +74,21 @@ test "a position that's out of range is a fault, and so is an empty list" {
 }
 
 test "only a list in the state can be changed, and only if steps can name all that it holds" {
-  expect refusal_of(remove(event("route"), 0)) == Refusal.writes_event("event.route")
+  expect refusal_of<Factory>(remove(event("route"), 0)) == Refusal.writes_event("event.route")
   name = each("pair", "counter", "memos")
-  expect refusal_of(remove(state(name), 0)) is some(:wrong_type(list, _)) and list == "state.{name}"
+  expect refusal_of<Factory>(remove(state(name), 0)) is some(:wrong_type(list, _))
+    and list == "state.{name}"
 }
 
 test "a list inside an item that holds text can be changed" {
   start = Factory { memos: [Memo { text: "oil the press", marks: [0] }] }
-  expect round_trip([remove(state("memos").at(0).field("marks"), 0)], start).factory.memos
+  expect round_trip([remove(state("memos").at(0).field("marks"), 0)], start).state.memos
     == [Memo { text: "oil the press", marks: [] }]
 }
 
 test "a position is an Int or the end, and the end is nothing else" {
   step = each(remove(numbers, true), remove(numbers, the_end.minus(1)), add(numbers.at(the_end), 1))
-  expect refusal_of(step) is some(:wrong_type(_, _))
+  expect refusal_of<Factory>(step) is some(:wrong_type(_, _))
 }
 
 test "going backward, an impossible position, size or item is a mismatch" {

@@ -4,10 +4,17 @@
 import reversible {
   Expr, Procedure, Step, Tape, add, constant, event, for_each, repeat_while, set, state, when,
 }
-import ./helpers { Pick, World, round_trip }
+import ./helpers { Pick, Sample, World, round_trip }
 
 data Bin { low: Int = 0, high: Int = 0, slots: [Int; 3] = [0, 0, 0] }
 data Depot { total: Int = 0, bins: List<Bin> = [Bin {}, Bin {}, Bin {}], seen: Int = 0 }
+
+Depot is Sample {
+  Event = Pick
+
+  fn usual_event() -> Pick { Pick {} }
+  fn float_bits(self) -> List<u64> { [] }
+}
 
 const total = state("total")
 
@@ -34,16 +41,7 @@ fn is_one_cell(a: Expr, b: Expr, pick: Pick) -> Bool {
   depot.seen == 1
 }
 
-// What a step saves on a depot of zeros, having checked that it's undone.
-fn bits_saved(step: Step) -> Int {
-  procedure = Procedure<Depot, Pick>.new([step])
-  var depot = Depot {}, tape = Tape.new()
-  procedure.forward(edit depot, Pick {}, edit tape)
-  bits = tape.size_in_bits()
-  procedure.backward(edit depot, Pick {}, edit tape)
-  expect depot == Depot {} and tape.is_empty()
-  bits
-}
+fn bits_saved(step: Step) -> Int { round_trip([step], Depot {}).bits }
 
 // What these numbers take on the tape.
 const bits_for_zero = 1
@@ -156,7 +154,7 @@ test "an index is one item however its constants are added" (
   outcome = round_trip(steps, World { items: List.filled(13, 0) })
 
   // y is 1 just if the branch wrote the item that it read.
-  expect outcome.bits == outcome.world.y
+  expect outcome.bits == outcome.state.y
 }
 
 test "a counter differs from itself plus one, but not from another counter plus one" {

@@ -22,15 +22,15 @@ test "every step of a long list is run, alone, in a branch or in a counted loop"
   )
 
   outcome = round_trip(steps, World {}, Pick { i: 999 })
-  expect outcome == Outcome { world: World { x: 499_500 }, bits: 0 }
+  expect outcome == Outcome { state: World { x: 499_500 }, bits: 0 }
 }
 
 test "every step of a long list is run in a while loop" {
   steps = [repeat_while(is_on, [toggle(is_on)] + additions())]
-  expect round_trip(steps, World { is_on: true }, Pick { i: 999 }).world == World { x: 499_500 }
+  expect round_trip(steps, World { is_on: true }, Pick { i: 999 }).state == World { x: 499_500 }
 }
 
 test "the steps of a long list are run in order" {
   steps = List.filled_by(step_count, k => when(x.equals(k), [set(x, k + 1)]))
-  expect round_trip(steps, World {}).world == World { x: step_count }
+  expect round_trip(steps, World {}).state == World { x: step_count }
 }

@@ -1,9 +1,10 @@
 // Swaps of two whole records.
 
 import reversible {
-  Fault, Mismatch, Procedure, Refusal, Step, Tape, call, constant, event, for_each, set, state,
-  swap, when,
+  Fault, Mismatch, Procedure, Refusal, Tape, call, constant, event, for_each, set, state, swap,
+  when,
 }
+import ./helpers { Outcome, Sample, fault_of, refusal_of, round_trip }
 
 data Job { id: Int, is_urgent: Bool = false, route: List<Int> = [] }
 data Chore { id: Int = 0, is_urgent: Bool = false, route: List<Int> = [] }
@@ -29,7 +30,16 @@ data Shop {
 }
 
 data Order { i: Int = 0, j: Int = 0, job: Job = first }
-data Outcome { shop: Shop, bits: Int = 0 }
+
+Shop is Sample {
+  Event = Order
+
+  fn usual_event() -> Order { Order {} }
+
+  fn float_bits(self) -> List<u64> {
+    ([@morning, @evening].list() + @readings).map(reading => reading.level.bits())
+  }
+}
 
 const count = state("count")
 const queue = state("queue")
@@ -37,59 +47,24 @@ const running = state("machine").field("running")
 const job_i = queue.at(event("i"))
 const job_j = queue.at(event("j"))
 
-fn build(steps: [Step]) -> Procedure<Shop, Order> { Procedure<Shop, Order>.new(steps) }
-
-// Returns what a forward run gives, having checked that a backward run undoes it.
-fn round_trip(step: Step, start: Shop = Shop {}, order: Order = Order {}) -> Outcome {
-  procedure = build([step])
-  var shop = copy start, tape = Tape.new()
-  procedure.forward(edit shop, order, edit tape)
-  outcome = Outcome { shop, bits: tape.size_in_bits() }
-  procedure.backward(edit shop, order, edit tape)
-  expect shop == start and float_bits(shop) == float_bits(start) and tape.is_empty()
-  outcome
-}
-
-// Returns why a forward run fails, having checked that it changed nothing, on a tape that's in use.
-fn fault_of(steps: [Step], order: Order = Order {}) -> Fault? {
-  var shop = Shop { count: 9 }, tape = Tape.new()
-  build([set(count, 0)]).forward(edit shop, order, edit tape)
-  (procedure, before) = (build(steps), copy tape)
-  procedure.forward(edit shop, order, edit tape) catch fault {
-    expect shop == Shop {} and tape == before
-    return fault
-  }
-
-  none
-}
-
-fn refusal_of(step: Step) -> Refusal? {
-  _ = build([step]) catch refusal { return refusal }
-  none
-}
-
-fn float_bits(shop: Shop) -> List<u64> {
-  ([shop.morning, shop.evening].list() + shop.readings).map(reading => reading.level.bits())
-}
-
 test "two jobs of a queue change places, with their routes" {
   order = each(Order { i: 0, j: 2 }, Order { i: 2, j: 0 })
-  expect round_trip(swap(job_i, job_j), order: order)
-    == Outcome { shop: Shop { queue: [third, second, first] }, bits: 0 }
+  expect round_trip([swap(job_i, job_j)], Shop {}, order)
+    == Outcome { state: Shop { queue: [third, second, first] }, bits: 0 }
 }
 
 test "a job that's swapped with itself stays as it is" {
   step = each(swap(job_i, job_j), swap(job_i, job_i), swap(running, running))
-  expect round_trip(step, order: Order { i: 1, j: 1 }) == Outcome { shop: Shop {}, bits: 0 }
+  expect round_trip([step], Shop {}, Order { i: 1, j: 1 }) == Outcome { state: Shop {}, bits: 0 }
 }
 
 test "an index that's out of range is a fault" {
   (i, j, place) = each((0, 3, "j"), (-1, 0, "i"), (3, 3, "i"))
-  expect fault_of([swap(job_i, job_j)], Order { i, j })
+  expect fault_of([swap(job_i, job_j)], Shop {}, Order { i, j })
     == Fault.out_of_range("state.queue[event.{place}]")
 
   var shop = Shop {}, tape = Tape.new()
-  expect build([swap(job_i, job_j)])
+  expect Procedure<Shop, Order>.new([swap(job_i, job_j)])
     .backward(edit shop, Order { i, j }, edit tape) fails Mismatch {}
   expect shop == Shop {}
 }
@@ -97,7 +72,7 @@ test "an index that's out of range is a fault" {
 test "a field changes places with an item" {
   step = each(swap(running, queue.at(1)), swap(queue.at(1), running))
   shop = Shop { queue: [first, ninth, third], machine: Press { running: second } }
-  expect round_trip(step) == Outcome { shop, bits: 0 }
+  expect round_trip([step], Shop {}) == Outcome { state: shop, bits: 0 }
 }
 
 test "a zero keeps its sign, in two fields or in an array" {
@@ -114,22 +89,22 @@ test "a zero keeps its sign, in two fields or in an array" {
       Shop { readings: [high, low] },
     ),
   )
-  outcome = round_trip(step, start)
-  expect outcome == Outcome { shop: expected, bits: 0 }
-  expect float_bits(outcome.shop) == float_bits(expected)
+  outcome = round_trip([step], start)
+  expect outcome == Outcome { state: expected, bits: 0 }
+  expect outcome.state.float_bits() == expected.float_bits()
 }
 
 test "a counted loop reverses a queue" {
   fourth = Job { id: 4, is_urgent: true, route: [8, 9] }
   end = each(constant(2), queue.size().divided_by(2))
   step = for_each(0, end, i => [swap(queue.at(i), queue.at(constant(3).minus(i)))])
-  expect round_trip(step, Shop { queue: [first, second, third, fourth] })
-    == Outcome { shop: Shop { queue: [fourth, third, second, first] }, bits: 0 }
+  expect round_trip([step], Shop { queue: [first, second, third, fourth] })
+    == Outcome { state: Shop { queue: [fourth, third, second, first] }, bits: 0 }
 }
 
 test "a swap is taken back when a later step fails" {
   steps = [swap(queue.at(0), queue.at(2)), set(count, count.divided_by(0))]
-  expect fault_of(steps) == Fault.division_by_zero
+  expect fault_of(steps, Shop {}) == Fault.division_by_zero
 }
 
 test "two types, a text, or bare lists and arrays are refused" {
@@ -143,13 +118,13 @@ test "two types, a text, or bare lists and arrays are refused" {
     (queue, state("done"), "state.queue"),
     (state("readings"), state("readings"), "state.readings"),
   )
-  expect refusal_of(swap(a, b)) is some(:wrong_type(place, _)) and place == culprit
+  expect refusal_of<Shop>(swap(a, b)) is some(:wrong_type(place, _)) and place == culprit
 }
 
 test "the event's job can't be swapped, and no job can be overwritten" {
   step = each(swap(job_i, event("job")), swap(event("job"), job_i))
-  expect refusal_of(step) == Refusal.writes_event("event.job")
-  expect refusal_of(set(running, job_i)) is some(:wrong_type("state.machine.running", _))
+  expect refusal_of<Shop>(step) == Refusal.writes_event("event.job")
+  expect refusal_of<Shop>(set(running, job_i)) is some(:wrong_type("state.machine.running", _))
 }
 
 test "a choice is saved only if it may read something inside one of the records" {
@@ -160,8 +135,8 @@ test "a choice is saved only if it may read something inside one of the records"
     (queue.at(1).field("id"), 0),
     (queue.size(), 0),
   )
-  outcome = round_trip(when(number.is_above(0), [swap(running, queue.at(0))]))
-  expect outcome.shop.machine.running == first and outcome.bits == bits
+  outcome = round_trip([when(number.is_above(0), [swap(running, queue.at(0))])], Shop {})
+  expect outcome.state.machine.running == first and outcome.bits == bits
 }
 
 fn only_for_one(ids: [Int]) -> Int {
@@ -172,13 +147,13 @@ test "a swap is refused by the run in which it changes its own index" {
   id = job_j.field("id")
   index = each(id, call(only_for_one, [id]), job_j.field("route").at(0).minus(3))
   step = swap(job_i, queue.at(index))
-  expect round_trip(step, order: Order { i: 2 })
-    == Outcome { shop: Shop { queue: [first, third, second] }, bits: 0 }
-  expect fault_of([set(count, 5), step], Order { i: 0 }) is some(:changes_own_operand(_))
+  expect round_trip([step], Shop {}, Order { i: 2 })
+    == Outcome { state: Shop { queue: [first, third, second] }, bits: 0 }
+  expect fault_of([set(count, 5), step], Shop {}, Order { i: 0 }) is some(:changes_own_operand(_))
 }
 
 test "an index can read one of the records, if the other gives the same index" {
   step = swap(running, queue.at(running.field("id").remainder(3).plus(event("i"))))
-  expect round_trip(step, order: Order { i: 2 }).shop.machine.running == third
-  expect fault_of([step], Order { i: 0 }) is some(:changes_own_operand(_))
+  expect round_trip([step], Shop {}, Order { i: 2 }).state.machine.running == third
+  expect fault_of([step], Shop {}, Order { i: 0 }) is some(:changes_own_operand(_))
 }

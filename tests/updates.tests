@@ -12,11 +12,11 @@ const item_j = items.at(event("j"))
 test "additions, swaps and toggles save nothing" {
   steps = [add(x, y.times(2)), subtract(y, 10), swap(x, items.at(1)), toggle(state("is_on"))]
   outcome = round_trip(steps, World { x: 1, y: 3, items: [4, 5] })
-  expect outcome == Outcome { world: World { x: 5, y: -7, items: [4, 7], is_on: true }, bits: 0 }
+  expect outcome == Outcome { state: World { x: 5, y: -7, items: [4, 7], is_on: true }, bits: 0 }
 }
 
 test "the lowest Int can be subtracted, though it can't be negated" {
-  expect round_trip([subtract(x, Int.min_value())], World { x: -1 }).world.x == Int.max_value()
+  expect round_trip([subtract(x, Int.min_value())], World { x: -1 }).state.x == Int.max_value()
 }
 
 test "an addition that overflows is a fault" {
@@ -39,7 +39,7 @@ test "a step that names its target as an operand is refused when it's built" {
 test "one item can be added to another, but not to itself" {
   start = World { items: [1, 20] }
   outcome = round_trip([add(item_i, item_j)], start, Pick { i: 0, j: 1 })
-  expect outcome == Outcome { world: World { items: [21, 20] }, bits: 0 }
+  expect outcome == Outcome { state: World { items: [21, 20] }, bits: 0 }
 
   fault = fault_of([set(x, 9), add(item_i, item_j)], start, Pick { i: 1, j: 1 })
   expect fault == Fault.changes_own_operand("state.items[event.i]")
@@ -57,14 +57,14 @@ fn share(heads: [Int]) -> Int { 100 / heads[0] }
 test "a step that changes what it gave a function is refused, without calling that again" {
   steps = [set(x, 9), subtract(item_i, call(share, [item_j]))]
   start = World { items: [10, 10] }
-  expect round_trip(steps, start, Pick { i: 0, j: 1 }).world.items == [0, 10]
+  expect round_trip(steps, start, Pick { i: 0, j: 1 }).state.items == [0, 10]
   expect fault_of(steps, start, Pick { i: 0, j: 0 })
     == Fault.changes_own_operand("state.items[event.i]")
 }
 
 test "an item can be swapped with itself" {
   start = World { items: [1, 2] }
-  expect round_trip([swap(item_i, item_j)], start, Pick { i: 1, j: 1 }).world == start
+  expect round_trip([swap(item_i, item_j)], start, Pick { i: 1, j: 1 }).state == start
 }
 
 test "targets have to be of the right type" {
