@@ -2,15 +2,7 @@
 # A program that has any claim of its own has to prove those of `Cells` for its records too. The
 # claims about moves have to hold for a record whose rule would be false halfway through one.
 set -eu
-
-package=$PWD
-work=$(mktemp -d)
-trap 'rm -rf "$work"' EXIT
-cd "$work"
-stet new ring tool empty
-cd ring
-rm -f src/*.tests
-stet add "$package" sim/reversible
+. test/helpers/programs.sh
 
 cat > src/main.stet <<'END'
 import sim/reversible { Procedure, Tape, move, state, the_end }

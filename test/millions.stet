@@ -1,6 +1,7 @@
 // Undoes millions of events on a large state. That only ends in time if no run copies the state.
 
 import reversible { Procedure, Tape, add, event, for_each, set, state, subtract, when }
+import ./helpers/reporting { failed }
 
 const account_count = 1_000_000
 const transfer_count = 5_000_000
@@ -44,9 +45,4 @@ fn main() -> u8 {
   for number in reverse 0..transfer_count { pay.backward(edit ledger, transfer(number), edit tape) }
   if ledger != opening or not tape.is_empty() { return failed("the ledger should be restored") }
   0
-}
-
-fn failed(why: Str) -> u8 {
-  Log.line("{why}")
-  1
 }

@@ -2,11 +2,11 @@
 // list's end doesn't depend on its size.
 
 import reversible { Procedure, Tape, constant, event, insert, move, record, remove, state, the_end }
+import ./helpers/reporting { failed }
 
 const job_count = 1_000_000
 const time_limit = 10s
 
-// It has no `where`, since the package's claims are proved for a script's types too (README.md).
 data Job { id: Int, is_urgent: Bool, route: List<Int> }
 
 data Shop { waiting: List<Job> = [], done: List<Job> = [] }
@@ -40,9 +40,4 @@ fn main() -> u8 {
   taken = Clock.monotonic() - started
   if taken > time_limit { return failed("it took {taken}") }
   0
-}
-
-fn failed(why: Str) -> u8 {
-  Log.line("{why}")
-  1
 }

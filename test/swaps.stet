@@ -2,6 +2,7 @@
 // doesn't depend on its list's size.
 
 import reversible { Procedure, Tape, event, state, swap }
+import ./helpers/reporting { failed }
 
 const job_count = 1_000_000
 const time_limit = 10s
@@ -38,9 +39,4 @@ fn main() -> u8 {
   taken = Clock.monotonic() - started
   if taken > time_limit { return failed("it took {taken}") }
   0
-}
-
-fn failed(why: Str) -> u8 {
-  Log.line("{why}")
-  1
 }
