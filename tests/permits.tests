@@ -17,6 +17,7 @@ Skipping is Cells { skip permits, rosters }
 
 type Drawer { permit: Permit, roster: Roster }
 data Wrapping { n: Int = 0, drawer: Drawer, permit: Permit?, roster: Roster? }
+data Filing { n: Int = 0, boxed: Box<Permit>, filed: Map<Int, Permit> }
 
 fn add_one<S: Cells + Owned>(edit office: S, n_of: fn(S) -> Int) {
   procedure = Procedure<S, Pick>.new([add(state("n"), 1)])
@@ -45,4 +46,13 @@ test "a state can hold them in optionals, or in private fields" {
   add_one(edit office, each => each.n)
   expect office.drawer.permit.number == 7 and office.drawer.roster.number == 7
   expect office.permit?.number == 7 and office.roster?.number == 7
+}
+
+test "a state can hold one in a Box or a Map" {
+  var office = Filing { boxed: Box.of(Permit { number: 7 }), filed: Map() }
+  office.filed[1] = Permit { number: 8 }
+  add_one(edit office, each => {
+    expect each.boxed.number == 7 and each.filed.get(1)?.number == 8
+    each.n
+  })
 }
