@@ -5,7 +5,7 @@ import ./cells { Cells }
 import ./changes { Change, Direction }
 import ./meaning { View, all_of, are_words, values_of }
 import ./plan { Update }
-import ./terms { Place }
+import ./terms { Place, Term }
 
 // A plain Int in a spec type has no limit, and so couldn't be given to a custom step's function.
 pub type Word = Int where Int.min_value() <= it <= Int.max_value()
@@ -99,12 +99,16 @@ pub spec fn words_at<S: Cells>(targets: [Place], paths: [Int], state: S) -> List
   all_of(range_list(0, targets.size).map(i => state.word_at(path_in(targets, paths, i))))
 }
 
-// Whether an update's operands and indexes are the same in a state as they are in a view.
-pub spec fn keeps_inputs<S: Cells, E: Cells>(update: Update, view: View<S, E>, state: S) -> Bool {
+// Whether a step's operands and indexes are the same in a state as they are in a view.
+pub spec fn keeps_inputs<S: Cells, E: Cells>(
+  targets: [Place],
+  operands: [Term],
+  view: View<S, E>,
+  state: S,
+) -> Bool {
   after = View { ..view, state }
-  count = update.targets.size
-  values_of(update.operands, after) == values_of(update.operands, view)
-    and paths_of(update.targets, count, after) == paths_of(update.targets, count, view)
+  values_of(operands, after) == values_of(operands, view)
+    and paths_of(targets, targets.size, after) == paths_of(targets, targets.size, view)
 }
 
 // Once an update has stored its values, it finds its own frame again just if it has kept its
@@ -119,7 +123,8 @@ pub proof fn frame_follows_inputs<S: Cells, E: Cells>(
   require frame_of(update, view) == was, now.paths == was.paths, now.operands == was.operands
   require words_at(update.targets, was.paths, state) == now.values
 
-  claim keeps_inputs(update, view, state) == (frame_of(update, View { ..view, state }) == now)
+  claim keeps_inputs(update.targets, update.operands, view, state)
+    == (frame_of(update, View { ..view, state }) == now)
 
   prove are_words(now.values)
 }

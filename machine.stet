@@ -1,6 +1,6 @@
 // Runs actions forward and backward. An action that fails on its way forward has changed nothing.
 
-part exchanges, lists, updates
+part exchanges, lists, operand_checks, updates
 
 import ./batches { is_stored, stored_back }
 import ./cells { Cells, Kind, from_bool, to_bool }
@@ -12,7 +12,8 @@ import ./frames {
 }
 import ./meaning { View, is_in_scope, value_of }
 import ./plan {
-  Action, Branch, ForEach, Insertion, Overwrite, Recalled, Slot, Update, While, are_sound, is_sound,
+  Action, Branch, ForEach, Insertion, OperandCheck, Overwrite, Recalled, RecordSwap, Slot, Update,
+  While, are_sound, inputs_are_in_scope, is_sound,
 }
 import ./problems { Fault, Mismatch }
 import ./proofs/sparing {
@@ -20,9 +21,9 @@ import ./proofs/sparing {
 }
 import ./proofs/splicing { gives_keys, move_is_found_again, move_keeps_terms, splice_keeps_terms }
 import ./rewinding {
-  Context, Snapshot, before_action, before_actions, before_exchange, before_insert, before_move,
-  before_passes, before_range, before_remove, gives_unsaved_keys, has_run, have_run, keeps_terms,
-  recalled_int, recalled_path, recalled_site,
+  Context, Snapshot, before_action, before_actions, before_insert, before_move, before_passes,
+  before_range, before_record_swap, before_remove, gives_unsaved_keys, has_run, have_run,
+  keeps_terms, recalled_int, recalled_path, recalled_site,
 }
 import ./sites { Site }
 import ./swapping { have_changed_places, swapped_back }
@@ -66,7 +67,7 @@ pub fn Machine.run(edit self, actions: [Action], edit state: S, edit tape: Tape)
     match action {
       :overwrite(overwrite) => @run_overwrite(overwrite, edit state, edit tape)
       :update(update) => @run_update(update, edit state)
-      :exchange(update) => @run_exchange(update, edit state)
+      :record_swap(records) => @run_record_swap(records, edit state)
       :insert(insertion) => @run_insert(insertion, edit state, edit tape)
       :remove(slot) => @run_remove(slot, edit state, edit tape)
       :move(from, to) => @run_move(from, to, edit state, edit tape)
@@ -109,7 +110,7 @@ pub fn Machine.undo(edit self, actions: [Action], edit state: S, edit tape: Tape
     match action {
       :overwrite(overwrite) => @undo_overwrite(overwrite, edit state, edit tape)
       :update(update) => @undo_update(update, edit state)
-      :exchange(update) => @undo_exchange(update, edit state)
+      :record_swap(records) => @undo_record_swap(records, edit state)
       :insert(insertion) => @undo_insert(insertion, edit state, edit tape)
       :remove(slot) => @undo_remove(slot, edit state, edit tape)
       :move(from, to) => @undo_move(from, to, edit state, edit tape)

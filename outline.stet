@@ -38,7 +38,7 @@ pub spec fn of_actions(actions: [Action]) -> List<Mark> {
 spec fn of_action(action: Action) -> List<Mark> {
   match action {
     :overwrite(_) => [:overwrite]
-    :update(_) | :exchange(_) => [:update]
+    :update(_) | :record_swap(_) => [:update]
     :insert(_) => [:insert]
     :remove(_) => [:remove]
     :move(_, _) => [:move]

@@ -17,7 +17,7 @@ import ./terms { Piece, Place, Term }
 pub type Action =
   | overwrite(Overwrite)
   | update(Update)
-  | exchange(Update)  // A swap whose targets are records.
+  | record_swap(RecordSwap)
   | insert(Insertion)
   | remove(Slot)
   | move(from: Slot, to: Slot)
@@ -32,15 +32,15 @@ pub data Recalled { term: Term, is_saved: Bool }
 // `keys` is the target's path. An overwrite can move its own target, as `next[next[0]] = 0` can.
 pub data Overwrite { target: Place, keys: List<Recalled>, kind: Kind, value: Term }
 
-// An invertible step. It needs a check if only a run can tell whether it changes an operand.
-// What it passes to a `call` is an operand too, and `arguments` has any that it may change.
-pub data Update {
-  change: Change,
-  targets: List<Place>,
-  operands: List<Term>,
-  arguments: List<Term>,
-  needs_check: Bool,
-}
+// An invertible step on cells.
+pub data Update { change: Change, targets: List<Place>, operands: List<Term>, check: OperandCheck }
+
+pub data RecordSwap { targets: [Place; 2], check: OperandCheck }
+
+// An update or a swap of records needs a check if only a run can tell whether it changes an operand
+// or an index. What it passes to a `call` is an operand too, and `arguments` has any that it may
+// change.
+pub data OperandCheck { is_needed: Bool, arguments: List<Term> }
 
 // Where an item is taken or put. `keys` is the list's path, and then the position unless that's the
 // end.
@@ -74,9 +74,11 @@ pub fn compile<S: Cells, E: Cells>(statement: Statement, scope: Scope<S, E>) -> 
       keys = place.path.map(key => Recalled { term: key, is_saved: may_change(writes, key) })
       [:overwrite(Overwrite { target: place, keys, kind, value: scope.term(value, kind) })]
     }
-    :update(:swap, [a, b], _) if scope.is_record(a) => [
-      :exchange(plan_update(:swap, scope.target_records(a, b), [])),
-    ]
+    :update(:swap, [a, b], _) if scope.is_record(a) => {
+      targets = scope.target_records(a, b)
+      check = plan_check(targets, [], is_custom: false)
+      [:record_swap(RecordSwap { targets, check })]
+    }
     :update(change, targets, operands) => {
       kind = change.kind() else scope.target(targets[0]).1
       places = targets.map(target => scope.target_of_kind(target, kind))
@@ -132,17 +134,25 @@ fn plan_update(take change: Change, take targets: List<Place>, take operands: Li
     identical(result.targets, targets) and identical(result.operands, operands) and result.is_safe()
   }
 
+  check = plan_check(targets, operands, is_custom: change is :custom(_, _))
+  Update { change, targets, operands, check }
+}
+
+// A custom step reads each of its targets to work out the others, so they're operands too.
+fn plan_check(targets: [Place], operands: [Term], is_custom: Bool) -> OperandCheck fails Refusal {
+  claim if succeeds and not result.is_needed and every target in targets { target.root == :state } {
+    spares_inputs(targets, operands) and (not is_custom or are_all_apart(targets))
+  }
+
   inputs = operands + targets.flat_map(target => target.path)
   places = reads_of_all(inputs)
-
-  // A custom step reads each of its targets to work out the others, so they're operands too.
-  is_custom = change is :custom(_, _)
   refuse_named_targets(targets, places, is_custom)
   writes = borrowed(targets)
-  may_change_input = any_may_overlap(writes, borrowed(places))
-  needs_check = may_change_input or (is_custom and may_overlap_each_other(writes))
-  arguments: List<Term> = if may_change_input { arguments_to_check(targets, inputs) } else { [] }
-  Update { change, targets, operands, arguments, needs_check }
+  if any_may_overlap(writes, borrowed(places)) {
+    OperandCheck { is_needed: true, arguments: arguments_to_check(targets, inputs) }
+  } else {
+    OperandCheck { is_needed: is_custom and may_overlap_each_other(writes), arguments: [] }
+  }
 }
 
 // Refuses a target that's among the places that its step reads, or else one that's repeated.
@@ -236,7 +246,8 @@ fn push_writes(actions: [Action], edit writes: List<read Place>) {
 
     match action {
       :overwrite(overwrite) => writes.push(overwrite.target)
-      :update(update) | :exchange(update) => writes.append(borrowed(update.targets))
+      :update(update) => writes.append(borrowed(update.targets))
+      :record_swap(records) => writes.append(borrowed(records.targets))
       :insert(Insertion { slot, .. }) | :remove(slot) => writes.push(slot.list)
       :move(from, to) => {
         writes.push(from.list)
@@ -262,7 +273,8 @@ spec fn each_spares(writes: [read Place], term: Term) -> Bool {
 pub spec fn leaves(action: Action, term: Term) -> Bool {
   match action {
     :overwrite(overwrite) => spares(overwrite.target, term)
-    :update(update) | :exchange(update) => all_spare(update.targets, term)
+    :update(update) => all_spare(update.targets, term)
+    :record_swap(records) => all_spare(records.targets, term)
     :insert(Insertion { slot, .. }) | :remove(slot) => spares(slot.list, term)
     :move(from, to) => spares(from.list, term) and spares(to.list, term)
     :branch(branch) => all_leave(branch.then, term) and all_leave(branch.otherwise, term)
@@ -284,10 +296,7 @@ pub spec fn is_sound(action: Action, depth: Int) -> Bool {
         identical(key.term, overwrite.target.path[level]) and key.suits(action, depth)
       }
     :update(update) => update.is_safe() and update.is_in_scope(depth)
-    :exchange(update) => update.targets.size == 2
-      and update.operands.is_empty()
-      and update.is_safe()
-      and update.is_in_scope(depth)
+    :record_swap(records) => records.is_safe() and inputs_are_in_scope(records.targets, [], depth)
     :insert(Insertion { slot, .. }) | :remove(slot) => slot.suits(action, depth)
     :move(from, to) => from.suits(action, depth) and to.suits(action, depth)
     :branch(branch) => branch.condition.suits(action, depth)
@@ -322,24 +331,32 @@ pub spec fn Slot.is_in_scope(self, depth: Int) -> Bool {
 }
 
 pub spec fn Update.is_in_scope(self, depth: Int) -> Bool {
-  are_in_scope(@operands, depth) and every target in @targets { are_in_scope(target.path, depth) }
+  inputs_are_in_scope(@targets, @operands, depth)
 }
 
-// An update only goes unchecked if no run of it can change an operand.
+// A step's inputs are its targets' paths and its operands.
+pub inline spec fn inputs_are_in_scope(targets: [Place], operands: [Term], depth: Int) -> Bool {
+  are_in_scope(operands, depth) and every target in targets { are_in_scope(target.path, depth) }
+}
+
+// A step only goes unchecked if no run of it can change an operand.
 pub spec fn Update.is_safe(self) -> Bool {
   @change.takes(@targets.size)
-    and (@needs_check
-      or (@spares_inputs() and (@change is not :custom(_, _) or @has_apart_targets())))
+    and (@check.is_needed
+      or (spares_inputs(@targets, @operands)
+        and (@change is not :custom(_, _) or are_all_apart(@targets))))
 }
 
-pub spec fn Update.spares_inputs(self) -> Bool {
-  (every operand in @operands { all_spare(@targets, operand) }) and every target in @targets {
-    every key in target.path { all_spare(@targets, key) }
+spec fn RecordSwap.is_safe(self) -> Bool { @check.is_needed or spares_inputs(@targets, []) }
+
+pub spec fn spares_inputs(targets: [Place], operands: [Term]) -> Bool {
+  (every operand in operands { all_spare(targets, operand) }) and every target in targets {
+    every key in target.path { all_spare(targets, key) }
   }
 }
 
-pub spec fn Update.has_apart_targets(self) -> Bool {
-  every j in 0..@targets.size {
-    every i in 0..j { are_apart(@targets[i], @targets[j]) }
+pub spec fn are_all_apart(targets: [Place]) -> Bool {
+  every j in 0..targets.size {
+    every i in 0..j { are_apart(targets[i], targets[j]) }
   }
 }

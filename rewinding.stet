@@ -5,7 +5,7 @@
 import ./cells { Cells, from_bool }
 import ./frames { state_before }
 import ./meaning { View, are_words, is_in_scope, value_of, values_of }
-import ./plan { Action, Overwrite, Recalled, Slot, Update, all_leave, leaves }
+import ./plan { Action, Overwrite, Recalled, RecordSwap, Slot, all_leave, leaves }
 import ./sites { Site }
 import ./swapping { swapped_back }
 import ./tape { Tape }
@@ -94,9 +94,9 @@ pub spec fn before_action<S: Cells, E: Cells>(
   match action {
     :overwrite(overwrite) => before_overwrite(overwrite, context, now)
     :update(update) => Snapshot { ..now, state: try state_before(update, context.view(now.state)) }
-    :exchange(update) => Snapshot {
+    :record_swap(records) => Snapshot {
       ..now,
-      state: try before_exchange(update, context.view(now.state)),
+      state: try before_record_swap(records, context.view(now.state)),
     }
     :insert(insertion) => before_insert(insertion.slot, context, now)
     :remove(slot) => before_remove(slot, context, now)
@@ -172,10 +172,10 @@ pub spec fn before_overwrite<S: Cells, E: Cells>(
   }
 }
 
-pub spec fn before_exchange<S: Cells, E: Cells>(update: Update, view: View<S, E>) -> S? {
+pub spec fn before_record_swap<S: Cells, E: Cells>(records: RecordSwap, view: View<S, E>) -> S? {
   opaque
 
-  [a, b] = update.targets else return none
+  [a, b] = records.targets
   swapped_back(try values_of(a.path, view), try values_of(b.path, view), view.state)
 }
 
@@ -223,7 +223,7 @@ spec fn weight(action: Action) -> Int {
   claim result > 0
 
   match action {
-    :overwrite(_) | :update(_) | :exchange(_) | :insert(_) | :remove(_) | :move(_, _) => 1
+    :overwrite(_) | :update(_) | :record_swap(_) | :insert(_) | :remove(_) | :move(_, _) => 1
     :branch(branch) => 1 + weight_of_all(branch.then) + weight_of_all(branch.otherwise)
     :for_each(counted) => 1 + weight_of_all(counted.body)
     :repeat_while(repeated) => 1 + weight_of_all(repeated.body)

@@ -75,9 +75,9 @@ pub fn Scope.is_record(self, node: Node) -> Bool fails Refusal {
 }
 
 // Returns the two records that a swap is to exchange.
-pub fn Scope.target_records(self, a: Node, b: Node) -> List<Place> fails Refusal {
+pub fn Scope.target_records(self, a: Node, b: Node) -> [Place; 2] fails Refusal {
   claim if succeeds {
-    result.size == 2 and every place in result {
+    every place in result {
       place.root == :state and are_in_scope(place.path, @counters.size)
     }
   }

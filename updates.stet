@@ -1,4 +1,4 @@
-// Runs the invertible steps.
+// Runs the invertible steps on cells: additions, swaps, toggles and custom steps.
 
 part of machine
 
@@ -21,7 +21,9 @@ fn Machine.run_update(edit self, update: Update, edit state: S) {
   }
 
   // A step that's accepted has changed none of its operands, and none of its targets' indexes.
-  claim if is_planned and succeeds { frames.keeps_inputs(update, before, state) }
+  claim if is_planned and succeeds {
+    frames.keeps_inputs(update.targets, update.operands, before, state)
+  }
 
   // A custom step that's accepted has a different cell for each target.
   claim if is_planned and succeeds and update.change is :custom(_, _) {
@@ -39,11 +41,11 @@ fn Machine.run_update(edit self, update: Update, edit state: S) {
       and words_at(update.targets, was.paths, state) == was.values
   }
 
-  proof if is_planned and update.has_apart_targets() {
-    sparing.apart_targets_are_separate(update, before)
+  proof if is_planned and plan.are_all_apart(update.targets) {
+    sparing.apart_targets_are_separate(update.targets, before)
   }
 
-  given: List<Int> = if update.needs_check { @evaluate_all(update.arguments, state) } else { [] }
+  given = @begin_check(update.check, state)
   @apply_forward(update, start)
   @store_frame(update, start, :forward, edit state)
   spec stored = frame_in(update, @stack, start)
@@ -62,21 +64,21 @@ fn Machine.run_update(edit self, update: Update, edit state: S) {
       and identical(stored_back(update.targets, was.paths, was.values, state), old state)
   }
 
-  // This is why finding the same frame again shows that no operand or index has changed.
+  // The backward run finds the same frame, so long as no operand or index has changed.
   proof if is_planned and found is some(was) and stored is some(now) {
     frames.frame_follows_inputs(update, before, state, was, now)
   }
 
-  // The arguments come first, since a user's function may panic on any that it wasn't given before.
-  if update.needs_check
-      and not (@still_have(update.arguments, given, state)
-        and @is_frame_current(update, start, state)) {
+  @finish_check(update.check, given, update.targets, update.operands, start, state) catch fault {
     @apply(update, :backward)
     @store_frame(update, start, :backward, edit state)
-    fail Fault.changes_own_operand(names_of(update.targets))
+    fail fault
   }
 
-  proof if is_planned and not update.needs_check { spared_inputs_are_kept(update, before, state) }
+  proof if is_planned and not update.check.is_needed {
+    spared_inputs_are_kept(update.targets, update.operands, before, state)
+  }
+
   @stack.truncate(start)
 }
 
@@ -127,31 +129,6 @@ fn Machine.push_frame(edit self, update: Update, state: S) {
   }
 }
 
-fn Machine.push_paths(edit self, targets: [Place], state: S) {
-  spec start = old @stack.size
-
-  claim (old @stack).is_prefix_of(@stack)
-  claim if succeeds { @stack.size == start + path_start(targets, targets.size) }
-  claim every depth in 0..=start {
-    if every target in targets { meaning.are_in_scope(target.path, depth) } {
-      paths = paths_of(targets, targets.size, (old self).view(state, depth))
-      if succeeds { paths == @stack[start..] } else { paths is none }
-    }
-  }
-
-  for _index, target in targets {
-    invariant (old @stack).is_prefix_of(@stack)
-      and @stack.size == start + path_start(targets, _index)
-    invariant every depth in 0..=start {
-      if every place in targets { meaning.are_in_scope(place.path, depth) } {
-        paths_of(targets, _index, (old self).view(state, depth)) == @stack[start..]
-      }
-    }
-
-    push_values(target.path, state, @event, edit @stack)
-  }
-}
-
 // Changes the values of the frame that's on top of the stack.
 fn Machine.apply(edit self, update: Update, direction: Direction) {
   spec top = old @stack.size - update.targets.size
@@ -173,7 +150,7 @@ fn Machine.apply_forward(edit self, update: Update, start: Int) {
   claim (old @stack)[..old @stack.size - update.targets.size].is_prefix_of(@stack)
   claim if succeeds
       and update.change is :custom(_, _)
-      and update.needs_check
+      and update.check.is_needed
       and found is some(frame) {
     are_separate(update.targets, frame.paths)
   }
@@ -187,7 +164,7 @@ fn Machine.apply_forward(edit self, update: Update, start: Int) {
 
   if update.change is not :custom(_, _) { return @apply(update, :forward) }
   paths_end = @stack.size - update.targets.size - update.operands.size
-  if update.needs_check and has_repeat(update.targets, @stack[start..paths_end]) {
+  if update.check.is_needed and has_repeat(update.targets, @stack[start..paths_end]) {
     fail Fault.changes_own_operand(names_of(update.targets))
   }
 
@@ -247,52 +224,6 @@ inline fn Machine.store_frame(
   batches.store(edit state, update.targets, paths, @stack[values..], direction)
 }
 
-fn Machine.evaluate_all(edit self, terms: [Term], state: S) -> List<Int> {
-  claim if succeeds { @stack == old @stack } else { (old @stack).is_prefix_of(@stack) }
-
-  var values = List<Int>()
-  for term in terms { values.push(evaluate(term, state, @event, edit @stack)) }
-  values
-}
-
-// Whether the terms have kept their values. It works out none after the first that hasn't.
-fn Machine.still_have(edit self, terms: [Term], values: [Int], state: S) -> Bool {
-  claim @stack == old @stack
-
-  end = @stack.size
-  for index, term in terms {
-    value = evaluate(term, state, @event, edit @stack) catch _ {
-      @stack.truncate(end)
-      return false
-    }
-
-    if value != values[index] { return false }
-  }
-
-  true
-}
-
-// Whether the backward run would find the same frame as the one that begins at `start`.
-fn Machine.is_frame_current(edit self, update: Update, start: Int, state: S) -> Bool {
-  claim @stack == old @stack
-  claim if update.is_in_scope(start) and frame_in(update, @stack, start) is some(frame) {
-    if result { frame_of(update, @view(state, start)) == frame }
-  }
-
-  end = @stack.size
-
-  // It didn't fail before the update, so a fault means that something it reads has changed.
-  is_same = {
-    @push_frame(update, state)
-    @stack[start..end] == @stack[end..]
-  } catch Fault(_) {
-    false
-  }
-
-  @stack.truncate(end)
-  is_same
-}
-
 // Up to this many targets, comparing each pair is quicker than filling a set.
 const few_targets = 16
 
@@ -343,5 +274,3 @@ fn has_path(targets: [Place], paths: [Int], path: [Int]) -> Bool {
 
   false
 }
-
-fn names_of(places: [Place]) -> Text { places.map(place => place.name).join(" and ") }

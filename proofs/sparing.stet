@@ -4,7 +4,7 @@ import ../cells { Cells }
 import ../footprint { all_spare, are_apart, are_distinct, base_of, offset_of, spares }
 import ../frames { are_separate, keeps_inputs, path_in, paths_of }
 import ../meaning { View, is_in_scope, value_of, values_of }
-import ../plan { Action, Update, all_leave }
+import ../plan { Action, all_leave, are_all_apart, spares_inputs }
 import ../rewinding { Context, keeps_term, keeps_terms }
 import ../terms { Place, Term }
 
@@ -98,44 +98,41 @@ proof fn spared_terms_are_kept<S: Cells, E: Cells>(
 }
 
 pub proof fn spared_inputs_are_kept<S: Cells, E: Cells>(
-  update: Update,
+  targets: [Place],
+  operands: [Term],
   view: View<S, E>,
   state: S,
 ) {
-  require update.spares_inputs(), differs_only_at(update.targets, view, state)
+  require spares_inputs(targets, operands), differs_only_at(targets, view, state)
 
-  claim keeps_inputs(update, view, state)
+  claim keeps_inputs(targets, operands, view, state)
 
-  spared_terms_are_kept(update.operands, update.targets, view, state)
-  spared_paths_are_kept(update, update.targets.size, view, state)
+  spared_terms_are_kept(operands, targets, view, state)
+  spared_paths_are_kept(targets, targets.size, view, state)
 }
 
 proof fn spared_paths_are_kept<S: Cells, E: Cells>(
-  update: Update,
+  targets: [Place],
   count: Int,
   view: View<S, E>,
   state: S,
 ) {
-  require update.spares_inputs(), differs_only_at(update.targets, view, state)
-  require 0 <= count <= update.targets.size
+  require spares_inputs(targets, []), differs_only_at(targets, view, state)
+  require 0 <= count <= targets.size
 
-  claim paths_of(update.targets, count, View { ..view, state })
-    == paths_of(update.targets, count, view)
+  claim paths_of(targets, count, View { ..view, state }) == paths_of(targets, count, view)
 
   if count > 0 {
-    spared_paths_are_kept(update, count - 1, view, state)
-    spared_terms_are_kept(update.targets[count - 1].path, update.targets, view, state)
+    spared_paths_are_kept(targets, count - 1, view, state)
+    spared_terms_are_kept(targets[count - 1].path, targets, view, state)
   }
 }
 
-pub proof fn apart_targets_are_separate<S: Cells, E: Cells>(update: Update, view: View<S, E>) {
-  require update.has_apart_targets()
+pub proof fn apart_targets_are_separate<S: Cells, E: Cells>(targets: [Place], view: View<S, E>) {
+  require are_all_apart(targets)
 
-  claim if paths_of(update.targets, update.targets.size, view) is some(paths) {
-    are_separate(update.targets, paths)
-  }
+  claim if paths_of(targets, targets.size, view) is some(paths) { are_separate(targets, paths) }
 
-  targets = update.targets
   if paths_of(targets, targets.size, view) is some(paths) {
     prove every j in 0..targets.size {
       every i in 0..j { path_in(targets, paths, i) != path_in(targets, paths, j) }
