@@ -27,34 +27,34 @@ pub fn borrowed(places: [Place]) -> List<read Place> {
   all
 }
 
-pub fn any_may_overlap(writes: [read Place], places: [read Place]) -> Bool {
+pub fn may_change_places(writes: [read Place], places: [read Place]) -> Bool {
   claim result == not every written in writes {
     every place in places { are_apart(written, place) }
   }
 
   if min(writes.size, places.size) <= few {
-    return writes.any(written => places.any(place => may_overlap(written, place)))
+    return writes.any(written => places.any(place => may_change_place(written, place)))
   }
 
   cut = cut_between(drawn(writes, places.size), drawn(places, writes.size + 1)) else return true
 
   // allow(may-not-terminate): each call has fewer pairs, since none has the one that was drawn
-  any_may_overlap(cut.writes_on(:low, writes), cut.places_off(:high, places))
-    or any_may_overlap(cut.writes_on(:high, writes), cut.places_off(:low, places))
-    or any_may_overlap(cut.writes_on(:neither, writes), places)
+  may_change_places(cut.writes_on(:low, writes), cut.places_off(:high, places))
+    or may_change_places(cut.writes_on(:high, writes), cut.places_off(:low, places))
+    or may_change_places(cut.writes_on(:neither, writes), places)
 }
 
-// Whether any of the places may overlap a later one.
-pub fn may_overlap_each_other(places: [read Place]) -> Bool {
+// Whether writing any of the places may change a later one.
+pub fn may_change_each_other(places: [read Place]) -> Bool {
   claim result == not every j in 0..places.size {
     every i in 0..j { are_apart(places[i], places[j]) }
   }
 
   if places.size < 2 { return false }
   (earlier, later) = (places[..places.size / 2], places[places.size / 2..])
-  any_may_overlap(earlier, later)
-    or may_overlap_each_other(earlier)
-    or may_overlap_each_other(later)
+  may_change_places(earlier, later)
+    or may_change_each_other(earlier)
+    or may_change_each_other(later)
 }
 
 // Picks a place by Fibonacci hashing. Importing `random` would give each user a license to ship.

@@ -1,21 +1,18 @@
 // Works out whether writing some places may change a term's value. That decides what's saved. A
 // needless yes wastes tape, but a wrong no would restore the wrong state.
+//
+// `may_change_places` gives every answer. `may_change_term` asks it about the places that a term
+// reads, and `may_change_each_other` about the targets of one step.
 
 part crowds
 
 import ./terms { Place, Term }
 
-pub fn may_change(writes: [Place], term: Term) -> Bool {
-  claim result == not all_spare(writes, term)
+pub fn may_change_term(writes: [read Place], term: Term) -> Bool {
+  claim result == not each_spares(writes, term)
 
   places = reads(term)
-  writes.any(written => may_overlap_any(written, places))
-}
-
-fn may_overlap_any(written: Place, places: [Place]) -> Bool {
-  claim result == not every place in places { are_apart(written, place) }
-
-  places.any(place => may_overlap(written, place))
+  may_change_places(writes, borrowed(places))
 }
 
 // The places in the state that a term may read, including those in its indexes.
@@ -57,7 +54,7 @@ pub fn call_arguments(term: Term) -> List<Term> {
 
 // Writing a place changes it and whatever is inside it, which for a cell is nothing. A shorter path
 // that leads the same way is that of a list around it, whose size stays the same.
-fn may_overlap(written: Place, other: Place) -> Bool {
+fn may_change_place(written: Place, other: Place) -> Bool {
   claim result == not are_apart(written, other)
 
   if other.path.size < written.path.size { return false }
@@ -70,7 +67,7 @@ fn may_overlap(written: Place, other: Place) -> Bool {
 
 // Whether two keys differ whenever they're worked out in the same state, as `i` and `i + 1` do.
 // They'd be worked out in different states if `i` were written in between. But `i` is then among
-// the term's reads itself, so `may_change` says yes anyway.
+// the term's reads itself, so `may_change_term` says yes anyway.
 fn always_differ(a: Term, b: Term) -> Bool {
   claim result == are_distinct(a, b)
 
@@ -141,6 +138,11 @@ fn base_and_offset(key: read Term) -> (read Term, i128) {
 // that it misses no change.
 
 pub spec fn all_spare(writes: [Place], term: Term) -> Bool {
+  every written in writes { spares(written, term) }
+}
+
+// The same, for places that are borrowed.
+pub spec fn each_spares(writes: [read Place], term: Term) -> Bool {
   every written in writes { spares(written, term) }
 }
 

@@ -19,13 +19,13 @@ test "a write changes a term that reads it, however deep" {
     Term.load(Place { ..item(x), root: :event }),
   )
 
-  expect may_change([field(1), field(0)], term)
-  expect not may_change([field(1)], term) and not may_change([], term)
+  expect may_change_term([field(1), field(0)], term)
+  expect not may_change_term([field(1)], term) and not may_change_term([], term)
 }
 
 test "no write changes the event, and writing an item doesn't change its list's size" {
-  expect not may_change([field(0)], :load(Place { ..field(0), root: :event }))
-  expect not may_change([item(:constant(0))], :load(field(9)))
+  expect not may_change_term([field(0)], :load(Place { ..field(0), root: :event }))
+  expect not may_change_term([item(:constant(0))], :load(field(9)))
 }
 
 test "items overlap unless their indexes always differ" {
@@ -48,5 +48,5 @@ test "items overlap unless their indexes always differ" {
   )
 
   (written, read_index, expected) = overlap
-  expect may_change([item(written)], :load(item(read_index))) == expected
+  expect may_change_term([item(written)], :load(item(read_index))) == expected
 }

@@ -3,8 +3,8 @@
 import ./cells { Cells, Kind }
 import ./changes { Change }
 import ./footprint {
-  all_spare, any_may_overlap, are_apart, borrowed, call_arguments, may_change,
-  may_overlap_each_other, reads, reads_of_all, spares,
+  all_spare, are_apart, borrowed, call_arguments, each_spares, may_change_each_other,
+  may_change_places, may_change_term, reads_of_all, spares,
 }
 import ./meaning { are_in_scope, is_in_scope }
 import ./outline
@@ -70,8 +70,7 @@ pub fn compile<S: Cells, E: Cells>(statement: Statement, scope: Scope<S, E>) -> 
     :sequence(statements) => statements.flat_map(inner => compile(inner, scope))
     :overwrite(target, value) => {
       (place, kind) = scope.target(target)
-      writes = [place]
-      keys = place.path.map(key => Recalled { term: key, is_saved: may_change(writes, key) })
+      keys = plan_keys(place.path, [place])
       [:overwrite(Overwrite { target: place, keys, kind, value: scope.term(value, kind) })]
     }
     :update(:swap, [a, b], _) if scope.is_record(a) => {
@@ -105,7 +104,7 @@ pub fn compile<S: Cells, E: Cells>(statement: Statement, scope: Scope<S, E>) -> 
     :move(from, from_position, to, to_position) => {
       source = scope.target_list(from)
       destination = scope.target_list_like(to, source)
-      writes = [source, destination]
+      writes: [read Place; 2] = [source, destination]
       taken = plan_slot(source, from_position, writes, scope)
       [:move(taken, plan_slot(destination, to_position, writes, scope))]
     }
@@ -120,7 +119,7 @@ pub fn compile<S: Cells, E: Cells>(statement: Statement, scope: Scope<S, E>) -> 
     :repeat_while(condition, body) => {
       term = scope.term(condition, :bool)
       actions = compile(body, scope)
-      if not may_write(actions, term) { fail Refusal.endless_loop("{condition}") }
+      if not may_change_term(writes_of(actions), term) { fail Refusal.endless_loop("{condition}") }
       [:repeat_while(While { condition: term, body: actions })]
     }
   }
@@ -148,10 +147,10 @@ fn plan_check(targets: [Place], operands: [Term], is_custom: Bool) -> OperandChe
   places = reads_of_all(inputs)
   refuse_named_targets(targets, places, is_custom)
   writes = borrowed(targets)
-  if any_may_overlap(writes, borrowed(places)) {
-    OperandCheck { is_needed: true, arguments: arguments_to_check(targets, inputs) }
+  if may_change_places(writes, borrowed(places)) {
+    OperandCheck { is_needed: true, arguments: arguments_to_check(writes, inputs) }
   } else {
-    OperandCheck { is_needed: is_custom and may_overlap_each_other(writes), arguments: [] }
+    OperandCheck { is_needed: is_custom and may_change_each_other(writes), arguments: [] }
   }
 }
 
@@ -180,54 +179,61 @@ fn refuse_named_targets(targets: [Place], places: [Place], refuses_repeats: Bool
 // Comparing this many pairs of places takes about a tenth of a second.
 const many_pairs = 10_000_000
 
-// Those arguments of the inputs' calls that the targets may change. Checking any other only wastes
-// a run's time, so they're all kept where picking would take long.
-fn arguments_to_check(targets: [Place], inputs: [Term]) -> List<Term> {
+// Those arguments of the inputs' calls that the writes may change. Checking any other only wastes a
+// run's time.
+//
+// This needs an answer for each argument, so splitting the places saves it nothing. Picking among
+// 100,000 arguments for as many targets would take 100 s, so they're all kept past `many_pairs`.
+fn arguments_to_check(writes: [read Place], inputs: [Term]) -> List<Term> {
   arguments = inputs.flat_map(call_arguments)
-  if targets.size * (arguments.size + reads_of_all(arguments).size) > many_pairs {
-    return arguments
-  }
+  if writes.size * (arguments.size + reads_of_all(arguments).size) > many_pairs { return arguments }
 
-  arguments.filter(argument => may_change(targets, argument))
+  arguments.filter(argument => may_change_term(writes, argument))
 }
 
 fn plan_slot<S: Cells, E: Cells>(
   list: Place,
   position: Node,
-  writes: [Place],
+  writes: [read Place],
   scope: Scope<S, E>,
 ) -> Slot fails Refusal {
   claim if succeeds and are_in_scope(list.path, scope.counters.size) {
     identical(result.list, list)
       and result.begins_with_its_list()
       and result.is_in_scope(scope.counters.size)
-      and every key in result.keys { key.is_saved == not all_spare(writes, key.term) }
+      and every key in result.keys { key.is_saved == not each_spares(writes, key.term) }
   }
 
   terms = if position is :the_end { list.path } else { list.path + [scope.term(position, :int)] }
-  Slot { list, keys: terms.map(term => Recalled { term, is_saved: may_change(writes, term) }) }
+  Slot { list, keys: plan_keys(terms, writes) }
+}
+
+fn plan_keys(terms: [Term], writes: [read Place]) -> List<Recalled> {
+  terms.map(term => recalled(term, writes))
 }
 
 fn plan_branch(condition: Term, take then: List<Action>, take otherwise: List<Action>) -> Branch {
-  is_saved = may_write(then, condition) or may_write(otherwise, condition)
-  Branch { condition: Recalled { term: condition, is_saved }, then, otherwise }
+  // `otherwise` may be a long else-if chain, so it's only gone through if `then` doesn't settle it.
+  var choice = recalled(condition, writes_of(then))
+  if not choice.is_saved { choice = recalled(take choice.term, writes_of(otherwise)) }
+  Branch { condition: choice, then, otherwise }
 }
 
 fn plan_for_each(start: Term, end: Term, take body: List<Action>) -> ForEach {
-  ForEach { start: recalled(start, body), end: recalled(end, body), body }
+  writes = writes_of(body)
+  ForEach { start: recalled(start, writes), end: recalled(end, writes), body }
 }
 
-fn recalled(term: Term, actions: [Action]) -> Recalled {
-  Recalled { term, is_saved: may_write(actions, term) }
+fn recalled(take term: Term, writes: [read Place]) -> Recalled {
+  Recalled { is_saved: may_change_term(writes, term), term }
 }
 
-fn may_write(actions: [Action], term: Term) -> Bool {
-  claim result == not all_leave(actions, term)
+fn writes_of(actions: [Action]) -> List<read Place> {
+  claim every term: Term { each_spares(result, term) == all_leave(actions, term) }
 
-  places = reads(term)
   var writes = List<read Place>()
   push_writes(actions, edit writes)
-  any_may_overlap(writes, borrowed(places))
+  writes
 }
 
 // This runs once for each level around an action, so it gathers the targets without copying them.
@@ -264,10 +270,6 @@ fn push_writes(actions: [Action], edit writes: List<read Place>) {
 }
 
 // The rest is for claims.
-
-spec fn each_spares(writes: [read Place], term: Term) -> Bool {
-  every written in writes { spares(written, term) }
-}
 
 // Whether every place that an action may write is apart from all that a term reads.
 pub spec fn leaves(action: Action, term: Term) -> Bool {

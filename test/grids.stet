@@ -16,6 +16,7 @@ data Grid {
   zeros: List<Int> = List.filled(count, 0),
   rows: List<List<Int>> = List.filled(count / width, List.filled(width, 1)),
   pairs: List<Pair> = List.filled(count, Pair {}),
+  shelves: List<[Int; 2]> = List.filled(count, [0, 0]),
   start: Int = 0,
 }
 
@@ -93,6 +94,11 @@ fn check_unknown_indexes() {
 
   shifted = List.filled_by(count, k => Naming.from_event.cell(k))
   check("wide operand", invertible(all_of("ones"), [call(total, shifted)], flip, flip), Grid {})
+
+  // Each argument may be just one of the targets.
+  fronts = all_of("shelves").map(shelf => shelf.at(event("i")))
+  backs = all_of("shelves").map(shelf => shelf.at(1))
+  check("paired operand", invertible(fronts, [call(total, backs)], flip, flip), Grid {})
 }
 
 fn main() {
