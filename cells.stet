@@ -5,14 +5,12 @@ import type_parts { Array }
 import ./batches { Batch, with_each }
 import ./packing { ListItem, is_packed, max_list_size }
 import ./splices { carried_across, have_the_same_others, is_carried, is_split }
+import ./state/words { Kind, from_bool, from_float, to_bool, to_float }
 import ./swapping {
   are_copies, have_changed_places, is_replaced, is_swapped, packed_alone, part_at_once,
   swapped_across,
 }
 import ./tape { Tape }
-
-// Whatever its kind, a cell's value is handled as a word, which is an Int that holds all of it.
-pub type Kind = int | bool | float
 
 // A record only has a name here if it can be built again, as it is by a swap or a step on a list.
 pub type Shape = cell(Kind) | record(fields: List<Text>, name: Text?) | list | array(Int) | other
@@ -124,54 +122,6 @@ pub trait Cells: ListItem edits {
   internal spec packed_at(self, _path: [Int]) -> Tape? { none }
   internal spec with_record(self, _path: [Int], _packed: Tape) -> Self? { none }
   internal spec swapped(self, _a: [Int], _b: [Int]) -> Self? { none }
-}
-
-pub fn from_bool(value: Bool) -> Int {
-  if value { 1 } else { 0 }
-}
-
-pub fn to_bool(word: Int) -> Bool { word != 0 }
-pub fn from_float(value: F64) -> Int { Int.wrap(value.bits()) }
-pub fn to_float(word: Int) -> F64 { F64.from_bits(u64.wrap(word)) }
-
-// Whether a cell of this kind can hold a word. An F64 has just one of the many patterns for NaN.
-pub fn Kind.holds(self, word: Int) -> Bool {
-  match self {
-    :int => true
-    :bool => from_bool(to_bool(word)) == word
-    :float => from_float(to_float(word)) == word
-  }
-}
-
-// This is for a word that's to be kept, and so has to come back the same.
-pub fn Kind.checked(self, word: Int) -> Int {
-  if @holds(word) { word } else { of_another_kind() }
-}
-
-// Names the type at a path. It's none if that holds anything which steps can't name or build.
-pub fn type_name<T: Cells>(path: [Int]) -> Text? {
-  var seen = Set<Text>()
-  name_unless_opaque<T>(path, edit seen)
-}
-
-// A record may hold a list of its own type, so each record's fields are only looked at once.
-fn name_unless_opaque<T: Cells>(path: [Int], edit seen: Set<Text>) -> Text? {
-  // allow(may-not-terminate): a type only leads back to itself through a record, which is in `seen`
-  match T.shape(path) {
-    :cell(:int) => "Int"
-    :cell(:bool) => "Bool"
-    :cell(:float) => "F64"
-    :list => "List<{try name_unless_opaque<T>(path + [0], edit seen)}>"
-    :array(size) if T.shape(path + [0]) is :cell(_) =>
-      "[{try name_unless_opaque<T>(path + [0], edit seen)}; {size}]"
-    :record(fields, some(name)) => {
-      if seen.has(name) { return name }
-      seen.add(name)
-      for position in 0..fields.size { _ = try name_unless_opaque<T>(path + [position], edit seen) }
-      name
-    }
-    :array(_) | :record(_, none) | :other => none
-  }
 }
 
 Int is Cells {
@@ -724,10 +674,6 @@ fn at_end(path: [Int], word: Int) -> Int {
 
 fn off_the_shape() -> never {
   panic("a path is checked against the shape when it's compiled")
-}
-
-fn of_another_kind() -> never {
-  panic("a value is checked against its target's kind when it's compiled")
 }
 
 fn of_another_type() -> never {

@@ -1,3 +1,5 @@
+import ./state/type_names { type_name }
+
 data Room { is_lit: Bool, degrees: F64 }
 data House { name: Text, visits: Int, rooms: List<Room>, locks: [Int; 2] }
 

@@ -21,11 +21,11 @@ Int is Value {
 }
 
 Bool is Value {
-  fn expr(self) -> Expr { Expr { node: :constant(:bool, cells.from_bool(self)) } }
+  fn expr(self) -> Expr { Expr { node: :constant(:bool, words.from_bool(self)) } }
 }
 
 F64 is Value {
-  fn expr(self) -> Expr { Expr { node: :constant(:float, cells.from_float(self)) } }
+  fn expr(self) -> Expr { Expr { node: :constant(:float, words.from_float(self)) } }
 }
 
 // A field of the state.

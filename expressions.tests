@@ -1,5 +1,5 @@
-import ./cells { Kind }
 import ./scope { Scope }
+import ./state/words { Kind }
 import ./terms
 
 data Shelf { jars: List<Int>, is_full: Bool }
@@ -15,8 +15,8 @@ fn word_of(expression: Expr, kind: Kind) -> Int {
 }
 
 fn int_of(expression: Expr) -> Int { word_of(expression, :int) }
-fn bool_of(expression: Expr) -> Bool { cells.to_bool(word_of(expression, :bool)) }
-fn float_of(expression: Expr) -> F64 { cells.to_float(word_of(expression, :float)) }
+fn bool_of(expression: Expr) -> Bool { words.to_bool(word_of(expression, :bool)) }
+fn float_of(expression: Expr) -> F64 { words.to_float(word_of(expression, :float)) }
 
 fn weighted(values: [Int], weight: Int) -> Int { values[0] * weight + values[1] }
 

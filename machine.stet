@@ -3,7 +3,7 @@
 part exchanges, lists, operand_checks, updates
 
 import ./batches { is_stored, stored_back }
-import ./cells { Cells, Kind, from_bool, to_bool }
+import ./cells { Cells }
 import ./changes { Direction }
 import ./footprint
 import ./frames {
@@ -26,6 +26,7 @@ import ./rewinding {
   keeps_terms, recalled_int, recalled_path, recalled_site,
 }
 import ./sites { Site }
+import ./state/words { Kind, from_bool, to_bool }
 import ./swapping { have_changed_places, swapped_back }
 import ./tape { RanOut, Tape }
 import ./terms { Piece, Place, Term, evaluate, push_values }

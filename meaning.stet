@@ -1,6 +1,7 @@
 // What a term's value is, for claims. `terms.evaluate` is proved to work out just this.
 
-import ./cells { Cells, Kind, from_bool, from_float }
+import ./cells { Cells }
+import ./state/words { Kind, from_bool, from_float }
 import ./syntax { Operator }
 import ./terms { Term, combine, is_settled_by }
 

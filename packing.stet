@@ -5,7 +5,7 @@
 part fields
 
 import type_parts { Array, Each, Optional }
-import ./cells { Kind, from_float, to_float }
+import ./state/words { Kind, from_float, to_float }
 import ./tape { Tape }
 
 // The most items that Stet lets a list hold.

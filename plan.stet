@@ -1,6 +1,6 @@
 // Compiles statements into actions, which say what each run has to save.
 
-import ./cells { Cells, Kind }
+import ./cells { Cells }
 import ./changes { Change }
 import ./footprint {
   all_spare, are_apart, borrowed, call_arguments, each_spares, may_change_each_other,
@@ -11,6 +11,7 @@ import ./outline
 import ./problems { Refusal }
 import ./scope { Scope }
 import ./sites { Site }
+import ./state/words { Kind }
 import ./syntax { Node, Statement }
 import ./terms { Piece, Place, Term }
 

@@ -11,6 +11,7 @@ import ./packing
 import ./plan { Action }
 import ./problems
 import ./scope { Scope }
+import ./state/words
 import ./syntax { Node, Operator, Statement }
 import ./tape
 import ./terms

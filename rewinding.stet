@@ -2,11 +2,12 @@
 // to go forward to a snapshot that this leads back from. Each function is none where it can't go
 // on.
 
-import ./cells { Cells, from_bool }
+import ./cells { Cells }
 import ./frames { state_before }
 import ./meaning { View, are_words, is_in_scope, value_of, values_of }
 import ./plan { Action, Overwrite, Recalled, RecordSwap, Slot, all_leave, leaves }
 import ./sites { Site }
+import ./state/words { from_bool }
 import ./swapping { swapped_back }
 import ./tape { Tape }
 import ./terms { Term }

@@ -1,9 +1,11 @@
 // Turns what the programmer wrote into terms, by checking it against the state's and the event's
 // types.
 
-import ./cells { Cells, Kind, Shape }
+import ./cells { Cells, Shape }
 import ./meaning { are_in_scope, is_in_scope }
 import ./problems { Refusal }
+import ./state/type_names
+import ./state/words { Kind }
 import ./syntax { Node, Operator, Root }
 import ./terms { Piece, Place, Term }
 
@@ -119,7 +121,7 @@ fn Scope.pieces(self, node: Node, path: [Int]) -> List<Piece> fails Refusal {
       pieces
     }
     else => {
-      expected = cells.type_name<S>(path) else panic("each part of a target list has a name")
+      expected = type_names.type_name<S>(path) else panic("each part of a target list has a name")
       if node is :field(_, _) | :item(_, _) {
         place = @place(node)
         if @type_name(place) == expected { return [:copy_of(place)] }
@@ -214,8 +216,8 @@ fn Scope.shape(self, place: Place) -> Shape {
 
 fn Scope.type_name(self, place: Place) -> Text? {
   match place.root {
-    :state => cells.type_name<S>(path_in_type(place))
-    :event => cells.type_name<E>(path_in_type(place))
+    :state => type_names.type_name<S>(path_in_type(place))
+    :event => type_names.type_name<E>(path_in_type(place))
   }
 }
 

@@ -1,7 +1,7 @@
 // A procedure as its programmer wrote it, before any name or type has been checked.
 
-import ./cells { Kind }
 import ./changes { Change }
+import ./state/words { Kind }
 
 pub type Root = state | event
 
@@ -39,8 +39,8 @@ Node is Shown {
   fn text(self) -> Text {
     match self {
       :constant(:int, word) => "{word}"
-      :constant(:bool, word) => "{cells.to_bool(word)}"
-      :constant(:float, word) => "{cells.to_float(word)}"
+      :constant(:bool, word) => "{words.to_bool(word)}"
+      :constant(:float, word) => "{words.to_float(word)}"
       :counter(id) => "counter{id}"
       :root(root) => root.name
       :field(record, name) => "{record}.{name}"

@@ -1,8 +1,9 @@
 // Expressions whose names and types have been checked, and how to work out their values.
 
-import ./cells { Cells, Kind, from_bool, from_float, to_bool, to_float }
+import ./cells { Cells }
 import ./meaning { View, are_in_scope, is_in_scope, value_of, values_of }
 import ./problems { Fault }
+import ./state/words { Kind, from_bool, from_float, to_bool, to_float }
 import ./syntax { Operator, Root }
 
 pub type Term =
