@@ -1,6 +1,5 @@
 // What an update works from, for claims. The machine keeps these three lists on its stack.
 
-import ./batches { stored_back }
 import ./cells { Cells }
 import ./changes { Change, Direction }
 import ./meaning { View, all_of, are_words, values_of }
@@ -22,14 +21,6 @@ pub spec fn frame_of<S: Cells, E: Cells>(update: Update, view: View<S, E>) -> Fr
   if not are_words(paths) or not are_words(operands) { return none }
   values = try words_at(update.targets, paths, view.state)
   if are_words(values) { Frame { paths, operands, values } } else { none }
-}
-
-// The state that undoing an update gives, or none if that's a fault.
-pub spec fn state_before<S: Cells, E: Cells>(update: Update, view: View<S, E>) -> S? {
-  frame = try frame_of(update, view)
-  values = try changed(update.change, :backward, frame.values, frame.operands)
-  if values.size != update.targets.size { return none }
-  stored_back(update.targets, frame.paths, values, view.state)
 }
 
 // Whether `after` is a change of `before` that can be stored, and then undone.

@@ -1,14 +1,14 @@
 // Runs actions forward and backward. An action that fails on its way forward has changed nothing.
 
-part exchanges, lists, operand_checks, updates
+part branches, exchanges, lists, loops, operand_checks, overwrites, updates
 
 import ./batches { is_stored, stored_back }
 import ./cells { Cells }
 import ./changes { Direction }
 import ./footprint
 import ./frames {
-  are_separate, changed, frame_in, frame_of, is_reversible, state_before, keeps_shared_cells,
-  path_in, path_start, paths_of, words_at,
+  are_separate, changed, frame_in, frame_of, is_reversible, keeps_shared_cells, path_in, path_start,
+  paths_of, words_at,
 }
 import ./meaning { View, is_in_scope, value_of }
 import ./plan {
@@ -22,8 +22,8 @@ import ./proofs/sparing {
 import ./proofs/splicing { gives_keys, move_is_found_again, move_keeps_terms, splice_keeps_terms }
 import ./rewinding {
   Context, Snapshot, before_action, before_actions, before_insert, before_move, before_passes,
-  before_range, before_record_swap, before_remove, gives_unsaved_keys, has_run, have_run,
-  keeps_terms, recalled_int, recalled_path, recalled_site,
+  before_range, before_record_swap, before_remove, before_update, gives_unsaved_keys, has_run,
+  have_run, keeps_terms, recalled_int, recalled_path, recalled_site,
 }
 import ./sites { Site }
 import ./state/words { Kind, from_bool, to_bool }
@@ -143,277 +143,7 @@ fn Machine.take_back(edit self, actions: [Action], edit state: S, edit tape: Tap
   }
 }
 
-fn Machine.run_branch(edit self, branch: Branch, edit state: S, edit tape: Tape) fails Fault {
-  spec context = (old self).context()
-  spec entry = Snapshot { state: old state, tape: old tape }
-
-  claim if succeeds { @stack == old @stack } else { (old @stack).is_prefix_of(@stack) }
-  claim if is_sound(:branch(branch), old @stack.size) {
-    now = Snapshot { state, tape }
-    if succeeds { has_run(:branch(branch), context, entry, now) } else { identical(now, entry) }
-  }
-
-  choice = @holds(branch.condition.term, state)
-  @run(if choice { branch.then } else { branch.otherwise }, edit state, edit tape)
-  if branch.condition.is_saved { tape.push_bool(choice) }
-}
-
-fn Machine.undo_branch(edit self, branch: Branch, edit state: S, edit tape: Tape)
-    fails Fault | RanOut | Mismatch {
-  spec context = (old self).context()
-  spec entry = Snapshot { state: old state, tape: old tape }
-
-  claim if succeeds { @stack == old @stack }
-  claim if is_sound(:branch(branch), old @stack.size)
-      and before_action(:branch(branch), context, entry) is some(earlier) {
-    succeeds and identical(Snapshot { state, tape }, earlier)
-  }
-
-  choice = if branch.condition.is_saved {
-    tape.pop_bool()
-  } else {
-    @holds(branch.condition.term, state)
-  }
-
-  @undo(if choice { branch.then } else { branch.otherwise }, edit state, edit tape)
-}
-
-fn Machine.run_for_each(edit self, counted: ForEach, edit state: S, edit tape: Tape) fails Fault {
-  spec context = (old self).context()
-  spec entry = Snapshot { state: old state, tape: old tape }
-
-  claim if succeeds { @stack == old @stack } else { (old @stack).is_prefix_of(@stack) }
-  claim if is_sound(:for_each(counted), old @stack.size) {
-    now = Snapshot { state, tape }
-    if succeeds { has_run(:for_each(counted), context, entry, now) } else { identical(now, entry) }
-  }
-
-  start = evaluate(counted.start.term, state, @event, edit @stack)
-  end = evaluate(counted.end.term, state, @event, edit @stack)
-  level = @stack.size
-  @stack.push(start)
-  for counter in start..end {
-    invariant @stack.size == level + 1 and @stack[..level] == old @stack
-    invariant if are_sound(counted.body, level + 1) {
-      identical(
-        before_range(counted.body, start, counter, context, Snapshot { state, tape }),
-        some(entry),
-      ) and keeps_terms(counted.body, context, old state, state)
-    }
-
-    @stack[level] = counter
-    spec previous = state
-    @run(counted.body, edit state, edit tape) catch fault {
-      for done in reverse start..counter {
-        invariant if are_sound(counted.body, level + 1) {
-          identical(
-            before_range(counted.body, start, done, context, Snapshot { state, tape }),
-            some(entry),
-          )
-        }
-
-        @stack[level] = done
-        prove @stack == old @stack + [done]
-        @take_back(counted.body, edit state, edit tape)
-      }
-
-      fail fault
-    }
-
-    proof if are_sound(counted.body, level + 1) {
-      kept_outside_the_loop(counted.body, context, counter, previous, state)
-    }
-  }
-
-  @stack.truncate(level)
-  if counted.start.is_saved { tape.push_int(start) }
-  if counted.end.is_saved { tape.push_int(end) }
-}
-
-fn Machine.undo_for_each(edit self, counted: ForEach, edit state: S, edit tape: Tape)
-    fails Fault | RanOut | Mismatch {
-  spec context = (old self).context()
-  spec entry = Snapshot { state: old state, tape: old tape }
-
-  claim if succeeds { @stack == old @stack }
-  claim if is_sound(:for_each(counted), old @stack.size)
-      and before_action(:for_each(counted), context, entry) is some(earlier) {
-    succeeds and identical(Snapshot { state, tape }, earlier)
-  }
-
-  end = @recall_int(counted.end, state, edit tape)
-  start = @recall_int(counted.start, state, edit tape)
-  level = @stack.size
-  @stack.push(end)
-  spec recalled = Snapshot { state, tape }
-  for counter in reverse start..end {
-    invariant @stack.size == level + 1 and @stack[..level] == old @stack
-    invariant if are_sound(counted.body, level + 1)
-        and before_range(counted.body, start, end, context, recalled) is some(earlier) {
-      identical(
-        before_range(counted.body, start, counter, context, Snapshot { state, tape }),
-        some(earlier),
-      )
-    }
-
-    @stack[level] = counter
-    prove @stack == old @stack + [counter]
-    @undo(counted.body, edit state, edit tape)
-  }
-
-  @stack.truncate(level)
-}
-
-fn Machine.run_while(edit self, repeated: While, edit state: S, edit tape: Tape) fails Fault {
-  spec context = (old self).context()
-  spec entry = Snapshot { state: old state, tape: old tape }
-
-  claim if succeeds { @stack == old @stack } else { (old @stack).is_prefix_of(@stack) }
-  claim if is_sound(:repeat_while(repeated), old @stack.size) {
-    now = Snapshot { state, tape }
-    if succeeds {
-      has_run(:repeat_while(repeated), context, entry, now)
-    } else {
-      identical(now, entry)
-    }
-  }
-
-  base = @stack.size
-  var passes = 0
-  {
-    while @holds(repeated.condition, state) {
-      invariant @stack == old @stack and passes >= 0
-      invariant if are_sound(repeated.body, base) {
-        identical(
-          before_passes(repeated.body, passes, context, Snapshot { state, tape }),
-          some(entry),
-        ) and keeps_terms(repeated.body, context, old state, state)
-      }
-
-      @run(repeated.body, edit state, edit tape)
-      passes += 1
-    }
-  } catch fault {
-    @stack.truncate(base)
-    for _left in reverse 0..passes {
-      invariant @stack == old @stack
-      invariant if are_sound(repeated.body, base) {
-        identical(
-          before_passes(repeated.body, _left, context, Snapshot { state, tape }),
-          some(entry),
-        )
-      }
-
-      @take_back(repeated.body, edit state, edit tape)
-    }
-
-    fail fault
-  }
-
-  tape.push_int(passes)
-}
-
-fn Machine.undo_while(edit self, repeated: While, edit state: S, edit tape: Tape)
-    fails Fault | RanOut | Mismatch {
-  spec context = (old self).context()
-  spec entry = Snapshot { state: old state, tape: old tape }
-
-  claim if succeeds { @stack == old @stack }
-  claim if is_sound(:repeat_while(repeated), old @stack.size)
-      and before_action(:repeat_while(repeated), context, entry) is some(earlier) {
-    succeeds and identical(Snapshot { state, tape }, earlier)
-  }
-
-  passes = tape.pop_int()
-  if passes < 0 {
-    tape.push_int(passes)  // No loop saved this, so it's left for the step that did.
-    fail Mismatch {}
-  }
-
-  spec recalled = Snapshot { state, tape }
-  for _left in reverse 0..passes {
-    invariant @stack == old @stack
-    invariant if are_sound(repeated.body, @stack.size)
-        and before_passes(repeated.body, passes, context, recalled) is some(earlier) {
-      identical(
-        before_passes(repeated.body, _left, context, Snapshot { state, tape }),
-        some(earlier),
-      )
-    }
-
-    @undo(repeated.body, edit state, edit tape)
-  }
-}
-
-fn Machine.run_overwrite(edit self, overwrite: Overwrite, edit state: S, edit tape: Tape) {
-  spec context = (old self).context()
-  spec entry = Snapshot { state: old state, tape: old tape }
-
-  claim if succeeds { @stack == old @stack } else { (old @stack).is_prefix_of(@stack) }
-  claim if is_sound(:overwrite(overwrite), old @stack.size) {
-    now = Snapshot { state, tape }
-    if succeeds {
-      has_run(:overwrite(overwrite), context, entry, now)
-    } else {
-      identical(now, entry)
-    }
-  }
-
-  start = @stack.size
-  new_word = evaluate(overwrite.value, state, @event, edit @stack)
-  push_values(overwrite.target.path, state, @event, edit @stack)
-  path = @stack[start..]
-  old_word = overwrite.kind.checked(load(state, overwrite.target, path))
-  state.store(path, new_word)
-  spec is_planned = is_sound(:overwrite(overwrite), start)
-  spec view = context.view(state)
-  prove if is_planned {
-    meaning.values_of(overwrite.target.path, context.view(old state)) == path
-  }
-
-  proof if is_planned {
-    every_spared_term_is_kept([overwrite.target], context.view(old state), state)
-  }
-
-  prove if is_planned {
-    every level, key in overwrite.keys { key.is_saved or value_of(key.term, view) == path[level] }
-  }
-
-  // A difference is meant to wrap, since undoing it wraps back.
-  if overwrite.kind == :bool {
-    tape.push_bool(to_bool(old_word))
-  } else {
-    tape.push_int(old_word -% new_word)
-  }
-
-  save_keys<S, E>(overwrite.keys, path, edit tape)
-  @stack.truncate(start)
-}
-
-fn Machine.undo_overwrite(edit self, overwrite: Overwrite, edit state: S, edit tape: Tape) {
-  spec context = (old self).context()
-  spec entry = Snapshot { state: old state, tape: old tape }
-
-  claim if succeeds { @stack == old @stack }
-  claim if is_sound(:overwrite(overwrite), old @stack.size)
-      and before_action(:overwrite(overwrite), context, entry) is some(earlier) {
-    succeeds and identical(Snapshot { state, tape }, earlier)
-  }
-
-  start = @stack.size
-  @recall_keys(overwrite.keys, state, edit tape)
-  path = @stack[start..]
-  new_word = load(state, overwrite.target, path)
-  old_word = if overwrite.kind == :bool {
-    from_bool(tape.pop_bool())
-  } else {
-    new_word +% tape.pop_int()
-  }
-
-  if not overwrite.kind.holds(old_word) { fail Mismatch {} }
-  state.store(path, old_word)
-  @stack.truncate(start)
-}
+// The rest is shared by several sorts of action.
 
 // Saves those words of a path that can't be worked out again.
 inline fn save_keys<S: Cells, E: Cells>(keys: [Recalled], path: [Int], edit tape: Tape) {

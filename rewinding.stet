@@ -2,10 +2,11 @@
 // to go forward to a snapshot that this leads back from. Each function is none where it can't go
 // on.
 
+import ./batches { stored_back }
 import ./cells { Cells }
-import ./frames { state_before }
+import ./frames { changed, frame_of }
 import ./meaning { View, are_words, is_in_scope, value_of, values_of }
-import ./plan { Action, Overwrite, Recalled, RecordSwap, Slot, all_leave, leaves }
+import ./plan { Action, Overwrite, Recalled, RecordSwap, Slot, Update, all_leave, leaves }
 import ./sites { Site }
 import ./state/words { from_bool }
 import ./swapping { swapped_back }
@@ -94,7 +95,7 @@ pub spec fn before_action<S: Cells, E: Cells>(
 
   match action {
     :overwrite(overwrite) => before_overwrite(overwrite, context, now)
-    :update(update) => Snapshot { ..now, state: try state_before(update, context.view(now.state)) }
+    :update(update) => Snapshot { ..now, state: try before_update(update, context.view(now.state)) }
     :record_swap(records) => Snapshot {
       ..now,
       state: try before_record_swap(records, context.view(now.state)),
@@ -171,6 +172,13 @@ pub spec fn before_overwrite<S: Cells, E: Cells>(
   } else {
     none
   }
+}
+
+pub spec fn before_update<S: Cells, E: Cells>(update: Update, view: View<S, E>) -> S? {
+  frame = try frame_of(update, view)
+  values = try changed(update.change, :backward, frame.values, frame.operands)
+  if values.size != update.targets.size { return none }
+  stored_back(update.targets, frame.paths, values, view.state)
 }
 
 pub spec fn before_record_swap<S: Cells, E: Cells>(records: RecordSwap, view: View<S, E>) -> S? {

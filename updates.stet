@@ -9,7 +9,7 @@ fn Machine.run_update(edit self, update: Update, edit state: S) {
   claim if succeeds { @stack == old @stack } else { (old @stack).is_prefix_of(@stack) }
   claim if is_planned and fails { identical(state, old state) }
   claim if is_planned and succeeds {
-    identical(state_before(update, View { ..before, state }), some(old state))
+    identical(before_update(update, View { ..before, state }), some(old state))
   }
 
   claim if is_planned and succeeds {
@@ -85,7 +85,7 @@ fn Machine.run_update(edit self, update: Update, edit state: S) {
 fn Machine.undo_update(edit self, update: Update, edit state: S) {
   claim if succeeds { @stack == old @stack }
   claim if update.is_in_scope(old @stack.size)
-      and state_before(update, (old self).view(old state, old @stack.size)) is some(earlier) {
+      and before_update(update, (old self).view(old state, old @stack.size)) is some(earlier) {
     succeeds and identical(state, earlier)
   }
 
