@@ -1,6 +1,6 @@
-import ./scope { Scope }
+import ./planning/scope { Scope }
+import ./running/terms
 import ./state/words { Kind }
-import ./terms
 
 data Shelf { jars: List<Int>, is_full: Bool }
 data Pantry { count: Int, grams: F64, shelves: List<Shelf>, owner: Text }

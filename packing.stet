@@ -2,7 +2,7 @@
 // Generic code can't tell that two lists have one type of item, so it's also how an item gets from
 // one place to another, on a spare tape, and how two records are swapped.
 
-part fields
+part state/packed_fields
 
 import type_parts { Array, Each, Optional }
 import ./state/words { Kind, from_float, to_float }

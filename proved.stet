@@ -1,7 +1,7 @@
 // Laws about several calls. This file is only here for its proofs, and users can't import it.
 
-import ./changes { Change }
 import ./reversible { Cells, Procedure, Step }
+import ./running/changes { Change }
 import ./tape { Tape }
 
 // A forward run that succeeds is undone by a backward one, with no mismatch, and one that fails has

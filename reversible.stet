@@ -5,16 +5,16 @@ pub module
 part expressions, steps
 
 import ./cells
-import ./changes { Change }
-import ./machine { Machine }
 import ./packing
-import ./plan { Action }
+import ./planning/plan { Action }
+import ./planning/scope { Scope }
+import ./planning/syntax { Node, Operator, Statement }
 import ./problems
-import ./scope { Scope }
+import ./running/changes { Change }
+import ./running/machine { Machine }
+import ./running/terms
 import ./state/words
-import ./syntax { Node, Operator, Statement }
 import ./tape
-import ./terms
 
 pub type Refusal = problems.Refusal
 pub type Fault = problems.Fault

@@ -1,12 +1,12 @@
 // Why it's safe not to save a term that the writes spare: it keeps its value.
 
 import ../cells { Cells }
-import ../footprint { all_spare, are_apart, are_distinct, base_of, offset_of, spares }
-import ../frames { are_separate, keeps_inputs, path_in, paths_of }
-import ../meaning { View, is_in_scope, value_of, values_of }
-import ../plan { Action, all_leave, are_all_apart, spares_inputs }
-import ../rewinding { Context, keeps_term, keeps_terms }
-import ../terms { Place, Term }
+import ../planning/footprint { all_spare, are_apart, are_distinct, base_of, offset_of, spares }
+import ../planning/plan { Action, all_leave, are_all_apart, spares_inputs }
+import ../running/terms { Place, Term }
+import ../specs/meaning { View, is_in_scope, value_of, values_of }
+import ../specs/rewinding { Context, keeps_term, keeps_terms }
+import ../specs/updates { are_separate, keeps_inputs, path_in, paths_of }
 
 // Whether the state differs from the view's only at or inside what the places name in that view.
 pub spec fn differs_only_at<S: Cells, E: Cells>(

@@ -2,16 +2,16 @@
 // to go forward to a snapshot that this leads back from. Each function is none where it can't go
 // on.
 
-import ./batches { stored_back }
-import ./cells { Cells }
-import ./frames { changed, frame_of }
+import ../cells { Cells }
+import ../planning/plan { Action, Overwrite, Recalled, RecordSwap, Slot, Update, all_leave, leaves }
+import ../running/list_sites { Site }
+import ../running/terms { Term }
+import ../state/batches { stored_back }
+import ../state/words { from_bool }
+import ../tape { Tape }
 import ./meaning { View, are_words, is_in_scope, value_of, values_of }
-import ./plan { Action, Overwrite, Recalled, RecordSwap, Slot, Update, all_leave, leaves }
-import ./sites { Site }
-import ./state/words { from_bool }
-import ./swapping { swapped_back }
-import ./tape { Tape }
-import ./terms { Term }
+import ./record_swaps { swapped_back }
+import ./updates { changed, frame_of }
 
 // What a run changes.
 pub spec data Snapshot<S: Cells> { state: S, tape: Tape }

@@ -1,8 +1,8 @@
 // What taking an item out of a list and putting one in do to the whole state, for claims.
 
-import ./cells { Cells }
-import ./packing { max_list_size }
-import ./tape { Tape }
+import ../cells { Cells }
+import ../packing { max_list_size }
+import ../tape { Tape }
 
 // Whether `rest` is `whole` without the item at a path, and `above` is `below` with that item on
 // it. Taking the item out leads one way, and putting it in leads the other.

@@ -1,8 +1,8 @@
 // Finds where in the state a list step takes or puts its item, before it changes anything.
 
-import ./cells { Cells, Splice }
-import ./meaning { are_words }
-import ./splices { shifted_up }
+import ../cells { Cells, Splice }
+import ../specs/list_steps { shifted_up }
+import ../specs/meaning { are_words }
 
 // A list's path, and a position in it, which is none for the end.
 pub data Site { list: List<Int>, position: Int? }

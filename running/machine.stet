@@ -1,34 +1,36 @@
 // Runs actions forward and backward. An action that fails on its way forward has changed nothing.
 
-part branches, exchanges, lists, loops, operand_checks, overwrites, updates
+part branches, list_steps, loops, operand_checks, overwrites, record_swaps, updates
 
-import ./batches { is_stored, stored_back }
-import ./cells { Cells }
-import ./changes { Direction }
-import ./footprint
-import ./frames {
-  are_separate, changed, frame_in, frame_of, is_reversible, keeps_shared_cells, path_in, path_start,
-  paths_of, words_at,
-}
-import ./meaning { View, is_in_scope, value_of }
-import ./plan {
+import ../cells { Cells }
+import ../planning/footprint
+import ../planning/plan {
   Action, Branch, ForEach, Insertion, OperandCheck, Overwrite, Recalled, RecordSwap, Slot, Update,
   While, are_sound, inputs_are_in_scope, is_sound,
 }
-import ./problems { Fault, Mismatch }
-import ./proofs/sparing {
+import ../problems { Fault, Mismatch }
+import ../proofs/list_steps {
+  gives_keys, move_is_found_again, move_keeps_terms, splice_keeps_terms,
+}
+import ../proofs/sparing {
   differs_only_at, every_spared_term_is_kept, kept_outside_the_loop, spared_inputs_are_kept,
 }
-import ./proofs/splicing { gives_keys, move_is_found_again, move_keeps_terms, splice_keeps_terms }
-import ./rewinding {
+import ../specs/meaning { View, is_in_scope, value_of }
+import ../specs/record_swaps { have_changed_places, swapped_back }
+import ../specs/rewinding {
   Context, Snapshot, before_action, before_actions, before_insert, before_move, before_passes,
   before_range, before_record_swap, before_remove, before_update, gives_unsaved_keys, has_run,
   have_run, keeps_terms, recalled_int, recalled_path, recalled_site,
 }
-import ./sites { Site }
-import ./state/words { Kind, from_bool, to_bool }
-import ./swapping { have_changed_places, swapped_back }
-import ./tape { RanOut, Tape }
+import ../specs/updates {
+  are_separate, changed, frame_in, frame_of, is_reversible, keeps_shared_cells, path_in, path_start,
+  paths_of, words_at,
+}
+import ../state/batches { is_stored, stored_back }
+import ../state/words { Kind, from_bool, to_bool }
+import ../tape { RanOut, Tape }
+import ./changes { Direction }
+import ./list_sites { Site }
 import ./terms { Piece, Place, Term, evaluate, push_values }
 
 // Enough for most procedures, so that a run allocates once.

@@ -1,13 +1,13 @@
 // Turns what the programmer wrote into terms, by checking it against the state's and the event's
 // types.
 
-import ./cells { Cells, Shape }
-import ./meaning { are_in_scope, is_in_scope }
-import ./problems { Refusal }
-import ./state/type_names
-import ./state/words { Kind }
+import ../cells { Cells, Shape }
+import ../problems { Refusal }
+import ../running/terms { Piece, Place, Term }
+import ../specs/meaning { are_in_scope, is_in_scope }
+import ../state/type_names
+import ../state/words { Kind }
 import ./syntax { Node, Operator, Root }
-import ./terms { Piece, Place, Term }
 
 // What an expression can name. The counters are those of the loops around it, outermost first.
 pub data Scope<S: Cells, E: Cells> { counters: List<Int> = [] }

@@ -4,11 +4,11 @@
 // `Cells.store_all` goes just once down the prefix that the targets' paths share, and only from
 // there are the cells stored one by one.
 
-import ./cells { Cells }
-import ./changes { Direction }
-import ./frames { keeps_shared_cells, path_in, path_start, words_at }
-import ./meaning { are_words }
-import ./terms { Place }
+import ../cells { Cells }
+import ../running/changes { Direction }
+import ../running/terms { Place }
+import ../specs/meaning { are_words }
+import ../specs/updates { keeps_shared_cells, path_in, path_start, words_at }
 
 // The targets' paths are end to end. Their first `depth` keys are the prefix, and the rest of each
 // is its tail.

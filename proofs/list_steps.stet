@@ -2,12 +2,12 @@
 // is where the backward run looks for it.
 
 import ../cells { Cells }
-import ../meaning { View, are_words, value_of, values_of }
-import ../plan { Action, Insertion, Recalled, Slot, is_sound, leaves }
-import ../rewinding { gives_unsaved_keys }
-import ../sites { Site }
-import ../splices { is_carried, keeps_the_others, shifted_up }
-import ../terms { Term }
+import ../planning/plan { Action, Insertion, Recalled, Slot, is_sound, leaves }
+import ../running/list_sites { Site }
+import ../running/terms { Term }
+import ../specs/list_steps { is_carried, keeps_the_others, shifted_up }
+import ../specs/meaning { View, are_words, value_of, values_of }
+import ../specs/rewinding { gives_unsaved_keys }
 import ./sparing { differs_only_at, every_spared_term_is_kept }
 
 pub spec fn gives_keys<S: Cells, E: Cells>(

@@ -1,9 +1,9 @@
 // What swapping two records does to the whole state, for claims. Generic code can't compare the
 // records at two paths, so these compare them as they're packed.
 
-import ./cells { Cells }
-import ./packing { is_packed }
-import ./tape { Tape }
+import ../cells { Cells }
+import ../packing { is_packed }
+import ../tape { Tape }
 
 // A tape with just this value on it, from which the very same value is built again.
 pub inline spec fn packed_alone<T: Cells>(value: T) -> Tape? {

@@ -21,7 +21,7 @@ fn Machine.run_record_swap(edit self, records: RecordSwap, edit state: S) {
   }
 
   // A swap that's accepted has changed none of its indexes.
-  claim if is_planned and succeeds { frames.keeps_inputs(records.targets, [], before, state) }
+  claim if is_planned and succeeds { updates.keeps_inputs(records.targets, [], before, state) }
 
   // Each place holds what the other held, and nothing else has changed.
   claim if is_planned and succeeds {

@@ -6,7 +6,7 @@
 
 part crowds
 
-import ./terms { Place, Term }
+import ../running/terms { Place, Term }
 
 pub fn may_change_term(writes: [read Place], term: Term) -> Bool {
   claim result == not each_spares(writes, term)

@@ -1,8 +1,8 @@
 // The sorts of a procedure's steps, in order and with their nesting, for claims. Compiling is
 // proved to keep that.
 
-import ./plan { Action }
-import ./syntax { Statement }
+import ../planning/plan { Action }
+import ../planning/syntax { Statement }
 
 // `end` closes a loop's body, or one side of a branch.
 pub spec type Mark =

@@ -1,10 +1,10 @@
 // Expressions whose names and types have been checked, and how to work out their values.
 
-import ./cells { Cells }
-import ./meaning { View, are_in_scope, is_in_scope, value_of, values_of }
-import ./problems { Fault }
-import ./state/words { Kind, from_bool, from_float, to_bool, to_float }
-import ./syntax { Operator, Root }
+import ../cells { Cells }
+import ../planning/syntax { Operator, Root }
+import ../problems { Fault }
+import ../specs/meaning { View, are_in_scope, is_in_scope, value_of, values_of }
+import ../state/words { Kind, from_bool, from_float, to_bool, to_float }
 
 pub type Term =
   | constant(Int)

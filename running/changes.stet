@@ -1,7 +1,7 @@
 // What the invertible steps do to their targets' values.
 
-import ./problems { Fault }
-import ./state/words { Kind }
+import ../problems { Fault }
+import ../state/words { Kind }
 
 // Changes its targets' values, given its operands'.
 pub type Transform = fn(edit [Int], [Int])

@@ -22,7 +22,7 @@ fn Machine.run_update(edit self, update: Update, edit state: S) {
 
   // A step that's accepted has changed none of its operands, and none of its targets' indexes.
   claim if is_planned and succeeds {
-    frames.keeps_inputs(update.targets, update.operands, before, state)
+    updates.keeps_inputs(update.targets, update.operands, before, state)
   }
 
   // A custom step that's accepted has a different cell for each target.
@@ -66,7 +66,7 @@ fn Machine.run_update(edit self, update: Update, edit state: S) {
 
   // The backward run finds the same frame, so long as no operand or index has changed.
   proof if is_planned and found is some(was) and stored is some(now) {
-    frames.frame_follows_inputs(update, before, state, was, now)
+    updates.frame_follows_inputs(update, before, state, was, now)
   }
 
   @finish_check(update.check, given, update.targets, update.operands, start, state) catch fault {

@@ -1,9 +1,9 @@
 // What a term's value is, for claims. `terms.evaluate` is proved to work out just this.
 
-import ./cells { Cells }
-import ./state/words { Kind, from_bool, from_float }
-import ./syntax { Operator }
-import ./terms { Term, combine, is_settled_by }
+import ../cells { Cells }
+import ../planning/syntax { Operator }
+import ../running/terms { Term, combine, is_settled_by }
+import ../state/words { Kind, from_bool, from_float }
 
 // All that a term can read, at one moment of a run.
 pub spec data View<S: Cells, E: Cells> { state: S, event: E, counters: List<Int> }

@@ -1,10 +1,10 @@
 // What an update works from, for claims. The machine keeps these three lists on its stack.
 
-import ./cells { Cells }
-import ./changes { Change, Direction }
+import ../cells { Cells }
+import ../planning/plan { Update }
+import ../running/changes { Change, Direction }
+import ../running/terms { Place, Term }
 import ./meaning { View, all_of, are_words, values_of }
-import ./plan { Update }
-import ./terms { Place, Term }
 
 // A plain Int in a spec type has no limit, and so couldn't be given to a custom step's function.
 pub type Word = Int where Int.min_value() <= it <= Int.max_value()

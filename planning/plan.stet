@@ -1,19 +1,19 @@
 // Compiles statements into actions, which say what each run has to save.
 
-import ./cells { Cells }
-import ./changes { Change }
+import ../cells { Cells }
+import ../problems { Refusal }
+import ../running/changes { Change }
+import ../running/list_sites { Site }
+import ../running/terms { Piece, Place, Term }
+import ../specs/meaning { are_in_scope, is_in_scope }
+import ../specs/outline
+import ../state/words { Kind }
 import ./footprint {
   all_spare, are_apart, borrowed, call_arguments, each_spares, may_change_each_other,
   may_change_places, may_change_term, reads_of_all, spares,
 }
-import ./meaning { are_in_scope, is_in_scope }
-import ./outline
-import ./problems { Refusal }
 import ./scope { Scope }
-import ./sites { Site }
-import ./state/words { Kind }
 import ./syntax { Node, Statement }
-import ./terms { Piece, Place, Term }
 
 pub type Action =
   | overwrite(Overwrite)

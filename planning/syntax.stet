@@ -1,7 +1,7 @@
 // A procedure as its programmer wrote it, before any name or type has been checked.
 
-import ./changes { Change }
-import ./state/words { Kind }
+import ../running/changes { Change }
+import ../state/words { Kind }
 
 pub type Root = state | event
 
