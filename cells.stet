@@ -4,14 +4,14 @@
 part state/list_cells, state/record_cells, state/single_cells
 
 import type_parts { Array }
-import ./packing { ListItem, is_packed, max_list_size }
+import ./packing { ListItem, is_packed }
 import ./specs/list_steps { carried_across, have_the_same_others, is_carried, is_split }
 import ./specs/record_swaps {
   are_copies, have_changed_places, is_replaced, is_swapped, packed_alone, part_at_once,
   swapped_across,
 }
 import ./state/batches { Batch, with_each }
-import ./state/words { Kind, from_bool, from_float, to_bool, to_float }
+import ./state/words { Kind, from_bool, from_float, max_list_size, to_bool, to_float }
 import ./tape { Tape }
 
 // A record only has a name here if it can be built again, as it is by a swap or a step on a list.

@@ -5,11 +5,8 @@
 part state/packed_fields
 
 import type_parts { Array, Each, Optional }
-import ./state/words { Kind, from_float, to_float }
+import ./state/words { Kind, from_float, max_list_size, to_float }
 import ./tape { Tape }
-
-// The most items that Stet lets a list hold.
-pub const max_list_size = 1 << 48
 
 // This is apart from `Cells` so that only a record that's in an item or a swap has to lend the
 // right to build it.

@@ -2,6 +2,7 @@
 
 import ./reversible { Cells, Procedure, Step }
 import ./running/changes { Change }
+import ./state/words { is_word }
 import ./tape { Tape }
 
 // A forward run that succeeds is undone by a backward one, with no mismatch, and one that fails has
@@ -129,8 +130,8 @@ pub fn int_comes_back(edit tape: Tape, value: Int) -> Int {
 pub fn change_is_undone(change: Change, first: Int, second: Int, operand: Int) -> (Int, Int)? {
   require change is not :custom(_, _)
 
-  spec overflows = (change is :add and not fits(first + operand))
-    or (change is :subtract and not fits(first - operand))
+  spec overflows = (change is :add and not is_word(first + operand))
+    or (change is :subtract and not is_word(first - operand))
 
   claim succeeds and if overflows { result is none } else { result == (first, second) }
 
@@ -139,5 +140,3 @@ pub fn change_is_undone(change: Change, first: Int, second: Int, operand: Int) -
   change.apply(:backward, edit values, [operand])
   (values[0], values[1])
 }
-
-spec fn fits(number: Int) -> Bool { Int.min_value() <= number <= Int.max_value() }

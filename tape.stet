@@ -1,6 +1,7 @@
 // A stack of bits, which holds what forward runs have destroyed.
 
 import leb128
+import ./state/words { max_list_size }
 
 // How many bits of a word are used, when it isn't full.
 type Width = Int where 0 <= it < 64
@@ -159,7 +160,7 @@ spec fn Tape.with_bits(self, bits: u64, width: Width) -> Tape {
   if (bits >> width) != 0 { return self }
   (word, room) = (@top | (bits <<% @used), 64 - @used)
   if width < room { return Tape { full: @full, top: word, used: @used + width } }
-  if @full.size >= 1 << 48 { return self }
+  if @full.size >= max_list_size { return self }
   Tape { full: @full + [word], top: bits >> room, used: width - room }
 }
 

@@ -6,8 +6,9 @@ import ../planning/plan { Action, Insertion, Recalled, Slot, is_sound, leaves }
 import ../running/list_sites { Site }
 import ../running/terms { Term }
 import ../specs/list_steps { is_carried, keeps_the_others, shifted_up }
-import ../specs/meaning { View, are_words, value_of, values_of }
+import ../specs/meaning { View, value_of, values_of }
 import ../specs/rewinding { gives_unsaved_keys }
+import ../state/words { are_words }
 import ./sparing { differs_only_at, every_spared_term_is_kept }
 
 pub spec fn gives_keys<S: Cells, E: Cells>(

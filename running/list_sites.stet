@@ -2,7 +2,7 @@
 
 import ../cells { Cells, Splice }
 import ../specs/list_steps { shifted_up }
-import ../specs/meaning { are_words }
+import ../state/words { are_words }
 
 // A list's path, and a position in it, which is none for the end.
 pub data Site { list: List<Int>, position: Int? }

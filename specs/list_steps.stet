@@ -1,7 +1,7 @@
 // What taking an item out of a list and putting one in do to the whole state, for claims.
 
 import ../cells { Cells }
-import ../packing { max_list_size }
+import ../state/words { max_list_size }
 import ../tape { Tape }
 
 // Whether `rest` is `whole` without the item at a path, and `above` is `below` with that item on

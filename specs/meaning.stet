@@ -3,7 +3,7 @@
 import ../cells { Cells }
 import ../planning/syntax { Operator }
 import ../running/terms { Term, combine, is_settled_by }
-import ../state/words { Kind, from_bool, from_float }
+import ../state/words { Kind, are_words, from_bool, from_float, is_word }
 
 // All that a term can read, at one moment of a run.
 pub spec data View<S: Cells, E: Cells> { state: S, event: E, counters: List<Int> }
@@ -53,13 +53,6 @@ pub spec fn all_of(values: [Int?]) -> List<Int>? {
   }
 
   if values.any(value => value is none) { none } else { values.map(value => value else 0) }
-}
-
-// A proof's numbers and lists have no limit, so these say that code can hold one.
-pub spec fn is_word(number: Int) -> Bool { Int.min_value() <= number <= Int.max_value() }
-
-pub spec fn are_words(numbers: [Int]) -> Bool {
-  numbers.size <= 1 << 48 and every number in numbers { is_word(number) }
 }
 
 // To a proof, these two are none if the code that they call panics.

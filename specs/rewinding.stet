@@ -7,9 +7,9 @@ import ../planning/plan { Action, Overwrite, Recalled, RecordSwap, Slot, Update,
 import ../running/list_sites { Site }
 import ../running/terms { Term }
 import ../state/batches { stored_back }
-import ../state/words { from_bool }
+import ../state/words { are_words, from_bool }
 import ../tape { Tape }
-import ./meaning { View, are_words, is_in_scope, value_of, values_of }
+import ./meaning { View, is_in_scope, value_of, values_of }
 import ./record_swaps { swapped_back }
 import ./updates { changed, frame_of }
 

@@ -4,10 +4,8 @@ import ../cells { Cells }
 import ../planning/plan { Update }
 import ../running/changes { Change, Direction }
 import ../running/terms { Place, Term }
-import ./meaning { View, all_of, are_words, values_of }
-
-// A plain Int in a spec type has no limit, and so couldn't be given to a custom step's function.
-pub type Word = Int where Int.min_value() <= it <= Int.max_value()
+import ../state/words { Word, are_words }
+import ./meaning { View, all_of, values_of }
 
 // The targets' paths are end to end.
 pub spec data Frame { paths: List<Word>, operands: List<Word>, values: List<Word> }

@@ -7,8 +7,8 @@
 import ../cells { Cells }
 import ../running/changes { Direction }
 import ../running/terms { Place }
-import ../specs/meaning { are_words }
 import ../specs/updates { keeps_shared_cells, path_in, path_start, words_at }
+import ./words { are_words }
 
 // The targets' paths are end to end. Their first `depth` keys are the prefix, and the rest of each
 // is its tail.

@@ -1,6 +1,9 @@
 // The three kinds of cell. Whatever its kind, a cell's value is handled as a word, which is an Int
 // that holds all of it.
 
+// The most items that Stet lets a list hold.
+pub const max_list_size = 1 << 48
+
 pub type Kind = int | bool | float
 
 pub fn from_bool(value: Bool) -> Int {
@@ -27,4 +30,16 @@ pub fn Kind.checked(self, word: Int) -> Int {
 
 fn of_another_kind() -> never {
   panic("a value is checked against its target's kind when it's compiled")
+}
+
+// The rest is for claims.
+
+// A proof's numbers and lists have no limit, so these say that code can hold one. A spec type's
+// list has to be of Words if a claim gives it to code, such as a custom step's function.
+pub type Word = Int where Int.min_value() <= it <= Int.max_value()
+
+pub spec fn is_word(number: Int) -> Bool { Word.of(number) is not none }
+
+pub spec fn are_words(numbers: [Int]) -> Bool {
+  numbers.size <= max_list_size and every number in numbers { is_word(number) }
 }
