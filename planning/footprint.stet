@@ -12,7 +12,7 @@ pub fn may_change_term(writes: [read Place], term: Term) -> Bool {
   claim result == not each_spares(writes, term)
 
   places = reads(term)
-  may_change_places(writes, borrowed(places))
+  not places.is_empty() and may_change_places(writes, borrowed(places))
 }
 
 // The places in the state that a term may read, including those in its indexes.

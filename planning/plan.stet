@@ -213,14 +213,18 @@ fn plan_keys(terms: [Term], writes: [read Place]) -> List<Recalled> {
   terms.map(term => recalled(term, writes))
 }
 
-fn plan_branch(condition: Term, take then: List<Action>, take otherwise: List<Action>) -> Branch {
+fn plan_branch(
+  take condition: Term,
+  take then: List<Action>,
+  take otherwise: List<Action>,
+) -> Branch {
   // `otherwise` may be a long else-if chain, so it's only gone through if `then` doesn't settle it.
   var choice = recalled(condition, writes_of(then))
   if not choice.is_saved { choice = recalled(take choice.term, writes_of(otherwise)) }
   Branch { condition: choice, then, otherwise }
 }
 
-fn plan_for_each(start: Term, end: Term, take body: List<Action>) -> ForEach {
+fn plan_for_each(take start: Term, take end: Term, take body: List<Action>) -> ForEach {
   writes = writes_of(body)
   ForEach { start: recalled(start, writes), end: recalled(end, writes), body }
 }

@@ -57,7 +57,7 @@ fn Machine.still_have(edit self, terms: [Term], values: [Int], state: S) -> Bool
 }
 
 // Whether the backward run would find the same paths and operands as those that begin at `start`.
-fn Machine.are_inputs_current(
+inline fn Machine.are_inputs_current(
   edit self,
   targets: [Place],
   operands: [Term],

@@ -66,8 +66,13 @@ pub fn evaluate<S: Cells, E: Cells>(term: Term, state: S, event: E, edit stack: 
   }
 }
 
-pub fn push_values<S: Cells, E: Cells>(terms: [Term], state: S, event: E, edit stack: List<Int>)
-    fails Fault {
+// Without `inline`, a step takes up to a sixth longer.
+pub inline fn push_values<S: Cells, E: Cells>(
+  terms: [Term],
+  state: S,
+  event: E,
+  edit stack: List<Int>,
+) fails Fault {
   claim (old stack).is_prefix_of(stack)
   claim if succeeds { stack.size == old stack.size + terms.size }
   claim every depth in 0..=old stack.size {
