@@ -153,7 +153,7 @@ These are numbered as they are in NOTES.md. Each says where its own proof stops,
 
 7. **A record's `where` never sees a step half done within one of its fields.** This is only tested. Swaps, custom steps and moves are run, undone and taken back under rules that a half-done step would break.
 
-8. **A move never loses, duplicates or alters an item, and keeps the others in order.** It's proved that the other items keep their order, and that no other cell or list's size changes. That the moved item arrives the same is proved within a list of lists, for any type of item, and is only tested elsewhere.
+8. **A move never loses, duplicates or alters an item, and keeps the others in order.** It's proved that the other items keep their order, and that no other cell changes, nor any size but those of the move's lists. That the moved item arrives the same is proved within a list of lists, for any type of item, and is only tested elsewhere.
 
 9. **Neither a move nor an insertion puts its item on the tape.** It's proved that each adds at most 70 bits for each position or index that it saves, and nothing if it saves none.
 

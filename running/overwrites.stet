@@ -2,6 +2,7 @@
 
 part of machine
 
+// Without `inline`, an overwrite takes a few percent longer.
 inline fn Machine.run_overwrite(edit self, overwrite: Overwrite, edit state: S, edit tape: Tape) {
   spec context = (old self).context()
   spec entry = Snapshot { state: old state, tape: old tape }
